@@ -1,0 +1,98 @@
+// The grid of handles against valves, as a player or the solver fills it in.
+import json { Json }
+import ./network { Valve }
+
+// Handles are numbered from 0, as valves are.
+pub type Handle = Int
+
+// A wiring lists the valve that each handle works. Every valve has exactly one handle.
+pub fn is_wiring(wiring: [Valve], size: Size) -> Bool {
+  wiring.size == size
+    and wiring.all(valve => 0 <= valve < size)
+    and (every valve in 0..size { wiring.has(valve) })
+    and every a in 0..size {
+      every b in 0..a { wiring[a] != wiring[b] }
+    }
+}
+
+pub data Cell { handle: Handle, valve: Valve }
+
+pub type Mark = blank | cross | tick
+
+data Row { ticked: Valve? = none, crossed: List<Valve> = [] }
+Row is Json
+
+// A row has room for one tick, so no handle is matched to two valves.
+pub type Sheet { rows: List<Row> }
+  // Nor is a valve matched to two handles.
+  // allow(slow-guard): a sheet has a dozen rows at most, and comes from this browser.
+  claim every a in 0..@rows.size {
+    every b in 0..a {
+      @rows[a].ticked is none or @rows[a].ticked != @rows[b].ticked
+    }
+  }
+
+pub Sheet is Json
+
+pub fn Sheet.new(size: Size) -> Sheet { Sheet { rows: List.filled(size, Row {}) } }
+
+pub fn Sheet.size(self) -> Size { @rows.size }
+
+pub fn Sheet.valve_of(self, handle: Handle) -> Valve? { @rows[handle].ticked }
+
+pub fn Sheet.handle_of(self, valve: Valve) -> Handle? {
+  @rows.find_where(row => row.ticked == valve)
+}
+
+pub fn Sheet.mark_at(self, cell: Cell) -> Mark {
+  row = @rows[cell.handle]
+  if row.ticked == cell.valve { return :tick }
+  if row.crossed.has(cell.valve) { :cross } else { :blank }
+}
+
+// A tick rules out the rest of its row and column, without any crosses being written there.
+pub fn Sheet.is_possible(self, cell: Cell) -> Bool {
+  if @valve_of(cell.handle) is some(valve) { return valve == cell.valve }
+  @mark_at(cell) != :cross and @handle_of(cell.valve) is none
+}
+
+// The valves that these handles are matched to so far.
+pub fn Sheet.valves_of(self, handles: [Handle]) -> List<Valve> {
+  handles.filter_map(handle => @valve_of(handle))
+}
+
+pub fn Sheet.tick_count(self) -> Size { @rows.count(row => row.ticked is not none) }
+
+pub fn Sheet.is_full(self) -> Bool { @rows.all(row => row.ticked is not none) }
+
+// A new tick takes the place of any other in its row or column.
+pub fn Sheet.mark(edit self, cell: Cell, mark: Mark) {
+  claim @size() == old @size() and @mark_at(cell) == mark
+
+  if mark == :tick {
+    if @handle_of(cell.valve) is some(rival) { @rows[rival].ticked = none }
+  }
+
+  edit row = @rows[cell.handle]
+  row.crossed.retain(valve => valve != cell.valve)
+  if row.ticked == cell.valve { row.ticked = none }
+  if mark == :cross { row.crossed.push(cell.valve) }
+  if mark == :tick { row.ticked = cell.valve }
+}
+
+// What a click turns a cell into. A cell that another tick rules out never becomes a tick this way,
+// or clicking through to rub out its cross would rub out that tick too.
+pub fn Sheet.next_mark(self, cell: Cell) -> Mark {
+  has_rival = @valve_of(cell.handle) is not none or @handle_of(cell.valve) is not none
+  match @mark_at(cell) {
+    :blank => :cross
+    :cross => if has_rival { :blank } else { :tick }
+    :tick => :blank
+  }
+}
+
+// Nothing on the sheet goes against this wiring.
+pub spec fn Sheet.allows(self, wiring: [Valve]) -> Bool {
+  is_wiring(wiring, @size())
+    and every handle in 0..@size() { @is_possible(Cell { handle, valve: wiring[handle] }) }
+}
