@@ -1,0 +1,88 @@
+// The old notes, and what it takes to explain one.
+import ./network { Flow, Junction, Network, Valve, has_route }
+import ./sheet { Handle }
+
+// These handles, and no others, were closed. The houses that it doesn't name may have gone either
+// way.
+pub data Note { handles: List<Handle>, dry: List<Junction>, wet: List<Junction> }
+
+pub fn Note.agrees_with(self, flow: Flow) -> Bool {
+  @dry.all(house => not flow.has_water(house)) and @wet.all(house => flow.has_water(house))
+}
+
+// What the note says would have happened, if the handles were wired this way.
+pub spec fn Note.is_true(self, network: Network, wiring: [Valve]) -> Bool {
+  closed = valves_worked(@handles, wiring)
+  (every house in @dry { not has_route(network, closed, house) })
+    and every house in @wet { has_route(network, closed, house) }
+}
+
+pub spec fn valves_worked(handles: [Handle], wiring: [Valve]) -> [Valve] {
+  handles.map(handle => wiring[handle])
+}
+
+// A note is explained by closing as many valves as it has handles, with the result that it reports.
+pub fn Note.is_explained_by(self, network: Network, closed: [Valve]) -> Bool {
+  claim every wiring: [Valve] {
+    if @handles.all(handle => 0 <= handle < wiring.size)
+        and closed == valves_worked(@handles, wiring) {
+      result == @is_true(network, wiring)
+    }
+  }
+
+  closed.size == @handles.size and @agrees_with(network.flow(closed))
+}
+
+// Every choice of a valve for each of the note's handles, in turn, that would explain it.
+pub fn Note.explanations(self, network: Network) -> List<List<Valve>> {
+  claim every valves: [Valve] {
+    if are_distinct(valves, network.valve_count) and @is_explained_by(network, valves) {
+      result.has(valves)
+    }
+  }
+
+  arrangements(network.valve_count, @handles.size)
+    .filter(valves => @is_explained_by(network, valves))
+}
+
+// Whether these are different numbers, each at least 0 and below `limit`.
+pub fn are_distinct(numbers: [Int], limit: Size) -> Bool {
+  every a in 0..numbers.size {
+    0 <= numbers[a] < limit and every b in 0..a { numbers[a] != numbers[b] }
+  }
+}
+
+// Every list of `size` different valves, in every order.
+pub fn arrangements(valve_count: Size, size: Size) -> List<List<Valve>> {
+  claim every valves: [Valve] {
+    if valves.size == size and are_distinct(valves, valve_count) { result.has(valves) }
+  }
+
+  if size == 0 { return [[]] }
+  starts = arrangements(valve_count, size - 1)
+  longer = starts.flat_map(start => extensions(start, valve_count))
+  prove every valves: [Valve] {
+    if valves.size == size and are_distinct(valves, valve_count) {
+      (start, last) = (valves[..size - 1], valves[size - 1])
+      starts.has(start)
+        and not start.has(last)
+        and start + [last] == valves
+        and extensions(start, valve_count).has(valves)
+    }
+  }
+
+  longer
+}
+
+fn extensions(start: [Valve], valve_count: Size) -> List<List<Valve>> {
+  claim every valve in 0..valve_count { start.has(valve) or result.has(start + [valve]) }
+
+  var longer = List<List<Valve>>()
+  for valve in 0..valve_count {
+    invariant every earlier in 0..valve { start.has(earlier) or longer.has(start + [earlier]) }
+
+    if not start.has(valve) { longer.push(start + [valve]) }
+  }
+
+  longer
+}
