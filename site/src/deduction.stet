@@ -2,7 +2,7 @@
 // needs no guessing, and the page uses it for hints.
 import ./network { Valve }
 import ./note { valves_worked }
-import ./sheet { Cell, Handle, Sheet }
+import ./sheet { Cell, Handle, Sheet, has_a_handle }
 
 // What a note comes down to: its handles, in turn, work the valves of one of these choices.
 pub data Clue { handles: List<Handle>, choices: List<List<Valve>> }
@@ -92,8 +92,12 @@ fn is_last_in_column(cell: Cell, sheet: Sheet) -> Bool {
   // Some handle has to work the valve.
   prove every wiring: [Valve] {
     if sheet.allows(wiring) {
-      wiring.find(cell.valve) is some(handle) and sheet.is_possible(Cell { ..cell, handle })
+      any handle in 0..sheet.size() {
+        wiring[handle] == cell.valve and sheet.is_possible(Cell { ..cell, handle })
+      }
     }
+  } by {
+    has_a_handle(wiring, sheet.size(), cell.valve)
   }
 
   every handle in 0..sheet.size() {

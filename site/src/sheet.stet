@@ -15,6 +15,11 @@ pub fn is_wiring(wiring: [Valve], size: Size) -> Bool {
     }
 }
 
+pub proof fn has_a_handle(wiring: [Valve], size: Size, valve: Valve) {
+  require is_wiring(wiring, size) and 0 <= valve < size
+  claim wiring.has(valve)
+}
+
 pub data Cell { handle: Handle, valve: Valve }
 
 pub type Mark = blank | cross | tick
