@@ -12,6 +12,7 @@ pub fn Note.agrees_with(self, flow: Flow) -> Bool {
 
 // What the note says would have happened, if the handles were wired this way.
 pub spec fn Note.is_true(self, network: Network, wiring: [Valve]) -> Bool {
+  if not @handles.all(handle => 0 <= handle < wiring.size) { return false }
   closed = valves_worked(@handles, wiring)
   (every house in @dry { not has_route(network, closed, house) })
     and every house in @wet { has_route(network, closed, house) }

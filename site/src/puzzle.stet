@@ -1,0 +1,98 @@
+// A puzzle that has been checked. The setter can propose anything, since only `Puzzle.checked` can
+// make one of these.
+import ./deduction { Clue, all_allow, deduce }
+import ./network { Network, Valve }
+import ./note { Note, are_distinct, valves_worked }
+import ./sheet { Cell, Handle, Sheet, is_wiring }
+
+pub type Puzzle {
+  pub readonly network: Network,
+  pub readonly notes: List<Note>,
+  pub readonly clues: List<Clue>,  // There's one for each note.
+  pub readonly wiring: List<Valve>,
+  pub readonly untouched: Handle,
+}
+  // The wiring is an answer, and there's no other.
+  claim is_answer(@wiring, @network, @notes)
+  claim every other: [Valve] {
+    if is_answer(other, @network, @notes) { other == @wiring }
+  }
+  // The untouched handle is in no note, and it's the only one that isn't.
+  claim 0 <= @untouched < @wiring.size
+  claim every handle in 0..@wiring.size { is_in_a_note(handle, @notes) == (handle != @untouched) }
+  claim every note in @notes { are_distinct(note.handles, @wiring.size) }
+  claim all_allow(@clues, @wiring)
+
+// An answer gives each handle a valve of its own, and makes every note true.
+spec fn is_answer(wiring: [Valve], network: Network, notes: [Note]) -> Bool {
+  is_wiring(wiring, network.valve_count) and every note in notes { note.is_true(network, wiring) }
+}
+
+fn is_in_a_note(handle: Handle, notes: [Note]) -> Bool {
+  notes.any(note => note.handles.has(handle))
+}
+
+pub fn clue_from(note: Note, network: Network) -> Clue {
+  claim every wiring: [Valve] {
+    if is_wiring(wiring, network.valve_count)
+        and are_distinct(note.handles, network.valve_count)
+        and note.is_true(network, wiring) {
+      result.allows(wiring)
+    }
+  }
+
+  Clue { handles: note.handles, choices: note.explanations(network) }
+}
+
+// Returns none unless the notes are true of `wiring`, name every handle but `untouched`, and lead
+// to the whole wiring by deduction alone.
+pub fn Puzzle.checked(
+  network: Network,
+  notes: [Note],
+  wiring: [Valve],
+  untouched: Handle,
+) -> Puzzle? {
+  size = network.valve_count
+  if not is_wiring(wiring, size) { return none }
+  if not notes.all(note => are_distinct(note.handles, size)) { return none }
+  if not notes.all(
+    note => note.is_explained_by(network, note.handles.map(handle => wiring[handle]))
+  ) {
+    return none
+  }
+
+  if not 0 <= untouched < size { return none }
+  if any handle in 0..size { is_in_a_note(handle, notes) == (handle == untouched) } { return none }
+
+  clues = notes.map(note => clue_from(note, network))
+  var sheet = Sheet(size)
+  deduce(clues, edit sheet)
+  if not sheet.is_full() { return none }
+
+  Puzzle { network, notes, clues, wiring, untouched }
+}
+
+pub fn Puzzle.size(self) -> Size { @wiring.size }
+
+pub fn Puzzle.is_solved_by(self, sheet: Sheet) -> Bool {
+  require sheet.size() == @size()
+
+  // A sheet wins exactly when it's full, and its ticks make every note true.
+  claim if result { sheet.is_full() }
+  claim every ticks: [Valve] {
+    if ticks.size == @size()
+        and (every handle in 0..@size() { sheet.valve_of(handle) == ticks[handle] }) {
+      result == is_answer(ticks, @network, @notes)
+    }
+  }
+
+  every handle in 0..@size() { sheet.valve_of(handle) == @wiring[handle] }
+}
+
+// So the notes tell any two valves apart: give each the other's handle, and some note is false.
+pub proof fn valves_are_told_apart(puzzle: Puzzle, a: Handle, b: Handle) {
+  require 0 <= a < b < puzzle.size()
+
+  spec swapped = puzzle.wiring.with_item_at(a, puzzle.wiring[b]).with_item_at(b, puzzle.wiring[a])
+  claim any note in puzzle.notes { not note.is_true(puzzle.network, swapped) }
+}

@@ -1,0 +1,39 @@
+import ./network { ring }
+import ./sheet { cell }
+
+// On the ring, only valves 1 and 2 explain the first note, and only 0 and 2 explain the second.
+const ring_wiring: List<Valve> = [1, 2, 0, 3]
+const first = Note { handles: [0, 1], dry: [4], wet: [1, 3] }
+
+pub fn ring_puzzle() -> Puzzle {
+  notes = [first, Note { handles: [1, 2], dry: [1, 4], wet: [3] }]
+  Puzzle.checked(ring(), notes, ring_wiring, 3) else panic("the ring's notes settle it")
+}
+
+test "only the whole wiring solves a puzzle" {
+  puzzle = ring_puzzle()
+  var sheet = Sheet(4)
+  for handle, valve in ring_wiring {
+    expect not puzzle.is_solved_by(sheet)
+    sheet.mark(cell(handle, valve), :tick)
+  }
+
+  expect puzzle.is_solved_by(sheet)
+}
+
+test "notes that leave two answers are refused" {
+  // Valves 0 and 1 would explain this too.
+  vague = Note { handles: [1, 2], dry: [1], wet: [3] }
+  expect Puzzle.checked(ring(), [first, vague], ring_wiring, 3) is none
+}
+
+test "a note that's false is refused" {
+  expect Puzzle.checked(ring(), ring_puzzle().notes, [2, 1, 0, 3], 3) is none
+}
+
+test "a note that names the untouched handle is refused" {
+  touching = Note { handles: [2, 3], dry: [1, 3, 4], wet: [] }
+  for untouched in 0..4 {
+    expect Puzzle.checked(ring(), ring_puzzle().notes + [touching], ring_wiring, untouched) is none
+  }
+}
