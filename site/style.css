@@ -26,3 +26,21 @@ body {
 }
 
 .paper { background: var(--paper); color: var(--ink); border-radius: 4px; box-shadow: var(--pinned) }
+
+.desk {
+  display: grid;
+  grid-template: "notes map grid" / minmax(15rem, 19rem) minmax(0, 1fr) minmax(18rem, 22rem);
+  align-items: start;
+  gap: 1rem 1.25rem;
+  max-width: 100rem;
+  margin: 0 auto;
+  padding: 0 1.25rem 1.5rem;
+  background: none;
+}
+.desk-notes { grid-area: notes; min-width: 0 }
+.desk-map { grid-area: map; display: grid; gap: .75rem }
+.desk h2 { margin: 0 0 .5rem; color: var(--chalk); font: italic 1.1rem/1.5rem var(--font-heading) }
+
+@media (max-width: 1099px) {
+  .desk { grid-template: "map" "notes" "grid" / minmax(0, 1fr); max-width: 48rem; padding-inline: .75rem }
+}

@@ -1,10 +1,12 @@
 import ./game { game }
-import ./map { TownMap }
+import ./map { MapSheet }
+import ./notes { Notes }
 
 view Page() {
   live play = game(:hamlet, 1)
 
-  <main class="light">
-    <section class="paper"><TownMap play={@play}/></section>
+  <main class="light desk">
+    <div class="desk-map"><MapSheet play={@play}/></div>
+    <div class="desk-notes"><Notes play={@play}/></div>
   </main>
 }

@@ -2,6 +2,7 @@
 import ./level { Level }
 import ./network { Valve }
 import ./town { Town }
+import ./work { Work }
 
 pub helper game(level: Level, number: Int) {
   pub live town = Town(level, number)
@@ -11,11 +12,30 @@ pub helper game(level: Level, number: Int) {
   pub var closed: List<Valve> = []
   pub live flow = @puzzle.network.flow(@closed)
 
+  // The index of the note that the player is trying to explain.
+  pub var selected: Int? = 0
+  pub live note = @selected.map(at => @puzzle.notes[at])
+
+  pub var work = Work()
+
+  pub fn toggle_note(at: Int) {
+    @selected = if @selected == at { none } else { at }
+    try_closing([])
+  }
+
+  pub fn replay(at: Int, valves: [Valve]) {
+    @selected = at
+    try_closing(valves)
+  }
+
   pub fn toggle_valve(valve: Valve) {
     try_closing(
       if @closed.has(valve) { @closed.filter(it => it != valve) } else { @closed + [valve] }
     )
   }
 
-  pub fn try_closing(valves: [Valve]) { @closed = valves.sorted() }
+  pub fn try_closing(valves: [Valve]) {
+    @closed = valves.sorted()
+    if @selected is some(at) { @work.jot_down(@puzzle, at, @closed) }
+  }
 }

@@ -34,6 +34,25 @@ path { stroke-linejoin: round; stroke-linecap: round }
 .house.dry .plate { fill: var(--paper); stroke-dasharray: 4 3 }
 .house.dry text { fill: var(--parched); font-style: italic }
 
+.house .tag path { fill: #ffe27a; filter: drop-shadow(0 2px 1px #0004); transition: fill .3s }
+.house .tag text { fill: var(--ink); font: 700 14px var(--font-sans) }
+.house .tag.met path { fill: var(--moss) }
+.house .tag.met text { fill: #fff }
+
+.trial {
+  display: flex;
+  align-items: center;
+  gap: 1rem;
+  min-height: 4rem;
+  padding: .5rem 1rem;
+  border-top: 1px solid #d9c9a3;
+  border-radius: 0 0 4px 4px;
+  background: #efe4c6;
+  transition: background .3s;
+}
+.trial.explained { background: #d7e6bd }
+.trial p { flex: 1; margin: 0; line-height: 1.35 }
+
 /* A valve's gate lies along the pipe while it's open, and turns across it to close. */
 .valve { cursor: pointer; outline: none; --along: 0deg }
 .valve.upright { --along: 90deg }

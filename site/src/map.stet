@@ -3,9 +3,31 @@ import ./game { game }
 import ./layout { pipes_at }
 import ./network { Junction, Pipe }
 import ./town { Point, map_height, map_width }
-import ./wording { valve_name }
+import ./wording { supply_text, trial_text, valve_name }
 
-pub view TownMap(play: game) {
+pub view MapSheet(play: game) {
+  is_explained = play.note is some(note) and note.is_explained_by(play.puzzle.network, play.closed)
+
+  <section class="paper" aria-label="Map">
+    <TownMap play={play}/>
+    <footer class="trial" class.explained={is_explained}>
+      <p role="status">
+        if play.selected is some(at) {
+          ways_left = play.work.ways_left(play.puzzle, at)
+          <b>"Note {at + 1}. "</b>
+          {trial_text(play.town, play.puzzle.notes[at], play.closed, ways_left)}
+        } else {
+          {supply_text(play.town, play.closed)}
+        }
+      </p>
+      <button class="small" disabled={play.closed.is_empty()} on.click={play.try_closing([])}>
+        "Open all"
+      </button>
+    </footer>
+  </section>
+}
+
+view TownMap(play: game) {
   network = play.puzzle.network
 
   <svg
@@ -140,5 +162,19 @@ view House(play: game, house: Junction) {
     </g>
     <rect class="plate" x="-39" y="-12" width="78" height="24" rx="12"/>
     <text y="5">{building.title()}</text>
+    if play.note is some(note) and (note.dry.has(house) or note.wet.has(house)) {
+      <Tag should_be_dry={note.dry.has(house)} is_met={note.dry.has(house) == is_dry}/>
+    }
+  </g>
+}
+
+// What the selected note says of a house, and whether the map agrees.
+view Tag(should_be_dry: Bool, is_met: Bool) {
+  <g class="tag" class.met={is_met} transform="translate(10 -58) rotate(-10)">
+    <path d="M0 0l9-11h45v22h-45z"/>
+    <text x="31" y="5">
+      if should_be_dry { "dry" } else { "wet" }
+      if is_met { " ✓" } else { " ✗" }
+    </text>
   </g>
 }

@@ -74,6 +74,11 @@ pub fn Puzzle.checked(
 
 pub fn Puzzle.size(self) -> Size { @wiring.size }
 
+// The sets of valves that would explain the note at this index, each in ascending order.
+pub fn Puzzle.ways(self, note: Int) -> List<List<Valve>> {
+  @clues[note].choices.filter(valves => valves == valves.sorted())
+}
+
 pub fn Puzzle.is_solved_by(self, sheet: Sheet) -> Bool {
   require sheet.size() == @size()
 

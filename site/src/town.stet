@@ -11,12 +11,16 @@ pub const map_height = 490
 
 pub data Point { x: Int, y: Int }
 
+// When a note was written, and why its handles were closed.
+pub data Occasion { date: Text, reason: Text }
+
 pub type Town {
   pub readonly name: Text,
   pub readonly puzzle: Puzzle,
   pub readonly places: List<Point>,  // There's one for each junction.
   pub readonly trees: List<Point>,
-  buildings: List<Building>,  // These are in the order of the network's houses.
+  pub readonly occasions: List<Occasion>,  // There's one for each note.
+  buildings: List<Building>,               // These are in the order of the network's houses.
 }
 
 pub fn Town.new(level: Level, number: Int) -> Town {
@@ -24,13 +28,15 @@ pub fn Town.new(level: Level, number: Int) -> Town {
   var rng = random.stream(-number, Int(level))
   var buildings: List<Building> = Building.all
   rng.shuffle(edit buildings)
+  puzzle = set_puzzle(level, number)
 
   Town {
     name: invent_name(edit rng),
-    puzzle: set_puzzle(level, number),
     places: place_junctions(level, edit rng),
     trees: plant_trees(level, edit rng),
+    occasions: invent_occasions(puzzle.notes.size, edit rng),
     buildings,
+    puzzle,
   }
 }
 
@@ -83,4 +89,26 @@ fn invent_name(edit rng: Rng) -> Text {
   stems = ["Otter", "Wither", "Amble", "Heron", "Tad", "Mizzle", "Alder", "Cress", "Rill", "Sedge"]
   endings = ["wick", "ford", "combe", "bourne", "mere", "thorpe", "well", "by", "ham"]
   "{firsts[rng.below(firsts.size)]}{stems[rng.below(stems.size)]}{endings[rng.below(endings.size)]}"
+}
+
+fn invent_occasions(count: Size, edit rng: Rng) -> List<Occasion> {
+  months = ["January", "March", "April", "June", "July", "September", "October", "December"]
+  var reasons = [
+    "to mend a leak",
+    "for the hard frost",
+    "to clear out an eel",
+    "by mistake",
+    "to scour the rust",
+    "for the inspector",
+    "to settle a bet",
+    "after the flood",
+    "to hunt for a ring",
+    "to stop the knocking",
+  ]
+
+  rng.shuffle(edit reasons)
+  List.filled_by(count, at => Occasion {
+    date: "{months[rng.below(months.size)]} {1887 + 4 * at + rng.below(4)}",
+    reason: reasons[at % reasons.size],
+  })
 }

@@ -1,0 +1,56 @@
+ol { display: grid; gap: .65rem; margin: 0; padding: 0; list-style: none }
+
+.slip {
+  position: relative;
+  margin: 0;
+  padding: .5rem .8rem .6rem;
+  background: #e6dabb;
+  rotate: -.5deg;
+  transition: background .2s, translate .2s, rotate .2s;
+}
+.slip:nth-child(even) { rotate: .5deg }
+.slip:hover { background: var(--paper) }
+.slip.selected { background: #fffaf0; rotate: 0deg; outline: 3px solid var(--brass) }
+
+header { display: flex; align-items: baseline; gap: .5rem; font-size: .75rem; color: var(--faded-ink) }
+header button { font-weight: 700; letter-spacing: .08em; text-transform: uppercase; cursor: pointer }
+/* The whole slip is the button's target. */
+header button::after { content: ""; position: absolute; inset: 0 }
+.date { margin-left: auto; font: italic .85rem var(--font-heading) }
+
+p { margin: .15rem 0 .4rem; font: 1rem/1.35 var(--font-heading) }
+.letter {
+  display: inline-block;
+  width: 1.3rem;
+  border-radius: 50%;
+  background: var(--iron);
+  color: #fff;
+  font: 700 .8rem/1.3rem var(--font-sans);
+  text-align: center;
+}
+.went-dry { color: var(--parched) }
+.stayed-wet { color: var(--deep-water) }
+
+.ways { display: flex; flex-wrap: wrap; gap: .25rem }
+.way {
+  min-width: 2.4rem;
+  padding: 0 .45rem;
+  border: 1px solid var(--faded-ink);
+  border-radius: 1rem;
+  font: 700 .8rem/1.4rem var(--font-sans);
+  text-align: center;
+  word-spacing: -.1em;
+}
+button.way { position: relative; background: #fffaf0; cursor: pointer; animation: jot .35s }
+button.way[aria-current=true] { background: var(--moss); border-color: var(--moss); color: #fff }
+.unfound { border-style: dashed; color: var(--faded-ink); font-weight: 400 }
+@keyframes jot { from { scale: 1.5; opacity: 0 } }
+
+/* Without room for a column, the notes are a row that scrolls, just under the map. */
+@media (max-width: 1099px) {
+  ol { grid-auto-flow: column; grid-auto-columns: min(17rem, 78vw); overflow-x: auto; margin: -.5rem -.75rem; padding: .5rem .75rem }
+}
+
+@media (prefers-reduced-motion: reduce) {
+  button.way { animation: none }
+}

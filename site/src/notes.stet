@@ -1,0 +1,71 @@
+// The old notes, each with the ways to explain it that the player has found.
+import ./game { game }
+import ./wording { handle_name, houses_text, way_text }
+
+pub view Notes(play: game) {
+  <section class="notes" aria-labelledby="notes-title">
+    <h2 id="notes-title">"The old notes"</h2>
+    <ol>
+      for at in 0..play.puzzle.notes.size { <Slip play={play} at={at}/> }
+    </ol>
+  </section>
+}
+
+view Slip(play: game, at: Int) {
+  note = play.puzzle.notes[at]
+  occasion = play.town.occasions[at]
+
+  <li class="slip paper" class.selected={play.selected == at}>
+    <header>
+      <button
+        class="plain"
+        aria-pressed={play.selected == at}
+        aria-describedby="note-{at}"
+        on.click={play.toggle_note(at)}
+      >
+        "Note {at + 1}"
+      </button>
+      <span class="date">{occasion.date}</span>
+    </header>
+    <p id="note-{at}">
+      "Closed "
+      for i, handle in note.handles key i {
+        if i > 0 {
+          {if i == note.handles.size - 1 { " and " } else { ", " }}
+        }
+        <b class="letter">{handle_name(handle)}</b>
+      }
+      " {occasion.reason}. "
+      <b class="went-dry">{houses_text(note.dry, play.town)}</b>
+      " went dry."
+      if not note.wet.is_empty() {
+        " "
+        <b class="stayed-wet">{houses_text(note.wet, play.town)}</b>
+        " still had water."
+      }
+    </p>
+    <Ways play={play} at={at}/>
+  </li>
+}
+
+// There's an empty place for each way that's still to be found.
+view Ways(play: game, at: Int) {
+  left = play.work.ways_left(play.puzzle, at)
+
+  <div class="ways">
+    for valves in play.work.ways_found(play.puzzle, at) key way_text(valves) {
+      <button
+        class="plain way"
+        aria-label="Close {way_text(valves)} for note {at + 1}"
+        aria-current={play.selected == at and play.closed == valves}
+        on.click={play.replay(at, valves)}
+      >
+        {way_text(valves)}
+      </button>
+    }
+    for _i in 0..left { <span class="way unfound" aria-hidden="true">"?"</span> }
+    if left > 0 {
+      <span class="sr-only">"{left.with_noun("way", "ways")} still to find"</span>
+    }
+  </div>
+}

@@ -1,0 +1,73 @@
+import test_tabs { BrowserTab, css, open_tab }
+import ./map { close_valves, closed_valves, dry_houses }
+
+with test_tabs
+
+pub fn trial(tab: BrowserTab) -> Text { tab.texts(css(".trial p")).join("") }
+
+pub fn ways(tab: BrowserTab, note: Int) -> List<Text> {
+  tab.texts(css(".slip:nth-child({note}) .way"))
+}
+
+test "the notes say which handles were closed, and what happened" {
+  tab = open_tab("/")
+  expect tab.texts(css(".slip p")) == [
+    "Closed B and D to hunt for a ring. Chapel and Brewery went dry. Bakery still had water.",
+    "Closed A and B for the hard frost. Chapel went dry. Bakery still had water.",
+  ]
+}
+
+test "the selected note's houses are tagged, and a tag is ticked while the map agrees" {
+  tab = open_tab("/")
+  expect tab.texts(css(".bakery .tag")) == ["wet ✓"] and tab.texts(css(".chapel .tag")) == ["dry ✗"]
+  expect tab.texts(css(".brewery .tag")) == ["dry ✗"] and tab.count(css(".school .tag")) == 0
+  close_valves(tab, [2, 3])
+  expect tab.texts(css(".tag")) == ["wet ✗", "dry ✓", "dry ✗"]
+  tab.click("Note 2")
+  expect tab.texts(css(".tag")) == ["wet ✓", "dry ✗"] and closed_valves(tab).is_empty()
+}
+
+test "the map says what's wrong with a closure, and none of those is jotted down" {
+  tab = open_tab("/")
+  expect trial(tab)
+    == "Note 1. This note closed 2 handles. Close 2 valves on the map to match the tags on the houses."
+  close_valves(tab, [3])
+  expect trial(tab) == "Note 1. This note closed 2 handles. Close 1 more."
+  close_valves(tab, [1])
+  expect trial(tab) == "Note 1. Not that way: the Brewery still has water."
+
+  // This dries the right houses, but with one valve too many.
+  close_valves(tab, [4])
+  expect trial(tab) == "Note 1. This note closed 2 handles. You have 3 valves closed, so open some."
+  tab.click("Open all")
+  close_valves(tab, [2, 4])
+  expect trial(tab) == "Note 1. Not that way: the Bakery has gone dry."
+  expect ways(tab, 1) == ["?"] and tab.count(css(".explained")) == 0
+}
+
+test "each way to explain a note is jotted down once, and can be replayed" {
+  tab = open_tab("/")
+  tab.click("Note 2")
+  close_valves(tab, [4, 1, 1, 1])
+  expect trial(tab) == "Note 2. Closing 1 and 4 would explain it. Find 1 more way."
+  expect ways(tab, 2) == ["1 + 4", "?"] and ways(tab, 1) == ["?"]
+  expect tab.count(css(".explained")) == 1
+
+  close_valves(tab, [4, 3])
+  expect ways(tab, 2) == ["1 + 3", "1 + 4"]
+  expect trial(tab).ends_with("There's no way left to find, so cross out what A and B can't be.")
+
+  tab.click("Note 1")
+  tab.click("Close 1 + 4 for note 2")
+  expect closed_valves(tab) == ["1", "4"] and trial(tab).starts_with("Note 2. Closing 1 and 4")
+}
+
+test "with no note selected, the map just says who's dry" {
+  tab = open_tab("/")
+  tab.click("Note 1")
+  expect trial(tab) == "Every house has water." and tab.count(css(".tag")) == 0
+  close_valves(tab, [3, 4])
+  expect trial(tab) == "The Brewery is dry."
+  close_valves(tab, [1])
+  expect trial(tab) == "The School, Chapel and Brewery are dry."
+}
