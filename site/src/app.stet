@@ -1,4 +1,5 @@
 import ./game { game }
+import ./grid { GridSheet }
 import ./map { MapSheet }
 import ./notes { Notes }
 
@@ -8,5 +9,6 @@ view Page() {
   <main class="light desk">
     <div class="desk-map"><MapSheet play={@play}/></div>
     <div class="desk-notes"><Notes play={@play}/></div>
+    <div class="desk-grid"><GridSheet play={@play}/></div>
   </main>
 }

@@ -1,6 +1,8 @@
 // The state of one puzzle while it's being played.
+import extra/undo
 import ./level { Level }
 import ./network { Valve }
+import ./sheet { Cell, Mark, Sheet }
 import ./town { Town }
 import ./work { Work }
 
@@ -16,11 +18,26 @@ pub helper game(level: Level, number: Int) {
   pub var selected: Int? = 0
   pub live note = @selected.map(at => @puzzle.notes[at])
 
-  pub var work = Work()
+  pub var work = Work(level.valves)
+  pub live sheet = @work.sheet
+  pub var history = undo.History<Sheet>.new()
 
+  pub fn mark(cell: Cell, new_mark: Mark) {
+    @history.change(edit @work.sheet, it => it.mark(cell, new_mark))
+  }
+
+  pub fn undo_mark() { @history.undo(edit @work.sheet) }
+
+  pub fn redo_mark() { @history.redo(edit @work.sheet) }
+
+  pub fn clear_sheet() {
+    @history.change(edit @work.sheet, it => it = Sheet(level.valves))
+  }
+
+  // A note starts with the valves closed that its handles are matched to so far.
   pub fn toggle_note(at: Int) {
     @selected = if @selected == at { none } else { at }
-    try_closing([])
+    try_closing(if @note is some(note) { @sheet.valves_of(note.handles) } else { [] })
   }
 
   pub fn replay(at: Int, valves: [Valve]) {

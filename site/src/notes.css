@@ -16,7 +16,9 @@ header { display: flex; align-items: baseline; gap: .5rem; font-size: .75rem; co
 header button { font-weight: 700; letter-spacing: .08em; text-transform: uppercase; cursor: pointer }
 /* The whole slip is the button's target. */
 header button::after { content: ""; position: absolute; inset: 0 }
-.date { margin-left: auto; font: italic .85rem var(--font-heading) }
+.verdict { color: var(--moss); font-weight: 700; white-space: nowrap }
+.verdict.clash { color: var(--iron) }
+.date { white-space: nowrap; margin-left: auto; font: italic .85rem var(--font-heading) }
 
 p { margin: .15rem 0 .4rem; font: 1rem/1.35 var(--font-heading) }
 .letter {

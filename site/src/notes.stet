@@ -25,6 +25,11 @@ view Slip(play: game, at: Int) {
       >
         "Note {at + 1}"
       </button>
+      if play.puzzle.bears_out(note, play.sheet) is some(is_true) {
+        <span class="verdict" class.clash={not is_true}>
+          if is_true { "✓ fits grid" } else { "✗ clashes with grid" }
+        </span>
+      }
       <span class="date">{occasion.date}</span>
     </header>
     <p id="note-{at}">

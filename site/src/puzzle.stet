@@ -79,6 +79,14 @@ pub fn Puzzle.ways(self, note: Int) -> List<List<Valve>> {
   @clues[note].choices.filter(valves => valves == valves.sorted())
 }
 
+// Whether the sheet's ticks make this note true. It's none until all of the note's handles have
+// one.
+pub fn Puzzle.bears_out(self, note: Note, sheet: Sheet) -> Bool? {
+  closed = sheet.valves_of(note.handles)
+  if closed.size < note.handles.size { return none }
+  note.is_explained_by(@network, closed)
+}
+
 pub fn Puzzle.is_solved_by(self, sheet: Sheet) -> Bool {
   require sheet.size() == @size()
 

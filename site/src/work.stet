@@ -1,13 +1,14 @@
 // What a player has written down about one puzzle.
 import ./network { Valve }
 import ./puzzle { Puzzle }
+import ./sheet { Sheet }
 
 // The player found that closing these valves explains the note at this index.
 data Finding { note: Int, valves: List<Valve> }
 
-pub type Work { findings: List<Finding> = [] }
+pub type Work { pub sheet: Sheet, findings: List<Finding> = [] }
 
-pub fn Work.new() -> Work { Work {} }
+pub fn Work.new(size: Size) -> Work { Work { sheet: Sheet(size) } }
 
 // Does nothing unless closing these valves explains the note.
 pub fn Work.jot_down(edit self, puzzle: Puzzle, note: Int, valves: [Valve]) {
