@@ -22,7 +22,11 @@ pub helper game(level: Level, number: Int) {
   pub live sheet = @work.sheet
   pub var history = undo.History<Sheet>.new()
 
+  pub live is_solved = @puzzle.is_solved_by(@sheet)
+
+  // A solved sheet takes no more marks, so that a stray click can't spoil it.
   pub fn mark(cell: Cell, new_mark: Mark) {
+    if @is_solved { return }
     @history.change(edit @work.sheet, it => it.mark(cell, new_mark))
   }
 
