@@ -1,0 +1,72 @@
+// Puts a hint into words: first a nudge, and then the whole of it.
+import ./deduction { Clue }
+import ./hint { Hint }
+import ./puzzle { Puzzle }
+import ./sheet { Cell, Sheet }
+import ./wording { handle_name, listed, valve_name, way_text }
+
+pub data Advice { hint: Hint, nudge: Text, reason: Text }
+
+pub fn advise(hint: Hint, puzzle: Puzzle, sheet: Sheet) -> Advice {
+  (nudge, reason) = match hint {
+    :mistake(cell) => ("One of your marks is wrong.", mistake_text(cell, sheet))
+    :step(:last_valve(cell)) =>
+      ("One handle has only one valve left.", last_valve_text(cell, puzzle))
+    :step(:last_handle(cell)) => (
+      "One valve has only one handle left.",
+      "Every other handle is ruled out for valve {valve_name(cell.valve)}, so it's {handle_name(cell.handle)}'s.",
+    )
+    :step(:rule_out(at, cells)) => (
+      "Note {at + 1} rules out something that's still open in your grid.",
+      rule_out_text(at, puzzle.clues[at], cells, sheet),
+    )
+  }
+
+  Advice { hint, nudge, reason }
+}
+
+fn mistake_text(cell: Cell, sheet: Sheet) -> Text {
+  (handle, valve) = (handle_name(cell.handle), valve_name(cell.valve))
+  if sheet.mark_at(cell) == :tick { return "Handle {handle} doesn't work valve {valve}." }
+  "Nothing rules out valve {valve} for handle {handle}."
+}
+
+fn last_valve_text(cell: Cell, puzzle: Puzzle) -> Text {
+  (handle, valve) = (handle_name(cell.handle), valve_name(cell.valve))
+  if cell.handle == puzzle.untouched {
+    return "Nobody ever touched {handle}, but valve {valve} is the only one left for it."
+  }
+
+  "Every other valve is ruled out for {handle}, so it works valve {valve}."
+}
+
+fn rule_out_text(at: Int, clue: Clue, cells: [Cell], sheet: Sheet) -> Text {
+  choices = clue.open_choices(sheet)
+  ways = distinct(choices.map(choice => choice.sorted())).map(way => way_text(way))
+  opening = if choices.size < clue.choices.size { "With your grid as it is, only" } else { "Only" }
+
+  var conclusions = List<Text>()
+  for i, handle in clue.handles {
+    if not cells.any(cell => cell.handle == handle) { continue }
+    valves = distinct(choices.map(choice => choice[i])).map(valve_name)
+    conclusions.push("{handle_name(handle)} has to be {listed(valves, last_joint: "or")}.")
+  }
+
+  taken = distinct(cells.filter(cell => not clue.handles.has(cell.handle)).map(cell => cell.valve))
+  if not taken.is_empty() {
+    conclusions.push(
+      "No handle outside the note can be {listed(taken.map(valve_name), last_joint: "or")}."
+    )
+  }
+
+  "{opening} {listed(ways, last_joint: "or")} can explain note {at + 1}. {conclusions.join(" ")}"
+}
+
+fn distinct<T: Ordered + Equal + Copy>(items: [T]) -> List<T> {
+  var kept = List<T>()
+  for item in items.sorted() {
+    if not kept.has(item) { kept.push(item) }
+  }
+
+  kept
+}
