@@ -38,7 +38,7 @@ body {
   background: none;
 }
 .desk-notes { grid-area: notes; min-width: 0 }
-.desk-grid { grid-area: grid }
+.desk-grid { grid-area: grid; display: grid; gap: .75rem }
 .desk-map { grid-area: map; display: grid; gap: .75rem }
 .desk h2 { margin: 0 0 .5rem; color: var(--chalk); font: italic 1.1rem/1.5rem var(--font-heading) }
 

@@ -1,4 +1,5 @@
 import widgets/toasts
+import ./foreman { Foreman }
 import ./game { game }
 import ./grid { GridSheet }
 import ./map { MapSheet }
@@ -11,7 +12,7 @@ view Page() {
   <main class="light desk">
     <div class="desk-map"><Wall play={@play}/><MapSheet play={@play}/></div>
     <div class="desk-notes"><Notes play={@play}/></div>
-    <div class="desk-grid"><GridSheet play={@play}/></div>
+    <div class="desk-grid"><GridSheet play={@play}/><Foreman play={@play}/></div>
     <toasts.ToastList/>
   </main>
 }

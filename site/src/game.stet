@@ -1,5 +1,7 @@
 // The state of one puzzle while it's being played.
 import extra/undo
+import ./advice { Advice, advise }
+import ./hint { hint_for }
 import ./level { Level }
 import ./network { Valve }
 import ./sheet { Cell, Mark, Sheet }
@@ -24,18 +26,55 @@ pub helper game(level: Level, number: Int) {
 
   pub live is_solved = @puzzle.is_solved_by(@sheet)
 
+  // A hint begins as a nudge, and is only spelled out if the player asks again.
+  pub var advice: Advice? = none
+  pub var is_spelled_out = false
+  pub live hinted_cells = if @is_spelled_out { @advice?.hint.cells() else [] } else { [] }
+
   // A solved sheet takes no more marks, so that a stray click can't spoil it.
   pub fn mark(cell: Cell, new_mark: Mark) {
     if @is_solved { return }
     @history.change(edit @work.sheet, it => it.mark(cell, new_mark))
+
+    // A hint stays up while the player is making its marks by hand.
+    if @advice is some(advice) and (advice.hint.is_done(@sheet) or not @hinted_cells.has(cell)) {
+      dismiss_hint()
+    }
   }
 
-  pub fn undo_mark() { @history.undo(edit @work.sheet) }
+  pub fn undo_mark() {
+    @history.undo(edit @work.sheet)
+    dismiss_hint()
+  }
 
-  pub fn redo_mark() { @history.redo(edit @work.sheet) }
+  pub fn redo_mark() {
+    @history.redo(edit @work.sheet)
+    dismiss_hint()
+  }
 
   pub fn clear_sheet() {
     @history.change(edit @work.sheet, it => it = Sheet(level.valves))
+    dismiss_hint()
+  }
+
+  pub fn ask_for_hint() {
+    hint = hint_for(@puzzle, @sheet) else return
+    @advice = advise(hint, @puzzle, @sheet)
+    @work.hints_taken += 1
+    if hint is :step(:rule_out(at, _)) and @selected != at { toggle_note(at) }
+  }
+
+  pub fn spell_out_hint() { @is_spelled_out = true }
+
+  pub fn follow_hint() {
+    hint = @advice?.hint else return
+    @history.change(edit @work.sheet, it => hint.apply(edit it))
+    dismiss_hint()
+  }
+
+  pub fn dismiss_hint() {
+    @advice = none
+    @is_spelled_out = false
   }
 
   // A note starts with the valves closed that its handles are matched to so far.

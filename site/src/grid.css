@@ -42,6 +42,8 @@ tr.lit td.lit { background: #f5d777 }
 .crossed, .implied { background: #ddd5c4 }
 .matched { background: var(--deep-water); color: #fff; font-weight: 700 }
 
+.hinted { outline: 3px dashed var(--iron); outline-offset: -4px }
+
 @media (hover: hover) {
   .square:hover { box-shadow: inset 0 0 0 2px var(--faded-ink) }
 }

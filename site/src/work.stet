@@ -6,7 +6,7 @@ import ./sheet { Sheet }
 // The player found that closing these valves explains the note at this index.
 data Finding { note: Int, valves: List<Valve> }
 
-pub type Work { pub sheet: Sheet, findings: List<Finding> = [] }
+pub type Work { pub sheet: Sheet, pub hints_taken: Size = 0, findings: List<Finding> = [] }
 
 pub fn Work.new(size: Size) -> Work { Work { sheet: Sheet(size) } }
 

@@ -1,0 +1,3 @@
+.foreman { display: flex; flex-wrap: wrap; align-items: center; gap: .5rem; padding: .7rem .9rem }
+p { margin: 0; font: 1rem/1.35 var(--font-heading) }
+.buttons { display: flex; gap: .4rem; margin-left: auto }

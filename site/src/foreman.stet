@@ -1,0 +1,43 @@
+// The card under the grid, where the player asks for hints.
+import icons { Icon }
+import ./game { game }
+
+// One button takes a hint through all its stages, so the focus stays put.
+pub view Foreman(play: game) {
+  fn go_on() {
+    if play.advice is none {
+      play.ask_for_hint()
+    } else if play.is_spelled_out {
+      play.follow_hint()
+    } else {
+      play.spell_out_hint()
+    }
+  }
+
+  <section class="paper foreman" aria-label="Hints">
+    <p role="status">
+      if play.advice is some(advice) {
+        if play.is_spelled_out { {advice.reason} } else { {advice.nudge} }
+      } else if play.sheet.is_full() {
+        "Every handle is matched, but a note clashes with your grid."
+      } else {
+        <i>"Stuck? Ask the foreman."</i>
+      }
+    </p>
+    <div class="buttons">
+      if play.advice is not none {
+        <button class="small ghost" on.click={play.dismiss_hint()}>"Thanks"</button>
+      }
+      <button class="small primary" on.click={go_on()}>
+        <Icon name={icons.lightbulb}/>
+        if play.advice is none {
+          "Hint"
+        } else if play.is_spelled_out {
+          "Mark it for me"
+        } else {
+          "Tell me more"
+        }
+      </button>
+    </div>
+  </section>
+}

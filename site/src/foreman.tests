@@ -1,0 +1,59 @@
+import test_tabs { BrowserTab, css, open_tab }
+import ./grid { rows, square, tick }
+
+with test_tabs
+
+fn foreman(tab: BrowserTab) -> Text { tab.texts(css(".foreman p")).join("") }
+
+pub fn take_hint(tab: BrowserTab) {
+  for button in ["Hint", "Tell me more", "Mark it for me"] { tab.click(button) }
+}
+
+test "a hint nudges, then explains, and then makes its marks as one step" {
+  tab = open_tab("/")
+  tab.click("Note 2")
+  tab.click("Hint")
+  expect foreman(tab) == "Note 1 rules out something that's still open in your grid."
+  expect tab.texts(css(".slip.selected header button")) == ["Note 1"]
+    and tab.count(css(".hinted")) == 0
+
+  tab.click("Tell me more")
+  expect foreman(tab).starts_with("Only 1 + 4 can explain note 1.")
+    and tab.count(css(".hinted")) == 8
+
+  tab.click("Mark it for me")
+  expect rows(tab) == ["✕__✕", "_✕✕_", "✕__✕", "_✕✕_"] and tab.count(css(".hinted")) == 0
+  tab.click("Undo")
+  expect rows(tab) == ["____", "____", "____", "____"]
+}
+
+test "a hint stays while its marks are made by hand, and goes with the last" {
+  tab = open_tab("/")
+  tab.click("Hint")
+  tab.click("Tell me more")
+  for name in "A1 A4 B2 B3 C1 C4 D2".split(' ') { tab.click(square(name)) }
+  expect tab.is_visible("Mark it for me")
+  tab.click(square("D3"))
+  expect foreman(tab) == "Stuck? Ask the foreman."
+}
+
+test "a hint goes when the grid changes in any other way" {
+  tab = open_tab("/")
+  for name in ["A1", "A4"] { tab.click(square(name)) }
+  for change in ["Thanks", square("B1"), "Undo", "Redo", "Clear"] {
+    tab.click("Hint")
+    tab.click("Tell me more")
+    expect tab.count(css(".hinted")) > 0
+    tab.click(change)
+    expect foreman(tab) == "Stuck? Ask the foreman." and tab.count(css(".hinted")) == 0
+  }
+}
+
+test "a full grid that's wrong is called out, and a hint takes back a wrong match" {
+  tab = open_tab("/")
+  tick(tab, "A2 B1 C3 D4")
+  expect foreman(tab) == "Every handle is matched, but a note clashes with your grid."
+  expect tab.texts(css(".verdict")) == ["✓ fits grid", "✗ clashes with grid"]
+  take_hint(tab)
+  expect rows(tab) == ["·_··", "✓···", "··✓·", "···✓"]
+}
