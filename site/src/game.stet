@@ -1,4 +1,5 @@
 // The state of one puzzle while it's being played.
+import storage
 import extra/undo
 import ./advice { Advice, advise }
 import ./hint { hint_for }
@@ -6,7 +7,7 @@ import ./level { Level }
 import ./network { Valve }
 import ./sheet { Cell, Mark, Sheet }
 import ./town { Town }
-import ./work { Work }
+import ./work { Work, read_work }
 
 pub helper game(level: Level, number: Int) {
   pub live town = Town(level, number)
@@ -20,7 +21,18 @@ pub helper game(level: Level, number: Int) {
   pub var selected: Int? = 0
   pub live note = @selected.map(at => @puzzle.notes[at])
 
-  pub var work = Work(level.valves)
+  // If another tab changes the sheet, Undo mustn't take that back, and a hint may be out of date.
+  live saved = storage.slot(
+    "work/{level.name}/{number}",
+    Work(level.valves),
+    from_text: read_work(_, level.valves),
+    on.outside_change: {
+      @history.clear()
+      dismiss_hint()
+    },
+  )
+
+  pub live work = @saved.value
   pub live sheet = @work.sheet
   pub var history = undo.History<Sheet>.new()
 
@@ -34,7 +46,7 @@ pub helper game(level: Level, number: Int) {
   // A solved sheet takes no more marks, so that a stray click can't spoil it.
   pub fn mark(cell: Cell, new_mark: Mark) {
     if @is_solved { return }
-    @history.change(edit @work.sheet, it => it.mark(cell, new_mark))
+    change_sheet(it => it.mark(cell, new_mark))
 
     // A hint stays up while the player is making its marks by hand.
     if @advice is some(advice) and (advice.hint.is_done(@sheet) or not @hinted_cells.has(cell)) {
@@ -43,24 +55,34 @@ pub helper game(level: Level, number: Int) {
   }
 
   pub fn undo_mark() {
-    @history.undo(edit @work.sheet)
+    var changed = copy @sheet
+    if @history.undo(edit changed) { save_sheet(changed) }
     dismiss_hint()
   }
 
   pub fn redo_mark() {
-    @history.redo(edit @work.sheet)
+    var changed = copy @sheet
+    if @history.redo(edit changed) { save_sheet(changed) }
     dismiss_hint()
   }
 
   pub fn clear_sheet() {
-    @history.change(edit @work.sheet, it => it = Sheet(level.valves))
+    change_sheet(it => it = Sheet(level.valves))
     dismiss_hint()
   }
+
+  fn change_sheet(make_change: fn(edit Sheet)) {
+    var changed = copy @sheet
+    @history.change(edit changed, make_change)
+    save_sheet(changed)
+  }
+
+  fn save_sheet(changed: Sheet) { @saved.change(it => it.sheet = changed) }
 
   pub fn ask_for_hint() {
     hint = hint_for(@puzzle, @sheet) else return
     @advice = advise(hint, @puzzle, @sheet)
-    @work.hints_taken += 1
+    @saved.change(it => it.hints_taken += 1)
     if hint is :step(:rule_out(at, _)) and @selected != at { toggle_note(at) }
   }
 
@@ -68,7 +90,7 @@ pub helper game(level: Level, number: Int) {
 
   pub fn follow_hint() {
     hint = @advice?.hint else return
-    @history.change(edit @work.sheet, it => hint.apply(edit it))
+    change_sheet(it => hint.apply(edit it))
     dismiss_hint()
   }
 
@@ -95,7 +117,10 @@ pub helper game(level: Level, number: Int) {
   }
 
   pub fn try_closing(valves: [Valve]) {
-    @closed = valves.sorted()
-    if @selected is some(at) { @work.jot_down(@puzzle, at, @closed) }
+    way = valves.sorted()
+    @closed = way
+    if @selected is some(at) and @puzzle.ways(at).has(way) {
+      @saved.change(it => it.jot_down(at, way))
+    }
   }
 }

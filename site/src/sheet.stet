@@ -43,6 +43,12 @@ pub fn Sheet.new(size: Size) -> Sheet { Sheet { rows: List.filled(size, Row {}) 
 
 pub fn Sheet.size(self) -> Size { @rows.size }
 
+// Whether this could be the sheet of a puzzle that has `size` handles and valves.
+pub fn Sheet.fits(self, size: Size) -> Bool {
+  @size() == size
+    and @rows.all(row => row.ticked is none or row.ticked is some(valve) and 0 <= valve < size)
+}
+
 pub fn Sheet.valve_of(self, handle: Handle) -> Valve? { @rows[handle].ticked }
 
 pub fn Sheet.handle_of(self, valve: Valve) -> Handle? {

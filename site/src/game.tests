@@ -1,0 +1,51 @@
+import test_tabs { css, open_tab }
+import ./grid { rows, square, tick }
+import ./map { close_valves }
+import ./notes { ways }
+
+with test_tabs
+
+test "marks and the ways that were found outlast a reload" {
+  tab = open_tab("/")
+  close_valves(tab, [1, 4])
+  tick(tab, "A3")
+  tab.click(square("B2"))
+  tab.reload()
+  expect rows(tab) == ["··✓·", "_✕·_", "__·_", "__·_"] and ways(tab, 1) == ["1 + 4"]
+}
+
+test "two tabs share a sheet, and neither undoes the other's marks" {
+  first = open_tab("/")
+  second = open_tab("/")
+  first.click(square("A1"))
+  first.click("Hint")
+  second.click(square("A2"))
+  expect rows(first)[0] == "✕✕__" and rows(second)[0] == "✕✕__"
+  expect first.is_disabled("Undo") and first.is_visible("Hint")
+
+  second.click("Undo")
+  expect rows(first)[0] == "✕___"
+}
+
+test "saved work that doesn't fit the puzzle is set aside" {
+  tab = open_tab("/")
+  saved = each(
+    "nonsense",
+    `{"sheet":{"rows":[{"ticked":0}]}}`,
+    `{"sheet":{"rows":[{"ticked":4},{},{},{}]}}`,
+    `{"sheet":{"rows":[{},{},{},{}]},"findings":[{"note":0,"valves":[0,1]},{"note":9,"valves":[]}]}`,
+  )
+
+  tab.store(:local, "work/hamlet/1", saved)
+  tab.reload()
+  expect rows(tab) == ["____", "____", "____", "____"] and ways(tab, 1) == ["?"]
+  tick(tab, "A3")
+  expect rows(tab)[0] == "··✓·"
+}
+
+test "a puzzle can be played when nothing can be saved" {
+  tab = open_tab("/")
+  tab.set_storage_full(true)
+  tick(tab, "A3 B1 C2 D4")
+  expect tab.count(css(".wall.solved")) == 1
+}
