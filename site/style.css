@@ -25,7 +25,10 @@ body {
   min-height: 100dvh;
 }
 
+.room { background: none }
 .paper { background: var(--paper); color: var(--ink); border-radius: 4px; box-shadow: var(--pinned) }
+.paper button.small:not(.primary, .ghost) { background: #e4d6b2; color: var(--ink) }
+.paper button.small:not(.primary, :disabled):hover { background: #d8c89e }
 
 .desk {
   display: grid;
@@ -35,13 +38,17 @@ body {
   max-width: 100rem;
   margin: 0 auto;
   padding: 0 1.25rem 1.5rem;
-  background: none;
 }
 .desk-notes { grid-area: notes; min-width: 0 }
 .desk-grid { grid-area: grid; display: grid; gap: .75rem }
 .desk-map { grid-area: map; display: grid; gap: .75rem }
-.desk h2 { margin: 0 0 .5rem; color: var(--chalk); font: italic 1.1rem/1.5rem var(--font-heading) }
+:is(.desk-notes, .desk-grid) h2 { margin: 0 0 .5rem; color: var(--chalk); font: italic 1.1rem/1.5rem var(--font-heading) }
 
 @media (max-width: 1099px) {
   .desk { grid-template: "map" "notes" "grid" / minmax(0, 1fr); max-width: 48rem; padding-inline: .75rem }
+}
+
+/* A long column of notes scrolls past the map and the grid. */
+@media (min-width: 1100px) and (min-height: 640px) {
+  .desk-map, .desk-grid { position: sticky; top: .75rem }
 }

@@ -1,18 +1,66 @@
+// The page: it picks a puzzle by its address, and lays it out on the desk.
+import router
+import site
+import storage
 import widgets/toasts
+import ./ending { Ending }
 import ./foreman { Foreman }
 import ./game { game }
 import ./grid { GridSheet }
 import ./map { MapSheet }
+import ./masthead { Masthead }
 import ./notes { Notes }
+import ./progress { Progress, PuzzleId }
 import ./wall { Wall }
 
-view Page() {
-  live play = game(:hamlet, 1)
+const config = site.Config { base: "./" }
 
-  <main class="light desk">
-    <div class="desk-map"><Wall play={@play}/><MapSheet play={@play}/></div>
-    <div class="desk-notes"><Notes play={@play}/></div>
-    <div class="desk-grid"><GridSheet play={@play}/><Foreman play={@play}/></div>
+live progress = storage.slot("progress", Progress {})
+
+live addressed = PuzzleId.parse(router.query("size") else "", router.query("no") else "")
+live current = @addressed else @progress.value.last_opened
+
+// The address always names the puzzle, so that it can be sent to a friend.
+task keep_place {
+  restart on @addressed
+
+  id = @current
+  @progress.change(it => it.last_opened = id)
+  if @addressed is none { router.replace(id.address()) }
+}
+
+view Page() {
+  <div class="light room">
+    <Masthead id={@current} progress={@progress.value}/>
+    <Desk key="{@current.level.name} {@current.number}" id={@current}/>
     <toasts.ToastList/>
+  </div>
+}
+
+view Desk(id: PuzzleId) {
+  live play = game(id.level, id.number)
+
+  task record_win {
+    run while @play.is_solved
+
+    solved = id
+    @progress.change(it => it.record_solved(solved))
+  }
+
+  <title>"{id.level.title} No. {id.number} · The Unmarked Valves"</title>
+  <main class="desk">
+    <div class="desk-map">
+      <Wall play={@play}/>
+      <MapSheet play={@play}/>
+    </div>
+    <div class="desk-notes"><Notes play={@play}/></div>
+    <div class="desk-grid">
+      <GridSheet play={@play}/>
+      if @play.is_solved {
+        <Ending play={@play} next={@progress.value.first_unsolved(id)}/>
+      } else {
+        <Foreman play={@play}/>
+      }
+    </div>
   </main>
 }

@@ -38,6 +38,14 @@ pub helper game(level: Level, number: Int) {
 
   pub live is_solved = @puzzle.is_solved_by(@sheet)
 
+  // The water goes back on all over town, and the wall is free to play with.
+  task celebrate {
+    run while @is_solved
+
+    @selected = none
+    @closed = []
+  }
+
   // A hint begins as a nudge, and is only spelled out if the player asks again.
   pub var advice: Advice? = none
   pub var is_spelled_out = false

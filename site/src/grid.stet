@@ -13,7 +13,13 @@ pub view GridSheet(play: game) {
     </h2>
     <div class="paper pad">
       <Grid play={play}/>
-      <p class="key">"Click a square once to rule it out, and again to match it."</p>
+      <p class="key">
+        if play.is_solved {
+          "Clear the grid to play this one again."
+        } else {
+          "Click a square once to rule it out, and again to match it."
+        }
+      </p>
       <div class="tools">
         <button class="small" disabled={not play.history.can_undo()} on.click={play.undo_mark()}>
           <Icon name={icons.undo_2}/>"Undo"

@@ -1,4 +1,5 @@
 .map { display: block; width: 100%; user-select: none; -webkit-tap-highlight-color: transparent }
+section h2 { margin: 0; padding: .5rem 1rem 0; color: var(--faded-ink); font: 700 .8rem var(--font-heading); letter-spacing: .16em; text-align: center; text-transform: uppercase }
 text { text-anchor: middle; font-family: var(--font-heading) }
 path { stroke-linejoin: round; stroke-linecap: round }
 
@@ -69,10 +70,15 @@ path { stroke-linejoin: round; stroke-linecap: round }
   .valve:hover .reach { fill: #2b241c1c }
 }
 
+@media (min-width: 1100px) {
+  .map { max-height: max(22rem, 100dvh - 21.5rem) }
+}
+
 /* The map is drawn at half size on a phone, so what has to be read or tapped is drawn larger. */
 @media (max-width: 600px) {
   .valve { scale: 1.3 }
-  .house, .reservoir { scale: 1.22 }
+  .house { scale: 1.22 }
+  .reservoir { scale: 1.1 }
 }
 
 @media (prefers-reduced-motion: reduce) {

@@ -9,6 +9,7 @@ pub view MapSheet(play: game) {
   is_explained = play.note is some(note) and note.is_explained_by(play.puzzle.network, play.closed)
 
   <section class="paper" aria-label="Map">
+    <h2>"The mains of {play.town.name}"</h2>
     <TownMap play={play}/>
     <footer class="trial" class.explained={is_explained}>
       <p role="status">

@@ -7,7 +7,7 @@
   box-shadow: var(--pinned), inset 0 0 40px #0008;
   background:
     linear-gradient(#1c2022, #6b7478 35%, #1c2022) 0 49% / 100% 14px no-repeat,
-    url("/bricks.svg") #5a3a2e;
+    url(./bricks.svg) #5a3a2e;
 }
 
 .handle {

@@ -1,0 +1,85 @@
+import test_tabs { css, open_tab }
+import ./foreman { take_hint }
+import ./grid { rows, square, tick }
+import ./map { close_valves, closed_valves }
+
+with test_tabs
+
+test "solving a puzzle says so, is counted once, and leads to the next" {
+  tab = open_tab("/")
+  tick(tab, "A3 B1 C2 D4")
+  expect tab.has_text(
+    css(".ending"),
+    "Nobody ever touched C, but it has to work valve 2, so go on and give it a turn. You took no hints.",
+  )
+  tab.click("Undo")
+  expect tab.count(css(".ending")) == 0
+  tab.click("Redo")
+  expect tab.texts(css(".sizes small")) == ["1 solved", "6 valves", "8 valves", "10 valves"]
+  expect tab.is_visible("No. 1 ✓")
+
+  tab.click("Next puzzle")
+  expect tab.is_visible("No. 2") and tab.title() == "Hamlet No. 2 · The Unmarked Valves"
+}
+
+test "a win turns the water back on, and the untouched handle can be turned at last" {
+  tab = open_tab("/")
+  close_valves(tab, [2, 4])
+  tick(tab, "A3 B1 C2 D4")
+  expect closed_valves(tab).is_empty() and tab.count(css(".tag")) == 0
+  tab.click("Handle C, never touched")
+  expect closed_valves(tab) == ["2"] and tab.count(css(".cobweb")) == 0
+}
+
+test "the ending counts the hints that were taken" {
+  tab = open_tab("/")
+  take_hint(tab)
+  tab.click("Hint")
+  tick(tab, "A3 B1 C2 D4")
+  expect tab.has_text(css(".ending"), "You took 2 hints.")
+}
+
+test "another puzzle starts afresh, and Back finds the marks where they were" {
+  tab = open_tab("/")
+  tab.click(square("A1"))
+  close_valves(tab, [2])
+  tab.click("Hint")
+  tab.click(css(".sizes a:nth-child(2)"))
+  expect tab.address().ends_with("?size=village&no=1") and rows(tab) == List.filled(6, "______")
+  expect closed_valves(tab).is_empty() and tab.is_disabled("Undo") and tab.is_visible("Hint")
+
+  tab.back()
+  expect rows(tab)[0] == "✕___"
+}
+
+test "a size leads to its first unsolved puzzle" {
+  tab = open_tab("/")
+  tick(tab, "A3 B1 C2 D4")
+  tab.click(css(".sizes a:nth-child(2)"))
+  tab.click(css(".sizes a:nth-child(1)"))
+  expect tab.address().ends_with("?size=hamlet&no=2")
+  tab.click("Previous number")
+  expect tab.count(css(".ending")) == 1 and tab.count(css("a.arrow")) == 1
+}
+
+test "an address that names no puzzle opens the last one" {
+  tab = open_tab("/?size=village&no=7")
+  tab.visit(each("/", "/?size=castle&no=1", "/?size=town&no=0", "/?size=town&no=1000000", "/?no=x"))
+  expect tab.address().ends_with("?size=village&no=7") and tab.is_visible("No. 7")
+}
+
+test "two tabs can each have a puzzle of their own" {
+  first = open_tab("/")
+  second = open_tab("/?size=village&no=2")
+  tick(first, "A3 B1 C2 D4")
+  expect first.is_visible("No. 1 ✓") and second.is_visible("No. 2")
+  expect second.texts(css(".sizes small"))[0] == "1 solved" and rows(second)[0] == "______"
+}
+
+test "hints alone finish the largest puzzle" {
+  set_time_limit(2m)
+  tab = open_tab("/?size=city&no=1")
+  while tab.count(css(".foreman")) == 1 { take_hint(tab) }
+  expect tab.is_visible("10 of 10 matched") and tab.count(css(".verdict.clash")) == 0
+  expect tab.count(css(".verdict")) == tab.count(css(".slip"))
+}

@@ -1,0 +1,34 @@
+// Which puzzles a player has solved, and which one comes next.
+import json { Json }
+import ./level { Level }
+
+pub type Number = Int where 1 <= it <= 999_999
+
+pub data PuzzleId { level: Level = :hamlet, number: Number = 1 }
+pub PuzzleId is Json
+
+pub fn PuzzleId.parse(level: Str, number: Str) -> PuzzleId? {
+  PuzzleId { level: try Level.from_name(level), number: try Number.of(try number.to_int()) }
+}
+
+pub fn PuzzleId.address(self) -> Href { "?size={@level.name}&no={@number}" }
+
+pub fn PuzzleId.plus(self, steps: Int) -> PuzzleId? {
+  PuzzleId { ..self, number: try Number.of(@number + steps) }
+}
+
+pub data Progress { last_opened: PuzzleId = PuzzleId {}, solved: List<PuzzleId> = [] }
+pub Progress is Json
+
+pub fn Progress.record_solved(edit self, id: PuzzleId) {
+  if not @solved.has(id) { @solved.push(id) }
+}
+
+pub fn Progress.solved_count(self, level: Level) -> Size { @solved.count(id => id.level == level) }
+
+// The first puzzle from `start` on that hasn't been solved, or the last if they all have.
+pub fn Progress.first_unsolved(self, start: PuzzleId) -> PuzzleId {
+  var id = start
+  while @solved.has(id) and id.plus(1) is some(next) { id = next }
+  id
+}
