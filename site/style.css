@@ -37,7 +37,8 @@ body {
   gap: 1rem 1.25rem;
   max-width: 100rem;
   margin: 0 auto;
-  padding: 0 1.25rem 1.5rem;
+  padding: 0 1.25rem 1rem;
+  outline: none;
 }
 .desk-notes { grid-area: notes; min-width: 0 }
 .desk-grid { grid-area: grid; display: grid; gap: .75rem }

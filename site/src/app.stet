@@ -2,6 +2,7 @@
 import router
 import site
 import storage
+import widgets/shortcuts { Command }
 import widgets/toasts
 import ./ending { Ending }
 import ./foreman { Foreman }
@@ -37,8 +38,16 @@ view Page() {
   </div>
 }
 
+type Shortcut = undo | redo
+
+const commands = [
+  Command { id: Shortcut.undo, label: "Undo", keys: "mod+z" },
+  Command { id: Shortcut.redo, label: "Redo", keys: "mod+shift+z" },
+]
+
 view Desk(id: PuzzleId) {
   live play = game(id.level, id.number)
+  var listener = shortcuts.Listener()
 
   task record_win {
     run while @play.is_solved
@@ -48,7 +57,15 @@ view Desk(id: PuzzleId) {
   }
 
   <title>"{id.level.title} No. {id.number} · The Unmarked Valves"</title>
-  <main class="desk">
+  <main
+    class="desk"
+    tabindex="-1"
+    on.keydown={match @listener.press(event, commands) {
+      some(:undo) => @play.undo_mark()
+      some(:redo) => @play.redo_mark()
+      none => return
+    }}
+  >
     <div class="desk-map">
       <Wall play={@play}/>
       <MapSheet play={@play}/>

@@ -80,3 +80,12 @@ test "selecting a note closes the valves that its handles are matched to" {
   tab.click("Note 2")
   expect closed_valves(tab) == ["3"]
 }
+
+test "the keyboard undoes and redoes too" {
+  tab = open_tab("/")
+  tab.click(square("A1"))
+  tab.press("ctrl+z")
+  expect rows(tab)[0] == "____"
+  tab.press("ctrl+shift+z")
+  expect rows(tab)[0] == "✕___"
+}

@@ -28,8 +28,9 @@ a:focus-visible { outline: 2px solid var(--chalk) }
 
 @media (max-width: 600px) {
   .masthead { gap: .5rem; padding: .6rem .75rem }
+  hgroup { flex: 1 0 75% }
   h1 { font-size: 1.4rem }
-  hgroup p { font-size: .85rem }
+  hgroup p { font-size: .8rem }
   .sizes { flex: 1 }
   .sizes a { padding-inline: .3rem; font-size: .8rem }
   .arrow { width: 1.8rem }

@@ -1,5 +1,6 @@
 // The bar along the top, which leads to the other puzzles.
 import icons { Icon }
+import ./help { HelpButton }
 import ./level { Level }
 import ./progress { Progress, PuzzleId }
 
@@ -9,6 +10,7 @@ pub view Masthead(id: PuzzleId, progress: Progress) {
       <h1>"The Unmarked Valves"</h1>
       <p>"Which handle closes which valve? Only the old notes know."</p>
     </hgroup>
+    <HelpButton/>
     <nav class="sizes" aria-label="Size of puzzle">
       for level in Level.all {
         <SizeLink level={level} current={id} progress={progress}/>

@@ -21,6 +21,7 @@ header button::after { content: ""; position: absolute; inset: 0 }
 .date { white-space: nowrap; margin-left: auto; font: italic .85rem var(--font-heading) }
 
 p { margin: .15rem 0 .4rem; font: 1rem/1.35 var(--font-heading) }
+.guide { margin: .9rem .2rem 0; color: #b9c9c0; font-size: .92rem; font-style: italic }
 .letter {
   display: inline-block;
   width: 1.3rem;

@@ -8,6 +8,10 @@ pub view Notes(play: game) {
     <ol>
       for at in 0..play.puzzle.notes.size { <Slip play={play} at={at}/> }
     </ol>
+    <p class="guide">
+      "Pick a note, and close valves on the map until it comes true. Each question mark is a way "
+      "that's still to be found."
+    </p>
   </section>
 }
 

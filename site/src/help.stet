@@ -1,0 +1,52 @@
+// How to play.
+import icons { Icon }
+import widgets/dialog
+import widgets/shortcuts { KeyCaps }
+
+pub view HelpButton() {
+  var is_open = false
+
+  <button class="plain opener" aria-label="How to play" on.click={@is_open = true}>
+    <Icon name={icons.circle_question_mark}/>
+    <span class="wide-only">"How to play"</span>
+  </button>
+  if @is_open {
+    <dialog.Dialog class="help" aria-labelledby="help-title" on.close={@is_open = false}>
+      <Instructions/>
+      <button class="primary" on.click={@is_open = false}>"To the pump house"</button>
+    </dialog.Dialog>
+  }
+}
+
+view Instructions() {
+  <h2 id="help-title" tabindex="-1" autofocus>"How to play"</h2>
+  <p>
+    "Each lettered handle closes one numbered valve, and nobody remembers which. A house has water "
+    "as long as some open route joins it to the reservoir, however far round it goes."
+  </p>
+  <ol>
+    <li>
+      <b>"Pick a note. "</b>
+      "It names every handle that was closed that day, but it may leave out some houses."
+    </li>
+    <li>
+      <b>"Try it on the map. "</b>
+      "Close as many valves as it has handles. Each way that explains it is jotted on the note, "
+      "in place of a question mark. Only one of them really happened."
+    </li>
+    <li>
+      <b>"Fill in the grid. "</b>
+      "If A and B closed either 1 + 3 or 1 + 4, then neither is 2, and no other handle is 1."
+    </li>
+    <li>
+      <b>"Finish with the cobweb. "</b>
+      "That handle is in no note, so it works the valve that's left over."
+    </li>
+  </ol>
+  <p>"Every puzzle has one answer, and you never have to guess."</p>
+  <p class="keys">
+    "In the grid, a right click matches a square at once. The arrow keys move, "
+    <KeyCaps keys="x"/>" rules out, "<KeyCaps keys="m"/>" matches, "
+    <KeyCaps keys="backspace"/>" rubs out and "<KeyCaps keys="mod+z"/>" undoes."
+  </p>
+}

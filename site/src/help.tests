@@ -1,0 +1,9 @@
+import test_tabs { open_tab, role }
+
+test "the instructions open, and close by their button or by Escape" with test_tabs {
+  tab = open_tab("/")
+  tab.click("How to play")
+  expect tab.has_text(role(:dialog), "Each lettered handle closes one numbered valve")
+  if each(true, false) { tab.click("To the pump house") } else { tab.press("escape") }
+  expect tab.count(role(:dialog)) == 0
+}
