@@ -32,7 +32,7 @@ fn is_in_a_note(handle: Handle, notes: [Note]) -> Bool {
   notes.any(note => note.handles.has(handle))
 }
 
-pub fn clue_from(note: Note, network: Network) -> Clue {
+fn clue_from(note: Note, network: Network) -> Clue {
   claim every wiring: [Valve] {
     if is_wiring(wiring, network.valve_count)
         and are_distinct(note.handles, network.valve_count)

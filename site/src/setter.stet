@@ -4,10 +4,10 @@ import ./deduction { Clue, deduce }
 import ./layout { lay_network }
 import ./level { Level, note_style }
 import ./network { Network, Valve }
-import ./note { Note }
-import ./puzzle { Puzzle, clue_from }
+import ./note { Note, arrangements }
+import ./puzzle { Puzzle }
 import ./sheet { Handle, Sheet }
-import ./survey { Closure, count_ways, has_twin_valves, survey }
+import ./survey { Closure, has_twin_valves, survey, ways_to_explain }
 
 // A network that this many drafts of notes don't settle is given up.
 const most_drafts = 300
@@ -56,10 +56,11 @@ fn Plan.write_notes(self, edit rng: Rng) -> List<Entry>? {
   var entries = List<Entry>(), sheet = Sheet(@level.valves)
   for _ in 0..most_drafts {
     note = @draft_note(try rng.choice(events), edit rng)
-    if not style.fewest_ways <= count_ways(note, @closures) <= style.most_ways { continue }
+    ways = ways_to_explain(note, @closures)
+    if not style.fewest_ways <= ways.size <= style.most_ways { continue }
     if entries.any(entry => entry.note.handles == note.handles) { continue }
 
-    entries.push(Entry { note, clue: clue_from(note, @network) })
+    entries.push(Entry { note, clue: quick_clue(note, ways) })
     before = copy sheet
     deduce(entries.map(entry => entry.clue), edit sheet)
     if sheet.is_full() { return entries }
@@ -67,6 +68,13 @@ fn Plan.write_notes(self, edit rng: Rng) -> List<Entry>? {
   }
 
   none
+}
+
+// Puts each way in every order. That spares running the water again for a note that may be dropped.
+fn quick_clue(note: Note, ways: [List<Valve>]) -> Clue {
+  orders = arrangements(note.handles.size, note.handles.size)
+  choices = ways.flat_map(way => orders.map(order => order.map(at => way[at])))
+  Clue { handles: note.handles, choices }
 }
 
 // Somebody lost their water, and the untouched handle had no part in it.

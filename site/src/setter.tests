@@ -43,7 +43,7 @@ test "trying every wiring finds just one answer" {
   expect count_answers(puzzle, puzzle.wiring) == 1
 }
 
-test "every number has a puzzle, whose notes suit its level" {
+test "a puzzle's notes suit its level" {
   set_time_limit(2m)
   level = each(Level.hamlet, Level.village, Level.town, Level.city)
   puzzle = set_puzzle(level, each(1..=25))
@@ -51,9 +51,22 @@ test "every number has a puzzle, whose notes suit its level" {
   closures = survey(puzzle.network, style.most_handles)
   expect puzzle.size() == level.valves and not has_twin_valves(puzzle.network, closures)
 
-  for note in puzzle.notes {
+  for at, note in puzzle.notes {
+    expect puzzle.ways(at) == ways_to_explain(note, closures)
     expect note.handles.size <= style.most_handles and not note.dry.is_empty()
-    expect style.fewest_ways <= count_ways(note, closures) <= style.most_ways
+    expect style.fewest_ways <= puzzle.ways(at).size <= style.most_ways
     expect (note.dry + note.wet).all(house => puzzle.network.houses.has(house))
   }
+}
+
+// A link or a saved sheet holds only a level and a number. If this fails, they've changed meaning.
+test "a number still gives the puzzle that it always did" {
+  expect set_puzzle(:hamlet, 1).wiring == [2, 0, 1, 3]
+  expect set_puzzle(:village, 9).wiring == [2, 3, 1, 5, 4, 0]
+  expect set_puzzle(:town, 9).wiring == [6, 0, 7, 1, 3, 2, 5, 4]
+
+  city = set_puzzle(:city, 9)
+  expect city.wiring == [7, 8, 1, 9, 5, 4, 0, 3, 2, 6]
+  expect city.notes.map(note => note.handles)
+    == [[6, 7], [4, 8], [0, 1, 6], [4, 5, 6], [2, 4, 5], [1, 7, 9]]
 }

@@ -18,8 +18,14 @@ pub fn survey(network: Network, most: Size) -> List<Closure> {
   closures
 }
 
-pub fn count_ways(note: Note, closures: [Closure]) -> Size {
-  closures.count(it => it.valves.size == note.handles.size and note.agrees_with(it.flow))
+pub fn ways_to_explain(note: Note, closures: [Closure]) -> List<List<Valve>> {
+  closures.filter_map(closure => {
+    if closure.valves.size != note.handles.size or not note.agrees_with(closure.flow) {
+      return none
+    }
+
+    closure.valves
+  })
 }
 
 // Two valves are twins if no house could ever tell which of them had been closed, as when they're

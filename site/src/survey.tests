@@ -1,9 +1,9 @@
 import ./network { ring }
 
-test "a note's ways are counted as sets of valves" {
+test "a note's ways are sets of valves" {
   closures = survey(ring(), 3)
   expect closures.size == 4 + 6 + 4
-  expect count_ways(Note { handles: [0, 1], dry: [4], wet: [1] }, closures) == 2
+  expect ways_to_explain(Note { handles: [0, 1], dry: [4], wet: [1] }, closures) == [[1, 2], [1, 3]]
 }
 
 test "two valves with no house between them are twins" {
