@@ -82,6 +82,14 @@ pub fn Puzzle.ways(self, note: Int) -> List<List<Valve>> {
 // Whether the sheet's ticks make this note true. It's none until all of the note's handles have
 // one.
 pub fn Puzzle.bears_out(self, note: Note, sheet: Sheet) -> Bool? {
+  claim every wiring: [Valve] {
+    if every handle in note.handles {
+      0 <= handle < wiring.size and sheet.valve_of(handle) == wiring[handle]
+    } {
+      result == note.is_true(@network, wiring)
+    }
+  }
+
   closed = sheet.valves_of(note.handles)
   if closed.size < note.handles.size { return none }
   note.is_explained_by(@network, closed)
