@@ -32,7 +32,7 @@ body {
 
 .desk {
   display: grid;
-  grid-template: "notes map grid" / minmax(15rem, 19rem) minmax(0, 1fr) minmax(18rem, 22rem);
+  grid-template: "notes map grid" / minmax(15rem, 1fr) minmax(0, 2.25fr) minmax(18rem, 1.15fr);
   align-items: start;
   gap: 1rem 1.25rem;
   max-width: 100rem;
@@ -42,11 +42,15 @@ body {
 }
 .desk-notes { grid-area: notes; min-width: 0 }
 .desk-grid { grid-area: grid; display: grid; gap: .75rem }
-.desk-map { grid-area: map; display: grid; gap: .75rem }
+.desk-map { grid-area: map; container-type: inline-size; display: grid; gap: .75rem }
 :is(.desk-notes, .desk-grid) h2 { margin: 0 0 .5rem; color: var(--chalk); font: italic 1.1rem/1.5rem var(--font-heading) }
 
 @media (max-width: 1099px) {
   .desk { grid-template: "map" "notes" "grid" / minmax(0, 1fr); max-width: 48rem; padding-inline: .75rem }
+}
+
+@media (min-width: 800px) and (max-width: 1099px) {
+  .desk { grid-template: "map grid" "notes notes" / minmax(0, 1fr) 18rem; max-width: none }
 }
 
 /* A long column of notes scrolls past the map and the grid. */

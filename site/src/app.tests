@@ -83,3 +83,21 @@ test "hints alone finish the largest puzzle" {
   expect tab.is_visible("10 of 10 matched") and tab.count(css(".verdict.clash")) == 0
   expect tab.count(css(".verdict")) == tab.count(css(".slip"))
 }
+
+test "the largest puzzle fits a phone, a tablet and a laptop, and can be played there" {
+  set_time_limit(2m)
+  tab = open_tab("/?size=city&no=2")
+  for width in [360, 820, 1100, 1440] {
+    tab.resize(width, 800)
+    expect not tab.overflows_horizontally(css("html"))
+    expect tab.bounding_box(square("J10")).width >= 22.0
+      and tab.bounding_box("Valve 10").width >= 32.0
+    expect not tab.bounding_box(css(".map")).overlaps(tab.bounding_box(css("table")))
+  }
+}
+
+test "no run of clicks and keys breaks the page" {
+  set_time_limit(2m)
+  tab = open_tab(each("/", "/?size=village&no=3"))
+  tab.run_random_steps(80)
+}

@@ -1,4 +1,4 @@
-.map { display: block; width: 100%; user-select: none; -webkit-tap-highlight-color: transparent }
+.map { display: block; width: 100%; overflow: visible; user-select: none; -webkit-tap-highlight-color: transparent }
 section h2 { margin: 0; padding: .5rem 1rem 0; color: var(--faded-ink); font: 700 .8rem var(--font-heading); letter-spacing: .16em; text-align: center; text-transform: uppercase }
 text { text-anchor: middle; font-family: var(--font-heading) }
 path { stroke-linejoin: round; stroke-linecap: round }
@@ -74,8 +74,9 @@ path { stroke-linejoin: round; stroke-linecap: round }
   .map { max-height: max(22rem, 100dvh - 21.5rem) }
 }
 
-/* The map is drawn at half size on a phone, so what has to be read or tapped is drawn larger. */
-@media (max-width: 600px) {
+/* On a small map, what has to be read or tapped is drawn larger. */
+@container (max-width: 520px) {
+  .map { margin-top: .6rem }
   .valve { scale: 1.3 }
   .house { scale: 1.22 }
   .reservoir { scale: 1.1 }

@@ -1,5 +1,8 @@
 import test_tabs { BrowserTab, css, open_tab, role }
 
+import ./setter { reaches_reservoir }
+import ./town { Town }
+
 with test_tabs
 
 // The page tests mostly play Hamlet No. 1, whose handles A, B, C and D work valves 3, 1, 2 and 4.
@@ -54,4 +57,38 @@ test "a valve can be worked from the keyboard" {
   tab.press_in("Valve 1", "enter")
   tab.press_in("Valve 4", "space")
   expect closed_valves(tab) == ["1", "4"]
+}
+
+test "in a city, the houses that are drawn dry are those with no route to the reservoir" {
+  set_time_limit(2m)
+  town = Town(:city, 2)
+  network = town.puzzle.network
+  tab = open_tab("/?size=city&no=2")
+
+  var closed = List<Int>()
+  for valve in [9, 3, 2, 0, 3, 5, 1, 7, 2, 4, 6, 9, 4, 8] {
+    close_valves(tab, [valve + 1])
+    if closed.find(valve) is some(at) { closed.remove(at) } else { closed.push(valve) }
+    dry = network.houses.filter(house => not reaches_reservoir(network, closed, house))
+    expect dry_houses(tab) == dry.map(house => town.building_at(house).title())
+  }
+}
+
+fn middle_of(tab: BrowserTab, target: Str) -> (F64, F64) {
+  box = tab.bounding_box(target)
+  (box.x + box.width / 2.0, box.y + box.height / 2.0)
+}
+
+test "each valve is drawn on the pipe that it closes" {
+  tab = open_tab("/")
+  (lake_x, lake_y) = middle_of(tab, css(".lake"))
+  (brewery_x, _) = middle_of(tab, css(".brewery .plate"))
+  (chapel_x, chapel_y) = middle_of(tab, css(".chapel .plate"))
+  [one, two, three, four] =
+    [1, 2, 3, 4].map(valve => middle_of(tab, "Valve {valve}")) else panic("four valves")
+
+  expect brewery_x < one.0 < chapel_x and (one.1 - chapel_y).abs() < 20.0
+  expect chapel_y < two.1 < lake_y and (two.0 - lake_x).abs() < 20.0
+  expect chapel_y < three.1 < lake_y and (three.0 - chapel_x).abs() < 20.0
+  expect lake_x < four.0 < brewery_x and (four.1 - lake_y).abs() < 20.0
 }

@@ -3,7 +3,7 @@ ol { display: grid; gap: .65rem; margin: 0; padding: 0; list-style: none }
 .slip {
   position: relative;
   margin: 0;
-  padding: .5rem .8rem .6rem;
+  padding: .5rem .7rem .6rem;
   background: #e6dabb;
   rotate: -.5deg;
   transition: background .2s, translate .2s, rotate .2s;
@@ -12,7 +12,7 @@ ol { display: grid; gap: .65rem; margin: 0; padding: 0; list-style: none }
 .slip:hover { background: var(--paper) }
 .slip.selected { background: #fffaf0; rotate: 0deg; outline: 3px solid var(--brass) }
 
-header { display: flex; align-items: baseline; gap: .5rem; font-size: .75rem; color: var(--faded-ink) }
+header { display: flex; flex-wrap: wrap; align-items: baseline; gap: 0 .5rem; font-size: .75rem; color: var(--faded-ink) }
 header button { font-weight: 700; letter-spacing: .08em; text-transform: uppercase; cursor: pointer }
 /* The whole slip is the button's target. */
 header button::after { content: ""; position: absolute; inset: 0 }

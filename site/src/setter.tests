@@ -1,7 +1,7 @@
 import ./network { Junction }
 
 // A slow model of the water, which shares no code with `Network.flow`. It walks out from the house.
-fn reaches_reservoir(network: Network, closed: [Valve], house: Junction) -> Bool {
+pub fn reaches_reservoir(network: Network, closed: [Valve], house: Junction) -> Bool {
   var seen = Set.of([house]), frontier: List<Junction> = [house]
   while frontier.pop() is some(here) {
     for pipe in network.pipes {

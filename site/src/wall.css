@@ -1,4 +1,4 @@
-/* The main that the handles stand on is the second background, and the bricks are the third. */
+/* The first background is the pipe that the handles are mounted on. */
 .wall {
   display: flex;
   justify-content: space-evenly;
