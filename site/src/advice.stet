@@ -1,9 +1,10 @@
 // Puts a hint into words: first a nudge, and then the whole of it.
 import ./deduction { Clue }
 import ./hint { Hint }
+import ./network { Valve }
 import ./puzzle { Puzzle }
-import ./sheet { Cell, Sheet }
-import ./wording { handle_name, listed, valve_name, way_text }
+import ./sheet { Cell, Handle, Sheet }
+import ./wording { handle_name, handles_text, listed, valve_name, way_text }
 
 pub data Advice { hint: Hint, nudge: Text, reason: Text }
 
@@ -45,22 +46,25 @@ fn rule_out_text(at: Int, clue: Clue, cells: [Cell], sheet: Sheet) -> Text {
   ways = distinct(choices.map(choice => choice.sorted())).map(way => way_text(way))
   opening = if choices.size < clue.choices.size { "With your grid as it is, only" } else { "Only" }
 
-  var conclusions = List<Text>()
+  // Handles that are left with the same valves share a sentence.
+  var handles_by_valves = Map<List<Valve>, List<Handle>>()
   for i, handle in clue.handles {
     if not cells.any(cell => cell.handle == handle) { continue }
-    valves = distinct(choices.map(choice => choice[i])).map(valve_name)
-    conclusions.push("{handle_name(handle)} has to be {listed(valves, last_joint: "or")}.")
+    handles_by_valves.get_or_insert(distinct(choices.map(choice => choice[i])), []).push(handle)
   }
 
+  var conclusions = handles_by_valves.map(
+    (valves, handles) => "{handles_text(handles)} can only be {any_of(valves)}."
+  )
   taken = distinct(cells.filter(cell => not clue.handles.has(cell.handle)).map(cell => cell.valve))
   if not taken.is_empty() {
-    conclusions.push(
-      "No handle outside the note can be {listed(taken.map(valve_name), last_joint: "or")}."
-    )
+    conclusions.push("No handle outside the note can be {any_of(taken)}.")
   }
 
   "{opening} {listed(ways, last_joint: "or")} can explain note {at + 1}. {conclusions.join(" ")}"
 }
+
+fn any_of(valves: [Valve]) -> Text { listed(valves.map(valve_name), last_joint: "or") }
 
 fn distinct<T: Ordered + Equal + Copy>(items: [T]) -> List<T> {
   var kept = List<T>()

@@ -16,8 +16,8 @@ fn reasons(take sheet: Sheet) -> List<Text> {
 // A and B closed valves 2 and 3, and B and C closed 1 and 3.
 test "the hints tell the whole story of a puzzle" {
   expect reasons(Sheet(4)) == [
-    "Only 2 + 3 can explain note 1. A has to be 2 or 3. B has to be 2 or 3. No handle outside the note can be 2 or 3.",
-    "With your grid as it is, only 1 + 3 can explain note 2. B has to be 3. C has to be 1. No handle outside the note can be 1 or 3.",
+    "Only 2 + 3 can explain note 1. A and B can only be 2 or 3. No handle outside the note can be 2 or 3.",
+    "With your grid as it is, only 1 + 3 can explain note 2. B can only be 3. C can only be 1. No handle outside the note can be 1 or 3.",
     "Every other valve is ruled out for A, so it works valve 2.",
     "Every other valve is ruled out for B, so it works valve 3.",
     "Every other valve is ruled out for C, so it works valve 1.",

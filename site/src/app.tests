@@ -90,7 +90,7 @@ test "the largest puzzle fits a phone, a tablet and a laptop, and can be played 
   for width in [360, 820, 1100, 1440] {
     tab.resize(width, 800)
     expect not tab.overflows_horizontally(css("html"))
-    expect tab.bounding_box(square("J10")).width >= 22.0
+    expect tab.bounding_box(square("K10")).width >= 22.0
       and tab.bounding_box("Valve 10").width >= 32.0
     expect not tab.bounding_box(css(".map")).overlaps(tab.bounding_box(css("table")))
   }

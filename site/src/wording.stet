@@ -6,7 +6,10 @@ import ./town { Town }
 
 pub fn valve_name(valve: Valve) -> Text { "{valve + 1}" }
 
-pub fn handle_name(handle: Handle) -> Text { "{Char(u8(65 + handle))}" }
+// There's no I, which would be taken for a 1 or for a word.
+const handle_letters = "ABCDEFGHJK"
+
+pub fn handle_name(handle: Handle) -> Text { handle_letters[handle..handle + 1] }
 
 // Gives "a", "a and b" or "a, b and c".
 pub fn listed(items: [Text], last_joint: Str = "and") -> Text {
