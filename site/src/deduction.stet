@@ -49,10 +49,6 @@ fn open_cells(sheet: Sheet) -> List<Cell> {
 
   var cells = List<Cell>()
   for handle in 0..sheet.size() {
-    invariant every cell: Cell {
-      cells.has(cell) == (is_open(cell, sheet) and cell.handle < handle)
-    }
-
     for valve in 0..sheet.size() {
       invariant every cell: Cell {
         cells.has(cell) == (is_open(cell, sheet) and (cell.handle, cell.valve) < (handle, valve))

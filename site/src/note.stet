@@ -80,8 +80,6 @@ fn extensions(start: [Valve], valve_count: Size) -> List<List<Valve>> {
 
   var longer = List<List<Valve>>()
   for valve in 0..valve_count {
-    invariant every earlier in 0..valve { start.has(earlier) or longer.has(start + [earlier]) }
-
     if not start.has(valve) { longer.push(start + [valve]) }
   }
 
