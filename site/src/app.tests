@@ -52,6 +52,15 @@ test "another puzzle starts afresh, and Back finds the marks where they were" {
   expect rows(tab)[0] == "✕___"
 }
 
+test "the next puzzle skips those that are solved" {
+  tab = open_tab("/?size=hamlet&no=2")
+  while tab.count(css(".foreman")) == 1 { take_hint(tab) }
+  tab.click("Previous number")
+  tick(tab, "A3 B1 C2 D4")
+  tab.click("Next puzzle")
+  expect tab.is_visible("No. 3") and tab.is_visible("2 solved")
+}
+
 test "a size leads to its first unsolved puzzle" {
   tab = open_tab("/")
   tick(tab, "A3 B1 C2 D4")

@@ -14,6 +14,21 @@ test "marks and the ways that were found outlast a reload" {
   expect rows(tab) == ["··✓·", "_✕·_", "__·_", "__·_"] and ways(tab, 1) == ["1 + 4"]
 }
 
+test "each puzzle has a sheet of its own" {
+  tab = open_tab("/")
+  tab.click(square("A1"))
+  tab.click("Next number")
+  expect rows(tab)[0] == "____"
+}
+
+test "finding a way again saves nothing more" {
+  tab = open_tab("/")
+  close_valves(tab, [1, 4])
+  saved = tab.stored(:local, "work/hamlet/1")
+  close_valves(tab, [4, 4])
+  expect saved is not none and tab.stored(:local, "work/hamlet/1") == saved
+}
+
 test "two tabs share a sheet, and neither undoes the other's marks" {
   first = open_tab("/")
   second = open_tab("/")

@@ -92,3 +92,12 @@ test "each valve is drawn on the pipe that it closes" {
   expect chapel_y < three.1 < lake_y and (three.0 - chapel_x).abs() < 20.0
   expect lake_x < four.0 < brewery_x and (four.1 - lake_y).abs() < 20.0
 }
+
+test "the dry half of a closed pipe is on the far side of its valve" {
+  tab = open_tab("/")
+  close_valves(tab, [3, 4])
+  (valve_x, _) = middle_of(tab, "Valve 4")
+  halves = tab.bounding_boxes(css(".bore.dry"))
+  expect halves.size == 4 and halves.all(half => half.x + half.width / 2.0 > valve_x)
+  expect tab.count(css(".garden.dry")) == 1 and tab.count(css(".joint.dry")) == 1
+}

@@ -17,6 +17,13 @@ test "the notes say which handles were closed, and what happened" {
   ]
 }
 
+test "a note can have three handles, or no house that kept its water" {
+  notes = open_tab("/?size=city&no=2").texts(css(".slip p"))
+  expect notes[1] == "Closed D and J for the inspector. Brewery and Chapel went dry."
+  expect notes[4]
+    == "Closed C, E and H to stop the knocking. Manor went dry. Forge and Dairy still had water."
+}
+
 test "the selected note's houses are tagged, and a tag is ticked while the map agrees" {
   tab = open_tab("/")
   expect tab.texts(css(".bakery .tag")) == ["wet ✓"] and tab.texts(css(".chapel .tag")) == ["dry ✗"]
