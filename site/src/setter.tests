@@ -1,3 +1,5 @@
+import codec
+import sha256 { sha256 }
 import ./network { Junction }
 
 // A slow model of the water, which shares no code with `Network.flow`. It walks out from the house.
@@ -59,14 +61,86 @@ test "a puzzle's notes suit its level" {
   }
 }
 
+// All that a puzzle is, in a form that doesn't change when its types do.
+pub fn written_out(puzzle: Puzzle) -> Text {
+  network = puzzle.network
+  pipes = network.pipes.sorted_by(pipe => (pipe.from, pipe.to)).map(pipe => {
+    "{pipe.from}-{pipe.to}" + if pipe.valve is some(valve) { "v{valve}" } else { "" }
+  })
+
+  var lines: List<Text> = [
+    "reservoir {network.reservoir}, houses {spaced(network.houses)}",
+    "pipes {pipes.join(" ")}",
+    "wiring {spaced(puzzle.wiring)}, untouched {puzzle.untouched}",
+  ]
+
+  for note in puzzle.notes {
+    lines.push("closed {spaced(note.handles)}, dry {spaced(note.dry)}, wet {spaced(note.wet)}")
+  }
+
+  lines.join("\n")
+}
+
+fn spaced(numbers: [Int]) -> Text {
+  if numbers.is_empty() { "none" } else { numbers.map(number => "{number}").join(" ") }
+}
+
 // A link or a saved sheet holds only a level and a number. If this fails, they've changed meaning.
 test "a number still gives the puzzle that it always did" {
-  expect set_puzzle(:hamlet, 1).wiring == [2, 0, 1, 3]
-  expect set_puzzle(:village, 9).wiring == [2, 3, 1, 5, 4, 0]
-  expect set_puzzle(:town, 9).wiring == [6, 0, 7, 1, 3, 2, 5, 4]
+  expect written_out(set_puzzle(:hamlet, 1)) == """
+    reservoir 6, houses 0 1 5 7
+    pipes 0-3 1-2 2-5 3-4 3-6v1 4-5v0 5-8v2 6-7v3 7-8
+    wiring 2 0 1 3, untouched 2
+    closed 1 3, dry 5 7, wet 0
+    closed 0 1, dry 5, wet 0
+    """
 
-  city = set_puzzle(:city, 9)
-  expect city.wiring == [7, 8, 1, 9, 5, 4, 0, 3, 2, 6]
-  expect city.notes.map(note => note.handles)
-    == [[6, 7], [4, 8], [0, 1, 6], [4, 5, 6], [2, 4, 5], [1, 7, 9]]
+  expect written_out(set_puzzle(:village, 9)) == """
+    reservoir 4, houses 0 1 6 7 9 11
+    pipes 0-4v0 1-2 1-5v1 2-3 3-7v2 4-8v3 5-9 6-7 6-10 7-11v4 8-9 9-10v5
+    wiring 2 3 1 5 4 0, untouched 5
+    closed 1, dry 11, wet 0
+    closed 0 3, dry 7 11, wet 1
+    closed 0 2, dry 1, wet 6
+    closed 2 4, dry 11, wet 0 7
+    """
+
+  expect written_out(set_puzzle(:town, 9)) == """
+    reservoir 0, houses 1 2 3 4 8 10 11
+    pipes 0-1v0 0-4v2 1-2v1 1-5v3 2-3 2-6v4 4-5v5 4-8v6 5-9 6-7 6-10v7 7-11 9-10
+    wiring 6 0 7 1 3 2 5 4, untouched 0
+    closed 1 5, dry 3 10, wet none
+    closed 2 7, dry 11, wet 1 8
+    closed 3 7, dry 2 3, wet 4
+    closed 2 4 6, dry 10, wet 2 11
+    closed 4 5 7, dry 8 11, wet 2
+    """
+
+  expect written_out(set_puzzle(:city, 9)) == """
+    reservoir 0, houses 1 2 4 6 9 10 12 13 14
+    pipes 0-1v0 0-5v3 1-2v1 2-3v2 2-7v4 3-4 3-8v5 4-9 5-10 6-7v6 6-11v7 7-12 8-13 10-11 11-12v8 12-13v9 13-14
+    wiring 7 8 1 9 5 4 0 3 2 6, untouched 3
+    closed 6 7, dry 12 14, wet none
+    closed 4 8, dry 4 9, wet 2 10
+    closed 0 1 6, dry 1 12, wet 10
+    closed 4 5 6, dry 1 2, wet 14
+    closed 2 4 5, dry 2 4, wet 14
+    closed 1 7 9, dry 6 10, wet 9
+    """
+}
+
+// A change to the setter may alter only a rare puzzle. To see which, compare `written_out` before
+// and after it. Don't just write the new digest here, since that breaks people's links.
+test "so do the first 200 numbers, and 100 more that are spread up to the last" {
+  set_time_limit(3m)
+  (level, digest) = each(
+    (Level.hamlet, "c0d708a970c52e99"),
+    (Level.village, "bb13c79272f96e39"),
+    (Level.town, "54a0588065be2ab2"),
+    (Level.city, "b280b692f77a195a"),
+  )
+
+  numbers = List.filled_by(200, i => i + 1) + List.filled_by(100, i => 999_999 - 9973 * i)
+  puzzles = numbers.map(number => written_out(set_puzzle(level, number)))
+  expect codec.hex(sha256(puzzles.join("\n\n")))[..16] == digest
 }
