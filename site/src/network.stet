@@ -140,3 +140,11 @@ proof fn water_follows(network: Network, closed: [Valve], flow: Flow, route: [Ju
     water_follows(network, closed, flow, route[..route.size - 1])
   }
 }
+
+// The order in which valves are closed makes no difference.
+pub proof fn order_is_ignored(network: Network, closed: [Valve], reordered: [Valve]) {
+  require is_permutation(closed, reordered)
+  claim every end: Junction {
+    has_route(network, closed, end) == has_route(network, reordered, end)
+  }
+}

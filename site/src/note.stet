@@ -13,9 +13,26 @@ pub fn Note.agrees_with(self, flow: Flow) -> Bool {
 // What the note says would have happened, if the handles were wired this way.
 pub spec fn Note.is_true(self, network: Network, wiring: [Valve]) -> Bool {
   if not @handles.all(handle => 0 <= handle < wiring.size) { return false }
-  closed = valves_worked(@handles, wiring)
+  @comes_true(network, valves_worked(@handles, wiring))
+}
+
+// With these valves closed, the houses that it names would go the way that it says.
+pub spec fn Note.comes_true(self, network: Network, closed: [Valve]) -> Bool {
   (every house in @dry { not has_route(network, closed, house) })
     and every house in @wet { has_route(network, closed, house) }
+}
+
+// These are different valves of the network, one for each handle, and they make the note come true.
+pub spec fn Note.has_explanation(self, network: Network, valves: [Valve]) -> Bool {
+  valves.size == @handles.size
+    and are_distinct(valves, network.valve_count)
+    and @comes_true(network, valves)
+}
+
+pub spec fn has_no_repeats(lists: [List<Valve>]) -> Bool {
+  every a in 0..lists.size {
+    every b in 0..a { lists[a] != lists[b] }
+  }
 }
 
 pub spec fn valves_worked(handles: [Handle], wiring: [Valve]) -> [Valve] {
@@ -24,6 +41,7 @@ pub spec fn valves_worked(handles: [Handle], wiring: [Valve]) -> [Valve] {
 
 // A note is explained by closing as many valves as it has handles, with the result that it reports.
 pub fn Note.is_explained_by(self, network: Network, closed: [Valve]) -> Bool {
+  claim result == (closed.size == @handles.size and @comes_true(network, closed))
   claim every wiring: [Valve] {
     if @handles.all(handle => 0 <= handle < wiring.size)
         and closed == valves_worked(@handles, wiring) {
@@ -36,11 +54,8 @@ pub fn Note.is_explained_by(self, network: Network, closed: [Valve]) -> Bool {
 
 // Every choice of a valve for each of the note's handles, in turn, that would explain it.
 pub fn Note.explanations(self, network: Network) -> List<List<Valve>> {
-  claim every valves: [Valve] {
-    if are_distinct(valves, network.valve_count) and @is_explained_by(network, valves) {
-      result.has(valves)
-    }
-  }
+  claim every valves: [Valve] { result.has(valves) == @has_explanation(network, valves) }
+  claim has_no_repeats(result)
 
   arrangements(network.valve_count, @handles.size)
     .filter(valves => @is_explained_by(network, valves))
@@ -58,6 +73,9 @@ pub fn arrangements(valve_count: Size, size: Size) -> List<List<Valve>> {
   claim every valves: [Valve] {
     if valves.size == size and are_distinct(valves, valve_count) { result.has(valves) }
   }
+
+  claim every valves in result { valves.size == size and are_distinct(valves, valve_count) }
+  claim has_no_repeats(result)
 
   if size == 0 { return [[]] }
   starts = arrangements(valve_count, size - 1)
@@ -77,6 +95,14 @@ pub fn arrangements(valve_count: Size, size: Size) -> List<List<Valve>> {
 
 fn extensions(start: [Valve], valve_count: Size) -> List<List<Valve>> {
   claim every valve in 0..valve_count { start.has(valve) or result.has(start + [valve]) }
+  claim every valves in result {
+    valves.size == start.size + 1
+      and valves[..start.size] == start
+      and 0 <= valves[start.size] < valve_count
+      and not start.has(valves[start.size])
+  }
+
+  claim has_no_repeats(result)
 
   var longer = List<List<Valve>>()
   for valve in 0..valve_count {

@@ -1,8 +1,8 @@
 // A puzzle that has been checked. The setter can propose anything, since only `Puzzle.checked` can
 // make one of these.
 import ./deduction { Clue, all_allow, deduce }
-import ./network { Network, Valve }
-import ./note { Note, are_distinct, valves_worked }
+import ./network { Network, Valve, order_is_ignored }
+import ./note { Note, are_distinct, has_no_repeats, valves_worked }
 import ./sheet { Cell, Handle, Sheet, is_wiring }
 
 pub type Puzzle {
@@ -21,6 +21,9 @@ pub type Puzzle {
   claim 0 <= @untouched < @wiring.size
   claim every handle in 0..@wiring.size { is_in_a_note(handle, @notes) == (handle != @untouched) }
   claim every note in @notes { are_distinct(note.handles, @wiring.size) }
+  // Each clue is that of the note at its index.
+  claim @clues.size == @notes.size
+  claim every at, note in @notes { is_clue_of(@clues[at], note, @network) }
   claim all_allow(@clues, @wiring)
 
 // An answer gives each handle a valve of its own, and makes every note true.
@@ -28,11 +31,19 @@ spec fn is_answer(wiring: [Valve], network: Network, notes: [Note]) -> Bool {
   is_wiring(wiring, network.valve_count) and every note in notes { note.is_true(network, wiring) }
 }
 
+// A clue has its note's handles, and each choice of valves that would explain the note, once.
+spec fn is_clue_of(clue: Clue, note: Note, network: Network) -> Bool {
+  clue.handles == note.handles and has_no_repeats(clue.choices) and every valves: [Valve] {
+    clue.choices.has(valves) == note.has_explanation(network, valves)
+  }
+}
+
 fn is_in_a_note(handle: Handle, notes: [Note]) -> Bool {
   notes.any(note => note.handles.has(handle))
 }
 
 fn clue_from(note: Note, network: Network) -> Clue {
+  claim is_clue_of(result, note, network)
   claim every wiring: [Valve] {
     if is_wiring(wiring, network.valve_count)
         and are_distinct(note.handles, network.valve_count)
@@ -76,7 +87,43 @@ pub fn Puzzle.size(self) -> Size { @wiring.size }
 
 // The sets of valves that would explain the note at this index, each in ascending order.
 pub fn Puzzle.ways(self, note: Int) -> List<List<Valve>> {
+  require 0 <= note < @notes.size
+  claim never panics
+
+  // Each set that explains the note is there once, and no other is.
+  claim every valves: [Valve] {
+    result.has(valves) == (is_ascending(valves) and @notes[note].has_explanation(@network, valves))
+  }
+
+  claim has_no_repeats(result)
+
   @clues[note].choices.filter(valves => valves == valves.sorted())
+}
+
+pub spec fn is_ascending(valves: [Valve]) -> Bool {
+  every i in 1..valves.size { valves[i - 1] < valves[i] }
+}
+
+// A player who closes the right valves in some other order has still found one of the ways.
+pub proof fn any_order_is_a_way(puzzle: Puzzle, note: Int, valves: [Valve]) {
+  require 0 <= note < puzzle.notes.size
+  require puzzle.notes[note].has_explanation(puzzle.network, valves)
+  claim puzzle.ways(note).has(valves.sorted())
+
+  order_is_ignored(puzzle.network, valves, valves.sorted())
+  prove are_distinct(valves.sorted(), puzzle.network.valve_count)
+  prove is_ascending(valves.sorted())
+  prove puzzle.notes[note].has_explanation(puzzle.network, valves.sorted())
+}
+
+// So a player who has found every way has found what really happened.
+pub proof fn the_truth_is_a_way(puzzle: Puzzle, note: Int) {
+  require 0 <= note < puzzle.notes.size
+
+  spec closed = valves_worked(puzzle.notes[note].handles, puzzle.wiring)
+  claim puzzle.ways(note).has(closed.sorted())
+
+  any_order_is_a_way(puzzle, note, closed)
 }
 
 // Whether the sheet's ticks make this note true. It's none until all of the note's handles have

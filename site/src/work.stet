@@ -20,14 +20,29 @@ pub fn read_work(text: Str, size: Size) -> Work? {
 }
 
 pub fn Work.jot_down(edit self, note: Int, valves: [Valve]) {
+  claim every finding: Finding {
+    @findings.has(finding) == (old @findings.has(finding) or finding == Finding { note, valves })
+  }
+
+  claim identical(self, Work { ..old self, findings: @findings })
+
   finding = Finding { note, valves }
   if not @findings.has(finding) { @findings.push(finding) }
 }
 
 pub fn Work.ways_found(self, puzzle: Puzzle, note: Int) -> List<List<Valve>> {
+  // Whatever was saved, only a true way is shown, and only on the note that it was found for.
+  claim every valves: [Valve] {
+    result.has(valves)
+      == (puzzle.ways(note).has(valves) and @findings.has(Finding { note, valves }))
+  }
+
   puzzle.ways(note).filter(valves => @findings.has(Finding { note, valves }))
 }
 
 pub fn Work.ways_left(self, puzzle: Puzzle, note: Int) -> Size {
+  // There's a question mark for each way that hasn't been found.
+  claim result == puzzle.ways(note).count(valves => not @findings.has(Finding { note, valves }))
+
   puzzle.ways(note).size - @ways_found(puzzle, note).size
 }
