@@ -22,6 +22,9 @@ pub proof fn has_a_handle(wiring: [Valve], size: Size, valve: Valve) {
 
 pub data Cell { handle: Handle, valve: Valve }
 
+// Two different cells of one row or one column, which can't both be matches.
+pub spec fn are_rivals(a: Cell, b: Cell) -> Bool { (a.handle == b.handle) != (a.valve == b.valve) }
+
 pub type Mark = blank | cross | tick
 
 data Row { ticked: Valve? = none, crossed: List<Valve> = [] }
@@ -36,12 +39,23 @@ pub type Sheet { rows: List<Row> }
       @rows[a].ticked is none or @rows[a].ticked != @rows[b].ticked
     }
   }
+  // No cross hides under a tick, to turn up when the tick is moved.
+  claim every row in @rows { row.crossed.all(valve => row.ticked != valve) }
 
 pub Sheet is Json
 
-pub fn Sheet.new(size: Size) -> Sheet { Sheet { rows: List.filled(size, Row {}) } }
+pub fn Sheet.new(size: Size) -> Sheet {
+  claim result.size() == size
+  claim every cell: Cell {
+    if result.has_row(cell) { result.mark_at(cell) == :blank }
+  }
+
+  Sheet { rows: List.filled(size, Row {}) }
+}
 
 pub fn Sheet.size(self) -> Size { @rows.size }
+
+pub fn Sheet.has_row(self, cell: Cell) -> Bool { 0 <= cell.handle < @size() }
 
 // Whether this could be the sheet of a puzzle that has `size` handles and valves.
 pub fn Sheet.fits(self, size: Size) -> Bool {
@@ -56,6 +70,9 @@ pub fn Sheet.handle_of(self, valve: Valve) -> Handle? {
 }
 
 pub fn Sheet.mark_at(self, cell: Cell) -> Mark {
+  require @has_row(cell)
+  claim never panics
+
   row = @rows[cell.handle]
   if row.ticked == cell.valve { return :tick }
   if row.crossed.has(cell.valve) { :cross } else { :blank }
@@ -63,8 +80,21 @@ pub fn Sheet.mark_at(self, cell: Cell) -> Mark {
 
 // A tick rules out the rest of its row and column, without any crosses being written there.
 pub fn Sheet.is_possible(self, cell: Cell) -> Bool {
+  require @has_row(cell)
+  claim never panics
+  claim result == (@mark_at(cell) != :cross and not @has_ticked_rival(cell))
+
+  prove if @valve_of(cell.handle) is some(valve) { @mark_at(Cell { ..cell, valve }) == :tick }
+  prove if @handle_of(cell.valve) is some(handle) { @mark_at(Cell { ..cell, handle }) == :tick }
+
   if @valve_of(cell.handle) is some(valve) { return valve == cell.valve }
   @mark_at(cell) != :cross and @handle_of(cell.valve) is none
+}
+
+pub spec fn Sheet.has_ticked_rival(self, cell: Cell) -> Bool {
+  any other: Cell {
+    @has_row(other) and are_rivals(cell, other) and @mark_at(other) == :tick
+  }
 }
 
 // The valves that these handles are matched to so far.
@@ -79,6 +109,13 @@ pub fn Sheet.is_full(self) -> Bool { @rows.all(row => row.ticked is not none) }
 // A new tick takes the place of any other in its row or column.
 pub fn Sheet.mark(edit self, cell: Cell, mark: Mark) {
   claim @size() == old @size() and @mark_at(cell) == mark
+  claim every other: Cell {
+    if @has_row(other) and other != cell {
+      was = (old self).mark_at(other)
+      is_displaced = mark == :tick and was == :tick and are_rivals(cell, other)
+      @mark_at(other) == if is_displaced { :blank } else { was }
+    }
+  }
 
   if mark == :tick {
     if @handle_of(cell.valve) is some(rival) { @rows[rival].ticked = none }
@@ -94,6 +131,10 @@ pub fn Sheet.mark(edit self, cell: Cell, mark: Mark) {
 // What a click turns a cell into. A cell that another tick rules out never becomes a tick this way,
 // or clicking through to rub out its cross would rub out that tick too.
 pub fn Sheet.next_mark(self, cell: Cell) -> Mark {
+  // With the claims of `mark`, these say that a click changes its own square, and no other.
+  claim result != @mark_at(cell)
+  claim if result == :tick { not @has_ticked_rival(cell) }
+
   has_rival = @valve_of(cell.handle) is not none or @handle_of(cell.valve) is not none
   match @mark_at(cell) {
     :blank => :cross
