@@ -3,14 +3,14 @@ import ./deduction { Clue }
 import ./hint { Hint }
 import ./network { Valve }
 import ./puzzle { Puzzle }
-import ./sheet { Cell, Handle, Sheet }
+import ./sheet { Cell, Handle, Mark, Sheet }
 import ./wording { handle_name, handles_text, listed, valve_name, way_text }
 
 pub data Advice { hint: Hint, nudge: Text, reason: Text }
 
 pub fn advise(hint: Hint, puzzle: Puzzle, sheet: Sheet) -> Advice {
   (nudge, reason) = match hint {
-    :mistake(cell) => ("One of your marks is wrong.", mistake_text(cell, sheet))
+    :mistake(cell, mark) => ("One of your marks is wrong.", mistake_text(cell, mark))
     :step(:last_valve(cell)) =>
       ("One handle has only one valve left.", last_valve_text(cell, puzzle))
     :step(:last_handle(cell)) => (
@@ -26,9 +26,9 @@ pub fn advise(hint: Hint, puzzle: Puzzle, sheet: Sheet) -> Advice {
   Advice { hint, nudge, reason }
 }
 
-fn mistake_text(cell: Cell, sheet: Sheet) -> Text {
+fn mistake_text(cell: Cell, mark: Mark) -> Text {
   (handle, valve) = (handle_name(cell.handle), valve_name(cell.valve))
-  if sheet.mark_at(cell) == :tick { return "Handle {handle} doesn't work valve {valve}." }
+  if mark == :tick { return "Handle {handle} doesn't work valve {valve}." }
   "Nothing rules out valve {valve} for handle {handle}."
 }
 

@@ -2,7 +2,7 @@
 // needs no guessing, and the page uses it for hints.
 import ./network { Valve }
 import ./note { valves_worked }
-import ./sheet { Cell, Handle, Sheet, has_a_handle }
+import ./sheet { Cell, Handle, Mark, Sheet, are_rivals, has_a_handle }
 
 // What a note comes down to: its handles, in turn, work the valves of one of these choices.
 pub data Clue { handles: List<Handle>, choices: List<List<Valve>> }
@@ -127,6 +127,12 @@ pub fn next_step(clues: [Clue], sheet: Sheet) -> Step? {
 
 pub fn Step.apply(self, edit sheet: Sheet) {
   claim sheet.size() == old sheet.size()
+  claim every cell: Cell {
+    if sheet.has_row(cell) {
+      sheet.mark_at(cell) == @mark_after(cell, (old sheet).mark_at(cell))
+    }
+  }
+
   claim every wiring: [Valve] {
     if (old sheet).allows(wiring) and @is_right_for(wiring) { sheet.allows(wiring) }
   }
@@ -161,6 +167,20 @@ pub spec fn Step.is_right_for(self, wiring: [Valve]) -> Bool {
     :last_valve(cell) | :last_handle(cell) =>
       is_within(cell, wiring) and wiring[cell.handle] == cell.valve
     :rule_out(_, cells) => every cell in cells { is_wrong(cell, wiring) }
+  }
+}
+
+// What the step leaves in a square that held `was`.
+pub spec fn Step.mark_after(self, cell: Cell, was: Mark) -> Mark {
+  match self {
+    :last_valve(ticked) | :last_handle(ticked) => if cell == ticked {
+      :tick
+    } else if was == :tick and are_rivals(cell, ticked) {
+      :blank
+    } else {
+      was
+    }
+    :rule_out(_, cells) => if cells.has(cell) { :cross } else { was }
   }
 }
 

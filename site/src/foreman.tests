@@ -57,3 +57,17 @@ test "a full grid that's wrong is called out, and a hint takes back a wrong matc
   take_hint(tab)
   expect rows(tab) == ["·_··", "✓···", "··✓·", "···✓"]
 }
+
+// The hint used to stay up, and "Mark it for me" then rubbed out the right mark.
+test "a hint about a mistake goes when the player marks that square rightly" {
+  tab = open_tab("/")
+  (name, wrong_key, right_key) = each(("A3", "x", "m"), ("A1", "m", "x"))
+  tab.press_in(square(name), wrong_key)
+  tab.click("Hint")
+  tab.click("Tell me more")
+
+  tab.press_in(square(name), wrong_key)
+  expect tab.is_visible("Mark it for me")
+  tab.press_in(square(name), right_key)
+  expect foreman(tab) == "Stuck? Ask the foreman."
+}

@@ -1,27 +1,32 @@
 // What to tell a player who's stuck.
 import ./deduction { Step, next_step }
+import ./network { Valve }
 import ./puzzle { Puzzle }
-import ./sheet { Cell, Sheet }
+import ./sheet { Cell, Mark, Sheet, is_wiring }
 
-pub type Hint = mistake(Cell) | step(Step)
+pub type Written = Mark where it != :blank
+
+// A mistake names its mark, since the player may change the square while the hint is up.
+pub type Hint = mistake(Cell, Written) | step(Step)
 
 // A mistake comes before anything else, since no reasoning that starts from one can be trusted.
 pub fn hint_for(puzzle: Puzzle, sheet: Sheet) -> Hint? {
   require sheet.size() == puzzle.size()
 
   // A hint never blames a mark that's right, and never suggests one that's wrong.
-  claim if result is some(:mistake(cell)) { is_mistake(cell, puzzle, sheet) }
-  claim if result is some(:step(step)) { step.is_right_for(puzzle.wiring) }
-  claim if not sheet.allows(puzzle.wiring) { result is some(:mistake(_)) }
+  claim if result is some(hint) { hint.is_right_for(puzzle.wiring) }
+  claim if result is some(:mistake(cell, mark)) { sheet.mark_at(cell) == mark }
+  claim if not sheet.allows(puzzle.wiring) { result is some(:mistake(_, _)) }
 
   for handle, valve in puzzle.wiring {
     invariant every earlier in 0..handle { has_no_mistake(earlier, puzzle, sheet) }
 
     if sheet.valve_of(handle) is some(ticked) and ticked != valve {
-      return :mistake(Cell { handle, valve: ticked })
+      return :mistake(Cell { handle, valve: ticked }, :tick)
     }
 
-    if sheet.mark_at(Cell { handle, valve }) == :cross { return :mistake(Cell { handle, valve }) }
+    cell = Cell { handle, valve }
+    if sheet.mark_at(cell) == :cross { return :mistake(cell, :cross) }
   }
 
   :step(try next_step(puzzle.clues, sheet))
@@ -29,28 +34,71 @@ pub fn hint_for(puzzle: Puzzle, sheet: Sheet) -> Hint? {
 
 pub fn Hint.cells(self) -> List<Cell> {
   match self {
-    :mistake(cell) | :step(:last_valve(cell)) | :step(:last_handle(cell)) => [cell]
+    :mistake(cell, _) | :step(:last_valve(cell)) | :step(:last_handle(cell)) => [cell]
     :step(:rule_out(_, cells)) => cells
   }
 }
 
 pub fn Hint.apply(self, edit sheet: Sheet) {
+  claim sheet.size() == old sheet.size()
+  claim if @is_done(sheet) returns is_done { is_done }
+
+  // It makes its own marks, and changes no other square, unless a new tick displaces an old one.
+  claim every cell: Cell {
+    if sheet.has_row(cell) {
+      sheet.mark_at(cell) == @mark_after(cell, (old sheet).mark_at(cell))
+    }
+  }
+
+  // Whatever has been marked since the hint was given, it spoils no right mark and adds no wrong
+  // one.
+  claim every wiring: [Valve] {
+    if is_wiring(wiring, sheet.size()) and @is_right_for(wiring) {
+      every cell: Cell {
+        if sheet.has_row(cell) {
+          (before, after) = ((old sheet).mark_at(cell), sheet.mark_at(cell))
+          after == before
+            or (before != right_mark(cell, wiring) and not is_wrong(cell, after, wiring))
+        }
+      }
+    }
+  }
+
   match self {
-    :mistake(cell) => sheet.mark(cell, :blank)
+    :mistake(cell, mark) => if sheet.mark_at(cell) == mark { sheet.mark(cell, :blank) }
     :step(step) => step.apply(edit sheet)
   }
 }
 
 pub fn Hint.is_done(self, sheet: Sheet) -> Bool {
   match self {
-    :mistake(cell) => sheet.mark_at(cell) == :blank
+    :mistake(cell, mark) => sheet.mark_at(cell) != mark
     :step(:last_valve(cell)) | :step(:last_handle(cell)) => sheet.mark_at(cell) == :tick
     :step(:rule_out(_, cells)) => cells.all(cell => not sheet.is_possible(cell))
   }
 }
 
-spec fn is_mistake(cell: Cell, puzzle: Puzzle, sheet: Sheet) -> Bool {
-  sheet.mark_at(cell) == if puzzle.wiring[cell.handle] == cell.valve { :cross } else { :tick }
+spec fn right_mark(cell: Cell, wiring: [Valve]) -> Mark {
+  if wiring[cell.handle] == cell.valve { :tick } else { :cross }
+}
+
+spec fn is_wrong(cell: Cell, mark: Mark, wiring: [Valve]) -> Bool {
+  0 <= cell.handle < wiring.size and mark != :blank and mark != right_mark(cell, wiring)
+}
+
+spec fn Hint.is_right_for(self, wiring: [Valve]) -> Bool {
+  match self {
+    :mistake(cell, mark) => is_wrong(cell, mark, wiring)
+    :step(step) => step.is_right_for(wiring)
+  }
+}
+
+// What following the hint leaves in a square that held `was`.
+spec fn Hint.mark_after(self, cell: Cell, was: Mark) -> Mark {
+  match self {
+    :mistake(blamed, mark) => if cell == blamed and was == mark { :blank } else { was }
+    :step(step) => step.mark_after(cell, was)
+  }
 }
 
 spec fn has_no_mistake(handle: Int, puzzle: Puzzle, sheet: Sheet) -> Bool {

@@ -1,7 +1,7 @@
 import ./level { Level }
 import ./puzzle { ring_puzzle }
 import ./setter { set_puzzle }
-import ./sheet { Mark, cell }
+import ./sheet { cell }
 
 type Index = Int where 0 <= it < 10
 
@@ -29,7 +29,7 @@ test "hints finish any sheet, whatever has been marked on it" (
 test "a wrong tick or a wrong cross is pointed out first" {
   var sheet = Sheet(4)
   sheet.mark(cell(3, 3), :cross)
-  expect hint_for(ring_puzzle(), sheet) == :mistake(cell(3, 3))
+  expect hint_for(ring_puzzle(), sheet) == :mistake(cell(3, 3), :cross)
   sheet.mark(cell(2, 1), :tick)
-  expect hint_for(ring_puzzle(), sheet) == :mistake(cell(2, 1))
+  expect hint_for(ring_puzzle(), sheet) == :mistake(cell(2, 1), :tick)
 }
