@@ -6,6 +6,7 @@ import ./sheet { Cell, Handle, Mark, Sheet, are_rivals, has_a_handle }
 
 // What a note comes down to: its handles, in turn, work the valves of one of these choices.
 pub data Clue { handles: List<Handle>, choices: List<List<Valve>> }
+  where choices.all(choice => choice.size == handles.size)
 
 // A step ticks the last valve that a handle could work, or the last handle that could work a valve.
 // Or it crosses out the cells that a clue leaves no room for.
@@ -13,6 +14,10 @@ pub type Step = last_valve(Cell) | last_handle(Cell) | rule_out(clue: Int, cells
 
 // The choices that the sheet hasn't ruled out.
 pub fn Clue.open_choices(self, sheet: Sheet) -> List<List<Valve>> {
+  claim every choice: [Valve] {
+    result.has(choice) == (@choices.has(choice) and @is_left_open(choice, sheet))
+  }
+
   @choices.filter(choice => every i in 0..@handles.size {
     sheet.is_possible(Cell { handle: @handles[i], valve: choice[i] })
   })
@@ -21,6 +26,10 @@ pub fn Clue.open_choices(self, sheet: Sheet) -> List<List<Valve>> {
 // A choice leaves room for a cell unless it gives the handle another valve, or the valve another
 // handle.
 fn Clue.leaves_room(self, choice: [Valve], cell: Cell) -> Bool {
+  proved require choice.size == @handles.size
+  claim never panics
+  claim result == not @has_rival_of(cell, choice)
+
   every i in 0..@handles.size { (@handles[i] == cell.handle) == (choice[i] == cell.valve) }
 }
 
@@ -31,13 +40,22 @@ fn Clue.refuted_cells(self, sheet: Sheet, open: [Cell]) -> List<Cell> {
     }
   }
 
+  claim every cell: Cell {
+    result.has(cell) == (open.has(cell) and @refutes(cell, sheet))
+  }
+
   choices = @open_choices(sheet)
   prove every wiring: [Valve] {
-    if sheet.allows(wiring) and @allows(wiring) {
-      choices.has(valves_worked(@handles, wiring)) and every handle in 0..wiring.size {
-        @leaves_room(valves_worked(@handles, wiring), Cell { handle, valve: wiring[handle] })
+    every cell in open {
+      if sheet.allows(wiring)
+          and @allows(wiring)
+          and is_within(cell, wiring)
+          and @refutes(cell, sheet) {
+        is_wrong(cell, wiring)
       }
     }
+  } by {
+    refuted_is_wrong(self, cell, sheet, wiring)
   }
 
   open.filter(cell => not choices.any(choice => @leaves_room(choice, cell)))
@@ -74,6 +92,8 @@ fn is_last_in_row(cell: Cell, sheet: Sheet) -> Bool {
     if result and sheet.allows(wiring) { wiring[cell.handle] == cell.valve }
   }
 
+  claim result == has_no_rival_in_row(cell, sheet)
+
   every valve in 0..sheet.size() {
     valve == cell.valve or not sheet.is_possible(Cell { ..cell, valve })
   }
@@ -84,6 +104,8 @@ fn is_last_in_column(cell: Cell, sheet: Sheet) -> Bool {
   claim every wiring: [Valve] {
     if result and sheet.allows(wiring) { wiring[cell.handle] == cell.valve }
   }
+
+  claim result == has_no_rival_in_column(cell, sheet)
 
   // Some handle has to work the valve.
   prove every wiring: [Valve] {
@@ -110,6 +132,10 @@ pub fn next_step(clues: [Clue], sheet: Sheet) -> Step? {
       step.is_right_for(wiring)
     }
   }
+
+  // It follows from what's on the sheet, and there's a step whenever anything does.
+  claim if result is some(step) { step.follows_from(clues, sheet) }
+  claim (result is none) == is_stuck(clues, sheet)
 
   open = open_cells(sheet)
   for cell in open {
@@ -150,7 +176,114 @@ pub fn deduce(clues: [Clue], edit sheet: Sheet) {
     if (old sheet).allows(wiring) and all_allow(clues, wiring) { sheet.allows(wiring) }
   }
 
-  while next_step(clues, sheet) is some(step) { step.apply(edit sheet) }
+  // The order of the steps doesn't matter. Nobody who marks a sheet rightly gets stuck any sooner.
+  claim every other: Sheet {
+    every wiring: [Valve] {
+      if other.allows(wiring)
+          and all_allow(clues, wiring)
+          and is_stuck(clues, other)
+          and other.is_as_far_as(old sheet) {
+        other.is_as_far_as(sheet)
+      }
+    }
+  }
+
+  while next_step(clues, sheet) is some(step) {
+    spec before = sheet
+    step.apply(edit sheet)
+    prove every other: Sheet {
+      every wiring: [Valve] {
+        if other.allows(wiring)
+            and all_allow(clues, wiring)
+            and is_stuck(clues, other)
+            and other.is_as_far_as(before) {
+          other.is_as_far_as(sheet)
+        }
+      }
+    } by {
+      step_was_taken(step, clues, before, other, wiring)
+      stays_as_far(step, before, sheet, other)
+    }
+  }
+}
+
+// The sheet already rules out all that the step does.
+spec fn Step.is_taken_on(self, sheet: Sheet) -> Bool {
+  match self {
+    :last_valve(cell) | :last_handle(cell) => sheet.has_row(cell) and sheet.mark_at(cell) == :tick
+    :rule_out(_, cells) => every cell in cells {
+      sheet.has_row(cell) and not sheet.is_possible(cell)
+    }
+  }
+}
+
+proof fn step_was_taken(step: Step, clues: [Clue], sheet: Sheet, stuck: Sheet, wiring: [Valve]) {
+  require step.follows_from(clues, sheet) and step.is_right_for(wiring)
+  require stuck.allows(wiring) and is_stuck(clues, stuck) and stuck.is_as_far_as(sheet)
+  claim step.is_taken_on(stuck)
+}
+
+proof fn stays_as_far(step: Step, before: Sheet, after: Sheet, other: Sheet) {
+  require after.size() == before.size() and other.is_as_far_as(before) and step.is_taken_on(other)
+  require every cell: Cell {
+    if after.has_row(cell) {
+      after.mark_at(cell) == step.mark_after(cell, before.mark_at(cell))
+    }
+  }
+
+  claim other.is_as_far_as(after)
+}
+
+// Every choice that the sheet leaves open gives the cell's handle or its valve to another.
+spec fn Clue.refutes(self, cell: Cell, sheet: Sheet) -> Bool {
+  every choice in @choices {
+    if @is_left_open(choice, sheet) { @has_rival_of(cell, choice) }
+  }
+}
+
+spec fn Clue.is_left_open(self, choice: [Valve], sheet: Sheet) -> Bool {
+  choice.size == @handles.size and every i, handle in @handles {
+    0 <= handle < sheet.size() and sheet.is_possible(Cell { handle, valve: choice[i] })
+  }
+}
+
+spec fn Clue.has_rival_of(self, cell: Cell, choice: [Valve]) -> Bool {
+  choice.size == @handles.size
+    and any i, handle in @handles { are_rivals(cell, Cell { handle, valve: choice[i] }) }
+}
+
+spec fn has_no_rival_in_row(cell: Cell, sheet: Sheet) -> Bool {
+  every valve in 0..sheet.size() {
+    if sheet.is_possible(Cell { ..cell, valve }) { valve == cell.valve }
+  }
+}
+
+spec fn has_no_rival_in_column(cell: Cell, sheet: Sheet) -> Bool {
+  every handle in 0..sheet.size() {
+    if sheet.is_possible(Cell { ..cell, handle }) { handle == cell.handle }
+  }
+}
+
+// The step settles cells that are still open, for the reason that it gives.
+pub spec fn Step.follows_from(self, clues: [Clue], sheet: Sheet) -> Bool {
+  match self {
+    :last_valve(cell) => is_open(cell, sheet) and has_no_rival_in_row(cell, sheet)
+    :last_handle(cell) => is_open(cell, sheet) and has_no_rival_in_column(cell, sheet)
+    :rule_out(at, cells) => 0 <= at < clues.size
+      and cells.size > 0
+      and every cell in cells { is_open(cell, sheet) and clues[at].refutes(cell, sheet) }
+  }
+}
+
+// Nothing follows about any open cell.
+pub spec fn is_stuck(clues: [Clue], sheet: Sheet) -> Bool {
+  every cell: Cell {
+    if is_open(cell, sheet) {
+      not has_no_rival_in_row(cell, sheet)
+        and not has_no_rival_in_column(cell, sheet)
+        and every clue in clues { not clue.refutes(cell, sheet) }
+    }
+  }
 }
 
 pub spec fn Clue.allows(self, wiring: [Valve]) -> Bool {
@@ -188,4 +321,13 @@ spec fn is_within(cell: Cell, wiring: [Valve]) -> Bool { 0 <= cell.handle < wiri
 
 spec fn is_wrong(cell: Cell, wiring: [Valve]) -> Bool {
   is_within(cell, wiring) and wiring[cell.handle] != cell.valve
+}
+
+proof fn refuted_is_wrong(clue: Clue, cell: Cell, sheet: Sheet, wiring: [Valve]) {
+  require sheet.allows(wiring) and clue.allows(wiring)
+  require is_within(cell, wiring) and clue.refutes(cell, sheet)
+  claim is_wrong(cell, wiring)
+
+  prove clue.is_left_open(valves_worked(clue.handles, wiring), sheet)
+  prove clue.has_rival_of(cell, valves_worked(clue.handles, wiring))
 }

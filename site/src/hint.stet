@@ -18,6 +18,10 @@ pub fn hint_for(puzzle: Puzzle, sheet: Sheet) -> Hint? {
   claim if result is some(:mistake(cell, mark)) { sheet.mark_at(cell) == mark }
   claim if not sheet.allows(puzzle.wiring) { result is some(:mistake(_, _)) }
 
+  // There's a hint for every sheet that hasn't won, and a step is one that the player could see.
+  claim (result is none) == puzzle.is_solved_by(sheet)
+  claim if result is some(:step(step)) { step.follows_from(puzzle.clues, sheet) }
+
   for handle, valve in puzzle.wiring {
     invariant every earlier in 0..handle { has_no_mistake(earlier, puzzle, sheet) }
 

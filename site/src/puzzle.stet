@@ -1,6 +1,6 @@
 // A puzzle that has been checked. The setter can propose anything, since only `Puzzle.checked` can
 // make one of these.
-import ./deduction { Clue, all_allow, deduce }
+import ./deduction { Clue, all_allow, deduce, is_stuck }
 import ./network { Network, Valve, order_is_ignored }
 import ./note { Note, are_distinct, has_no_repeats, valves_worked }
 import ./sheet { Cell, Handle, Sheet, is_wiring }
@@ -25,6 +25,10 @@ pub type Puzzle {
   claim @clues.size == @notes.size
   claim every at, note in @notes { is_clue_of(@clues[at], note, @network) }
   claim all_allow(@clues, @wiring)
+  // Nobody has to guess: whatever right marks a sheet has, something follows until it's full.
+  claim every sheet: Sheet {
+    if sheet.allows(@wiring) and is_stuck(@clues, sheet) { sheet.is_full() }
+  }
 
 // An answer gives each handle a valve of its own, and makes every note true.
 spec fn is_answer(wiring: [Valve], network: Network, notes: [Note]) -> Bool {
@@ -146,7 +150,7 @@ pub fn Puzzle.is_solved_by(self, sheet: Sheet) -> Bool {
   require sheet.size() == @size()
 
   // A sheet wins exactly when it's full, and its ticks make every note true.
-  claim if result { sheet.is_full() }
+  claim result == (sheet.is_full() and sheet.allows(@wiring))
   claim every ticks: [Valve] {
     if ticks.size == @size()
         and (every handle in 0..@size() { sheet.valve_of(handle) == ticks[handle] }) {

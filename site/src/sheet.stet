@@ -148,3 +148,10 @@ pub spec fn Sheet.allows(self, wiring: [Valve]) -> Bool {
   is_wiring(wiring, @size())
     and every handle in 0..@size() { @is_possible(Cell { handle, valve: wiring[handle] }) }
 }
+
+// This sheet rules out all that the other does.
+pub spec fn Sheet.is_as_far_as(self, other: Sheet) -> Bool {
+  @size() == other.size() and every cell: Cell {
+    if @has_row(cell) and @is_possible(cell) { other.is_possible(cell) }
+  }
+}
