@@ -2,7 +2,9 @@
 // needs no guessing, and the page uses it for hints.
 import ./network { Valve }
 import ./note { valves_worked }
-import ./sheet { Cell, Handle, Mark, Sheet, are_rivals, has_a_handle }
+import ./sheet { Cell, Handle, Mark, Sheet, are_rivals, has_a_handle, sum_falls }
+
+part proofs/deduction
 
 // What a note comes down to: its handles, in turn, work the valves of one of these choices.
 pub data Clue { handles: List<Handle>, choices: List<List<Valve>> }
@@ -152,13 +154,7 @@ pub fn next_step(clues: [Clue], sheet: Sheet) -> Step? {
 }
 
 pub fn Step.apply(self, edit sheet: Sheet) {
-  claim sheet.size() == old sheet.size()
-  claim every cell: Cell {
-    if sheet.has_row(cell) {
-      sheet.mark_at(cell) == @mark_after(cell, (old sheet).mark_at(cell))
-    }
-  }
-
+  claim @turns(old sheet, sheet)
   claim every wiring: [Valve] {
     if (old sheet).allows(wiring) and @is_right_for(wiring) { sheet.allows(wiring) }
   }
@@ -171,6 +167,7 @@ pub fn Step.apply(self, edit sheet: Sheet) {
 
 // Takes steps for as long as there are any.
 pub fn deduce(clues: [Clue], edit sheet: Sheet) {
+  claim terminates
   claim sheet.size() == old sheet.size()
   claim every wiring: [Valve] {
     if (old sheet).allows(wiring) and all_allow(clues, wiring) { sheet.allows(wiring) }
@@ -189,8 +186,11 @@ pub fn deduce(clues: [Clue], edit sheet: Sheet) {
   }
 
   while next_step(clues, sheet) is some(step) {
+    decreases blanks_left(sheet)
+
     spec before = sheet
     step.apply(edit sheet)
+    proof step_fills_a_blank(step, clues, before, sheet)
     prove every other: Sheet {
       every wiring: [Valve] {
         if other.allows(wiring)
@@ -207,32 +207,7 @@ pub fn deduce(clues: [Clue], edit sheet: Sheet) {
   }
 }
 
-// The sheet already rules out all that the step does.
-spec fn Step.is_taken_on(self, sheet: Sheet) -> Bool {
-  match self {
-    :last_valve(cell) | :last_handle(cell) => sheet.has_row(cell) and sheet.mark_at(cell) == :tick
-    :rule_out(_, cells) => every cell in cells {
-      sheet.has_row(cell) and not sheet.is_possible(cell)
-    }
-  }
-}
-
-proof fn step_was_taken(step: Step, clues: [Clue], sheet: Sheet, stuck: Sheet, wiring: [Valve]) {
-  require step.follows_from(clues, sheet) and step.is_right_for(wiring)
-  require stuck.allows(wiring) and is_stuck(clues, stuck) and stuck.is_as_far_as(sheet)
-  claim step.is_taken_on(stuck)
-}
-
-proof fn stays_as_far(step: Step, before: Sheet, after: Sheet, other: Sheet) {
-  require after.size() == before.size() and other.is_as_far_as(before) and step.is_taken_on(other)
-  require every cell: Cell {
-    if after.has_row(cell) {
-      after.mark_at(cell) == step.mark_after(cell, before.mark_at(cell))
-    }
-  }
-
-  claim other.is_as_far_as(after)
-}
+// The rest of this file says what the claims above mean. Their lemmas are in proofs/deduction.stet.
 
 // Every choice that the sheet leaves open gives the cell's handle or its valve to another.
 spec fn Clue.refutes(self, cell: Cell, sheet: Sheet) -> Bool {
@@ -303,6 +278,15 @@ pub spec fn Step.is_right_for(self, wiring: [Valve]) -> Bool {
   }
 }
 
+// The step makes its own marks, and changes no other square, unless its tick displaces an old one.
+pub spec fn Step.turns(self, before: Sheet, after: Sheet) -> Bool {
+  after.size() == before.size() and every cell: Cell {
+    if after.has_row(cell) {
+      after.mark_at(cell) == @mark_after(cell, before.mark_at(cell))
+    }
+  }
+}
+
 // What the step leaves in a square that held `was`.
 pub spec fn Step.mark_after(self, cell: Cell, was: Mark) -> Mark {
   match self {
@@ -321,13 +305,4 @@ spec fn is_within(cell: Cell, wiring: [Valve]) -> Bool { 0 <= cell.handle < wiri
 
 spec fn is_wrong(cell: Cell, wiring: [Valve]) -> Bool {
   is_within(cell, wiring) and wiring[cell.handle] != cell.valve
-}
-
-proof fn refuted_is_wrong(clue: Clue, cell: Cell, sheet: Sheet, wiring: [Valve]) {
-  require sheet.allows(wiring) and clue.allows(wiring)
-  require is_within(cell, wiring) and clue.refutes(cell, sheet)
-  claim is_wrong(cell, wiring)
-
-  prove clue.is_left_open(valves_worked(clue.handles, wiring), sheet)
-  prove clue.has_rival_of(cell, valves_worked(clue.handles, wiring))
 }

@@ -2,7 +2,7 @@
 import ./deduction { Step, next_step }
 import ./network { Valve }
 import ./puzzle { Puzzle }
-import ./sheet { Cell, Mark, Sheet, is_wiring }
+import ./sheet { Cell, Mark, Sheet, is_wiring, sum_falls }
 
 pub type Written = Mark where it != :blank
 
@@ -80,6 +80,37 @@ pub fn Hint.is_done(self, sheet: Sheet) -> Bool {
     :step(:last_valve(cell)) | :step(:last_handle(cell)) => sheet.mark_at(cell) == :tick
     :step(:rule_out(_, cells)) => cells.all(cell => not sheet.is_possible(cell))
   }
+}
+
+// The page never calls this. It's here to be proved: whatever has been marked, following the hints
+// comes to an end, with the puzzle solved.
+pub fn hints_finish(puzzle: Puzzle, take sheet: Sheet) -> Bool {
+  require sheet.fits(puzzle.size())
+  claim terminates
+  claim never panics
+  claim result
+
+  while hint_for(puzzle, sheet) is some(hint) {
+    invariant sheet.size() == puzzle.size() and sheet.has_no_stray_tick()
+    decreases sheet.cells().sum(cell => changes_left(cell, sheet, puzzle.wiring))
+
+    spec before = sheet
+    hint.apply(edit sheet)
+    proof sum_falls(
+      sheet.cells(),
+      cell => changes_left(cell, sheet, puzzle.wiring),
+      cell => changes_left(cell, before, puzzle.wiring),
+      hint.cells()[0],
+    )
+  }
+
+  puzzle.is_solved_by(sheet)
+}
+
+// A wrong mark has to be rubbed out, and then the right one made.
+spec fn changes_left(cell: Cell, sheet: Sheet, wiring: [Valve]) -> Int {
+  if not sheet.has_row(cell) or is_wrong(cell, sheet.mark_at(cell), wiring) { return 2 }
+  if sheet.mark_at(cell) == :blank { 1 } else { 0 }
 }
 
 spec fn right_mark(cell: Cell, wiring: [Valve]) -> Mark {

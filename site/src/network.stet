@@ -39,6 +39,8 @@ fn Flow.feed(edit self, from: Junction, to: Junction) -> Bool {
 }
 
 pub fn Network.flow(self, closed: [Valve]) -> Flow {
+  claim terminates
+
   // A junction has water exactly when an open route joins it to the reservoir.
   claim every junction: Junction {
     result.has_water(junction) == has_route(self, closed, junction)
@@ -51,12 +53,21 @@ pub fn Network.flow(self, closed: [Valve]) -> Flow {
   loop {
     invariant flow.distances.size == @junction_count and flow.has_water(@reservoir)
     invariant is_justified(self, closed, flow)
+    invariant flow.distances.all(distance => (distance else 0) >= 0)
+    decreases (flow.left_to_spread().0, flow.left_to_spread().1)
 
+    spec before = flow.left_to_spread()
     var has_spread = false
     for at, pipe in @pipes {
       invariant flow.distances.size == @junction_count and flow.has_water(@reservoir)
       invariant is_justified(self, closed, flow)
       invariant has_spread or is_settled(@pipes[..at], closed, flow)
+      invariant flow.distances.all(distance => (distance else 0) >= 0)
+      invariant if has_spread {
+        flow.left_to_spread() < before
+      } else {
+        flow.left_to_spread() == before
+      }
 
       if not pipe.is_open(closed) { continue }
       proof route_extends(self, closed, pipe.from, pipe.to)
@@ -99,6 +110,11 @@ pub spec fn has_route(network: Network, closed: [Valve], end: Junction) -> Bool 
   any route: Route {
     is_open_route(network, closed, route.stops) and route.stops[route.stops.size - 1] == end
   }
+}
+
+// Each time that the water spreads, a dry junction gets wet, or a wet one is reached sooner.
+spec fn Flow.left_to_spread(self) -> (Int, Int) {
+  (@distances.count(distance => distance is none), @distances.sum(distance => distance else 0))
 }
 
 spec fn is_justified(network: Network, closed: [Valve], flow: Flow) -> Bool {

@@ -59,8 +59,20 @@ pub fn Sheet.has_row(self, cell: Cell) -> Bool { 0 <= cell.handle < @size() }
 
 // Whether this could be the sheet of a puzzle that has `size` handles and valves.
 pub fn Sheet.fits(self, size: Size) -> Bool {
+  claim result == (@size() == size and @has_no_stray_tick())
+
+  prove every handle, row in @rows {
+    if row.ticked is some(valve) { @mark_at(Cell { handle, valve }) == :tick }
+  }
+
   @size() == size
     and @rows.all(row => row.ticked is none or row.ticked is some(valve) and 0 <= valve < size)
+}
+
+pub spec fn Sheet.has_no_stray_tick(self) -> Bool {
+  every cell: Cell {
+    if @has_row(cell) and @mark_at(cell) == :tick { 0 <= cell.valve < @size() }
+  }
 }
 
 pub fn Sheet.valve_of(self, handle: Handle) -> Valve? { @rows[handle].ticked }
@@ -154,4 +166,42 @@ pub spec fn Sheet.is_as_far_as(self, other: Sheet) -> Bool {
   @size() == other.size() and every cell: Cell {
     if @has_row(cell) and @is_possible(cell) { other.is_possible(cell) }
   }
+}
+
+spec fn all_cells(handles: Size, valves: Size) -> [Cell] {
+  claim every cell: Cell {
+    result.has(cell) == (0 <= cell.handle < handles and 0 <= cell.valve < valves)
+  }
+
+  if handles == 0 {
+    []
+  } else {
+    all_cells(handles - 1, valves) + row_cells(handles - 1, valves)
+  }
+}
+
+spec fn row_cells(handle: Handle, valves: Size) -> [Cell] {
+  claim every cell: Cell {
+    result.has(cell) == (cell.handle == handle and 0 <= cell.valve < valves)
+  }
+
+  if valves == 0 {
+    []
+  } else {
+    row_cells(handle, valves - 1) + [Cell { handle, valve: valves - 1 }]
+  }
+}
+
+// Proofs count what's left to do over these.
+pub spec fn Sheet.cells(self) -> [Cell] { all_cells(@size(), @size()) }
+
+pub proof fn sum_falls(
+  cells: [Cell],
+  after: fn(Cell) -> Int,
+  before: fn(Cell) -> Int,
+  changed: Cell,
+) {
+  require every cell in cells { after(cell) <= before(cell) }
+  require cells.has(changed) and after(changed) < before(changed)
+  claim cells.sum(after) < cells.sum(before)
 }

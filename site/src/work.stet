@@ -15,6 +15,8 @@ pub fn Work.new(size: Size) -> Work { Work { sheet: Sheet(size) } }
 
 // Saved text may have been written by hand, so its sheet has to be checked against the puzzle.
 pub fn read_work(text: Str, size: Size) -> Work? {
+  claim if result is some(saved) { saved.sheet.fits(size) }
+
   work = try json.try_decode<Work>(text)
   if work.sheet.fits(size) { work } else { none }
 }
