@@ -168,7 +168,7 @@ pub fn Step.apply(self, edit sheet: Sheet) {
 // Takes steps for as long as there are any.
 pub fn deduce(clues: [Clue], edit sheet: Sheet) {
   claim terminates
-  claim sheet.size() == old sheet.size()
+  claim sheet.size() == old sheet.size() and is_stuck(clues, sheet)
   claim every wiring: [Valve] {
     if (old sheet).allows(wiring) and all_allow(clues, wiring) { sheet.allows(wiring) }
   }

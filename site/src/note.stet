@@ -10,6 +10,12 @@ pub fn Note.agrees_with(self, flow: Flow) -> Bool {
   @dry.all(house => not flow.has_water(house)) and @wet.all(house => flow.has_water(house))
 }
 
+pub fn Note.names_only(self, houses: [Junction]) -> Bool {
+  claim result == every named in @dry + @wet { houses.has(named) }
+
+  @dry.all(house => houses.has(house)) and @wet.all(house => houses.has(house))
+}
+
 // What the note says would have happened, if the handles were wired this way.
 pub spec fn Note.is_true(self, network: Network, wiring: [Valve]) -> Bool {
   if not @handles.all(handle => 0 <= handle < wiring.size) { return false }

@@ -1,9 +1,9 @@
 // A puzzle that has been checked. The setter can propose anything, since only `Puzzle.checked` can
 // make one of these.
-import ./deduction { Clue, all_allow, deduce, is_stuck }
-import ./network { Network, Valve, order_is_ignored }
+import ./deduction { Clue, all_allow, deduce, is_full_if_stuck, is_stuck }
+import ./network { Network, Valve, has_route, order_is_ignored }
 import ./note { Note, are_distinct, has_no_repeats, valves_worked }
-import ./sheet { Cell, Handle, Sheet, is_wiring }
+import ./sheet { Cell, Handle, Sheet, is_wiring, starts_open }
 
 pub type Puzzle {
   pub readonly network: Network,
@@ -21,6 +21,12 @@ pub type Puzzle {
   claim 0 <= @untouched < @wiring.size
   claim every handle in 0..@wiring.size { is_in_a_note(handle, @notes) == (handle != @untouched) }
   claim every note in @notes { are_distinct(note.handles, @wiring.size) }
+  // A note speaks only of houses, which the player can see.
+  claim every note in @notes { note.names_only(@network.houses) }
+  // Each valve is on one pipe, so a handle closes the network in one place.
+  claim every valve in 0..@network.valve_count {
+    @network.pipes.count(pipe => pipe.valve == valve) == 1
+  }
   // Each clue is that of the note at its index.
   claim @clues.size == @notes.size
   claim every at, note in @notes { is_clue_of(@clues[at], note, @network) }
@@ -59,16 +65,22 @@ fn clue_from(note: Note, network: Network) -> Clue {
   Clue { handles: note.handles, choices: note.explanations(network) }
 }
 
-// Returns none unless the notes are true of `wiring`, name every handle but `untouched`, and lead
-// to the whole wiring by deduction alone.
+// Returns none unless each valve is on one pipe, and the notes are true of `wiring`, name only
+// houses and every handle but `untouched`, and lead to the whole wiring by deduction alone.
 pub fn Puzzle.checked(
   network: Network,
   notes: [Note],
   wiring: [Valve],
   untouched: Handle,
 ) -> Puzzle? {
+  claim if result is some(puzzle) {
+    puzzle.network == network and puzzle.notes == notes and puzzle.wiring == wiring
+  }
+
   size = network.valve_count
   if not is_wiring(wiring, size) { return none }
+  if any valve in 0..size { network.pipes.count(pipe => pipe.valve == valve) != 1 } { return none }
+  if not notes.all(note => note.names_only(network.houses)) { return none }
   if not notes.all(note => are_distinct(note.handles, size)) { return none }
   if not notes.all(
     note => note.is_explained_by(network, note.handles.map(handle => wiring[handle]))
@@ -81,8 +93,17 @@ pub fn Puzzle.checked(
 
   clues = notes.map(note => clue_from(note, network))
   var sheet = Sheet(size)
+  proof starts_open(sheet)
   deduce(clues, edit sheet)
   if not sheet.is_full() { return none }
+
+  // A player who's stuck has got at least as far as this did.
+  prove every other: Sheet {
+    if other.allows(wiring) and is_stuck(clues, other) { other.is_full() }
+  } by {
+    prove other.is_as_far_as(sheet)
+    is_full_if_stuck(clues, other, sheet, wiring)
+  }
 
   Puzzle { network, notes, clues, wiring, untouched }
 }
@@ -167,4 +188,20 @@ pub proof fn valves_are_told_apart(puzzle: Puzzle, a: Handle, b: Handle) {
 
   spec swapped = puzzle.wiring.with_item_at(a, puzzle.wiring[b]).with_item_at(b, puzzle.wiring[a])
   claim any note in puzzle.notes { not note.is_true(puzzle.network, swapped) }
+}
+
+// So its network has no twins either: closing one valve in place of the other, on the day of some
+// note, would have made a difference to a house.
+pub proof fn some_house_tells_them_apart(puzzle: Puzzle, a: Handle, b: Handle) {
+  require 0 <= a < b < puzzle.size()
+
+  spec swapped = puzzle.wiring.with_item_at(a, puzzle.wiring[b]).with_item_at(b, puzzle.wiring[a])
+  claim any note in puzzle.notes {
+    any house in puzzle.network.houses {
+      has_route(puzzle.network, valves_worked(note.handles, puzzle.wiring), house)
+        != has_route(puzzle.network, valves_worked(note.handles, swapped), house)
+    }
+  }
+
+  valves_are_told_apart(puzzle, a, b)
 }

@@ -37,3 +37,15 @@ test "a note that names the untouched handle is refused" {
     expect Puzzle.checked(ring(), ring_puzzle().notes + [touching], ring_wiring, untouched) is none
   }
 }
+
+test "a note about a junction that has no house is refused" {
+  network = Network { ..ring(), houses: each([1, 3], [1, 4]) }
+  expect Puzzle.checked(network, ring_puzzle().notes, ring_wiring, 3) is none
+}
+
+// The notes would settle either of these, since neither closes valve 3.
+test "a valve that's on no pipe, or on two, is refused" {
+  var network = ring()
+  if each(true, false) { network.pipes[4].valve = none } else { network.pipes[0].valve = 3 }
+  expect Puzzle.checked(network, ring_puzzle().notes, ring_wiring, 3) is none
+}

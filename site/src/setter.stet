@@ -14,14 +14,19 @@ const most_drafts = 300
 
 // A level and a number always give the same puzzle, which links and saved sheets rely on.
 pub fn set_puzzle(level: Level, number: Int) -> Puzzle {
+  // Notes are written only for a network that has been found to have no twin valves.
+  claim before Plan.write_notes(plan, _) {
+    last has_twin_valves(plan.network, plan.closures) returned false
+  }
+
   var rng = random.stream(number, Int(level))
   loop {
-    if try_puzzle(level, edit rng) is some(puzzle) { return puzzle }
+    network = lay_network(level, edit rng) else continue
+    if try_puzzle(level, network, edit rng) is some(puzzle) { return puzzle }
   }
 }
 
-fn try_puzzle(level: Level, edit rng: Rng) -> Puzzle? {
-  network = try lay_network(level, edit rng)
+fn try_puzzle(level: Level, network: Network, edit rng: Rng) -> Puzzle? {
   closures = survey(network, note_style(level).most_handles)
   if has_twin_valves(network, closures) { return none }
 

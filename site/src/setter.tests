@@ -1,6 +1,6 @@
 import codec
 import sha256 { sha256 }
-import ./network { Junction }
+import ./network { Junction, ring }
 
 // A slow model of the water, which shares no code with `Network.flow`. It walks out from the house.
 pub fn reaches_reservoir(network: Network, closed: [Valve], house: Junction) -> Bool {
@@ -59,6 +59,21 @@ test "a puzzle's notes suit its level" {
     expect style.fewest_ways <= puzzle.ways(at).size <= style.most_ways
     expect (note.dry + note.wet).all(house => puzzle.network.houses.has(house))
   }
+}
+
+// Today's layouts give every district a house, and haven't been seen to have twins. So this test
+// brings its own network. `Puzzle.checked` would refuse it too, but only after notes were drawn.
+test "a network with twin valves is rejected before any note is drawn" {
+  houseless = each(1, 3, 4)
+  twinned = Network { ..ring(), houses: ring().houses.filter(house => house != houseless) }
+  var rng = random.new(1), unused = random.new(1)
+  expect try_puzzle(:hamlet, twinned, edit rng) is none
+  expect rng.below(1_000_000_000) == unused.below(1_000_000_000)
+}
+
+test "the same network with all its houses makes a puzzle" {
+  var rng = random.new(1)
+  expect try_puzzle(:hamlet, ring(), edit rng)?.network == ring()
 }
 
 // All that a puzzle is, in a form that doesn't change when its types do.

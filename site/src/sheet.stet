@@ -205,3 +205,13 @@ pub proof fn sum_falls(
   require cells.has(changed) and after(changed) < before(changed)
   claim cells.sum(after) < cells.sum(before)
 }
+
+pub proof fn starts_open(blank: Sheet) {
+  require every cell: Cell {
+    if blank.has_row(cell) { blank.mark_at(cell) == :blank }
+  }
+
+  claim every cell: Cell {
+    if blank.has_row(cell) { blank.is_possible(cell) }
+  }
+}

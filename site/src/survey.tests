@@ -1,4 +1,7 @@
+import ./layout { some_network }
+import ./level { Level }
 import ./network { ring }
+import ./setter { reaches_reservoir }
 
 test "a note's ways are sets of valves" {
   closures = survey(ring(), 3)
@@ -17,4 +20,42 @@ test "two valves with no house between them are twins" {
 
 test "the valves of a loop are twins if notes close only one at a time" {
   expect has_twin_valves(ring(), survey(ring(), 1))
+}
+
+// Whether giving each of these valves the other's handle would change nothing that a note could
+// say.
+fn are_twins_slowly(network: Network, a: Valve, b: Valve, most: Size) -> Bool {
+  valves = List.filled_by(network.valve_count, valve => valve)
+  for bits in 0..1 << network.valve_count {
+    closed = valves.filter(valve => ((bits >> valve) & 1) == 1)
+    if closed.size > most { continue }
+    swapped = closed.map(valve => if valve == a { b } else if valve == b { a } else { valve })
+    for house in network.houses {
+      if reaches_reservoir(network, closed, house) != reaches_reservoir(network, swapped, house) {
+        return false
+      }
+    }
+  }
+
+  true
+}
+
+type Few = Int where 1 <= it <= 3
+type HouseIndex = Int where 0 <= it < 9
+
+// About two thirds of these networks have twins.
+test "twins are found as a slow model finds them, in a network that has lost a house" (
+  level: Level,
+  seed: Int,
+  lost: HouseIndex,
+  most: Few,
+) {
+  set_time_limit(2m)
+  var network = some_network(level, seed)
+  network.houses.remove(lost % level.houses)
+  has_twins = any a in 0..level.valves {
+    any b in 0..a { are_twins_slowly(network, a, b, most) }
+  }
+
+  expect has_twin_valves(network, survey(network, most)) == has_twins
 }

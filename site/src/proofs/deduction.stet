@@ -54,3 +54,9 @@ proof fn step_fills_a_blank(step: Step, clues: [Clue], before: Sheet, after: She
     filled,
   )
 }
+
+pub proof fn is_full_if_stuck(clues: [Clue], stuck: Sheet, full: Sheet, wiring: [Valve]) {
+  require stuck.allows(wiring) and is_stuck(clues, stuck)
+  require full.is_full() and stuck.is_as_far_as(full)
+  claim stuck.is_full()
+}
