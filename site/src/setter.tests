@@ -24,13 +24,17 @@ pub fn reaches_reservoir(network: Network, closed: [Valve], house: Junction) -> 
   seen.has(network.reservoir)
 }
 
+pub fn explains_slowly(note: Note, network: Network, closed: [Valve]) -> Bool {
+  not note.dry.any(house => reaches_reservoir(network, closed, house))
+    and note.wet.all(house => reaches_reservoir(network, closed, house))
+}
+
 // Counts the wirings that begin with `start` and make every note true, by trying them all.
 fn count_answers(puzzle: Puzzle, start: [Valve]) -> Int {
   for note in puzzle.notes {
     if note.handles.max() != start.size - 1 { continue }
     closed = note.handles.map(handle => start[handle])
-    if note.dry.any(house => reaches_reservoir(puzzle.network, closed, house)) { return 0 }
-    if not note.wet.all(house => reaches_reservoir(puzzle.network, closed, house)) { return 0 }
+    if not explains_slowly(note, puzzle.network, closed) { return 0 }
   }
 
   if start.size == puzzle.size() { return 1 }
