@@ -29,24 +29,22 @@ pub fn explains_slowly(note: Note, network: Network, closed: [Valve]) -> Bool {
     and note.wet.all(house => reaches_reservoir(network, closed, house))
 }
 
-// Counts the wirings that begin with `start` and make every note true, by trying them all.
-fn count_answers(puzzle: Puzzle, start: [Valve]) -> Int {
-  for note in puzzle.notes {
+// The wirings that begin with `start` and make every note true, found by trying them all.
+pub fn answers(network: Network, notes: [Note], start: [Valve]) -> List<List<Valve>> {
+  for note in notes {
     if note.handles.max() != start.size - 1 { continue }
-    closed = note.handles.map(handle => start[handle])
-    if not explains_slowly(note, puzzle.network, closed) { return 0 }
+    if not explains_slowly(note, network, note.handles.map(handle => start[handle])) { return [] }
   }
 
-  if start.size == puzzle.size() { return 1 }
-  unused = List.filled_by(puzzle.size(), valve => valve).filter(valve => not start.has(valve))
-  unused.sum(valve => count_answers(puzzle, start + [valve]))
+  if start.size == network.valve_count { return [start] }
+  unused = List.filled_by(network.valve_count, valve => valve).filter(valve => not start.has(valve))
+  unused.flat_map(valve => answers(network, notes, start + [valve]))
 }
 
 test "trying every wiring finds just one answer" {
   set_time_limit(2m)
   puzzle = set_puzzle(each(Level.hamlet, Level.village, Level.town, Level.city), each(1..=3))
-  expect count_answers(puzzle, []) == 1
-  expect count_answers(puzzle, puzzle.wiring) == 1
+  expect answers(puzzle.network, puzzle.notes, []) == [puzzle.wiring]
 }
 
 test "a puzzle's notes suit its level" {
