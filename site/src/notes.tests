@@ -78,3 +78,20 @@ test "with no note selected, the map just says who's dry" {
   close_valves(tab, [1])
   expect trial(tab) == "The School, Chapel and Brewery are dry."
 }
+
+// In City No. 2, note 5 closed three handles. The Manor went dry, and the Forge and the Dairy
+// didn't.
+test "the map counts down the valves of a note that has three handles" {
+  set_time_limit(2m)
+  tab = open_tab("/?size=city&no=2")
+  tab.click("Note 5")
+  close_valves(tab, [6])
+  expect trial(tab) == "Note 5. This note closed 3 handles. Close 2 more."
+  close_valves(tab, [2, 8])
+  expect trial(tab) == "Note 5. Not that way: the Forge has gone dry."
+  close_valves(tab, [8, 1])
+  expect trial(tab) == "Note 5. Not that way: the Manor still has water."
+  close_valves(tab, [1, 4])
+  expect trial(tab) == "Note 5. Closing 2, 4 and 6 would explain it. Find 1 more way."
+  expect ways(tab, 5) == ["2 + 4 + 6", "?"]
+}

@@ -13,6 +13,11 @@ pub fn PuzzleId.parse(level: Str, number: Str) -> PuzzleId? {
 
 pub fn PuzzleId.address(self) -> Href { "?size={@level.name}&no={@number}" }
 
+// The size and the number that `address` writes are read back as the same puzzle.
+pub proof fn links_read_back(id: PuzzleId) {
+  claim PuzzleId.parse(id.level.name, "{id.number}") == id
+}
+
 pub fn PuzzleId.plus(self, steps: Int) -> PuzzleId? {
   PuzzleId { ..self, number: try Number.of(@number + steps) }
 }
@@ -21,6 +26,8 @@ pub data Progress { last_opened: PuzzleId = PuzzleId {}, solved: List<PuzzleId> 
 pub Progress is Json
 
 pub fn Progress.record_solved(edit self, id: PuzzleId) {
+  claim every other: PuzzleId { @solved.has(other) == (old @solved.has(other) or other == id) }
+
   if not @solved.has(id) { @solved.push(id) }
 }
 
@@ -28,6 +35,10 @@ pub fn Progress.solved_count(self, level: Level) -> Size { @solved.count(id => i
 
 // The first puzzle from `start` on that hasn't been solved, or the last if they all have.
 pub fn Progress.first_unsolved(self, start: PuzzleId) -> PuzzleId {
+  claim result.level == start.level and result.number >= start.number
+  claim not @solved.has(result) or result.number == 999_999
+  claim every number in start.number..result.number { @solved.has(PuzzleId { ..start, number }) }
+
   var id = start
   while @solved.has(id) and id.plus(1) is some(next) { id = next }
   id

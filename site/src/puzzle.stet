@@ -154,6 +154,7 @@ pub proof fn the_truth_is_a_way(puzzle: Puzzle, note: Int) {
 // Whether the sheet's ticks make this note true. It's none until all of the note's handles have
 // one.
 pub fn Puzzle.bears_out(self, note: Note, sheet: Sheet) -> Bool? {
+  claim (result is none) == any handle in note.handles { sheet.valve_of(handle) is none }
   claim every wiring: [Valve] {
     if every handle in note.handles {
       0 <= handle < wiring.size and sheet.valve_of(handle) == wiring[handle]
