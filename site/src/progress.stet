@@ -26,7 +26,9 @@ pub data Progress { last_opened: PuzzleId = PuzzleId {}, solved: List<PuzzleId> 
 pub Progress is Json
 
 pub fn Progress.record_solved(edit self, id: PuzzleId) {
-  claim every other: PuzzleId { @solved.has(other) == (old @solved.has(other) or other == id) }
+  claim every other: PuzzleId {
+    @solved.has(other) == (old @solved.has(other) or other == id)
+  }
 
   if not @solved.has(id) { @solved.push(id) }
 }

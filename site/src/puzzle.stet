@@ -3,7 +3,7 @@
 import ./deduction { Clue, all_allow, deduce, is_full_if_stuck, is_stuck }
 import ./network { Network, Valve, has_route, order_is_ignored }
 import ./note { Note, are_distinct, has_no_repeats, valves_worked }
-import ./sheet { Cell, Handle, Sheet, is_wiring, starts_open }
+import ./sheet { Cell, Handle, Sheet, allows_only_one, is_wiring, starts_open }
 
 pub type Puzzle {
   pub readonly network: Network,
@@ -97,6 +97,14 @@ pub fn Puzzle.checked(
   deduce(clues, edit sheet)
   if not sheet.is_full() { return none }
 
+  // Deduction ruled out no answer, and a full sheet leaves room for only one.
+  prove every other: [Valve] {
+    if is_answer(other, network, notes) { other == wiring }
+  } by {
+    prove all_allow(clues, other) and all_allow(clues, wiring)
+    allows_only_one(sheet, other, wiring)
+  }
+
   // A player who's stuck has got at least as far as this did.
   prove every other: Sheet {
     if other.allows(wiring) and is_stuck(clues, other) { other.is_full() }
@@ -138,7 +146,6 @@ pub proof fn any_order_is_a_way(puzzle: Puzzle, note: Int, valves: [Valve]) {
   order_is_ignored(puzzle.network, valves, valves.sorted())
   prove are_distinct(valves.sorted(), puzzle.network.valve_count)
   prove is_ascending(valves.sorted())
-  prove puzzle.notes[note].has_explanation(puzzle.network, valves.sorted())
 }
 
 // So a player who has found every way has found what really happened.

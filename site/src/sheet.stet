@@ -215,3 +215,8 @@ pub proof fn starts_open(blank: Sheet) {
     if blank.has_row(cell) { blank.is_possible(cell) }
   }
 }
+
+pub proof fn allows_only_one(full: Sheet, a: [Valve], b: [Valve]) {
+  require full.is_full() and full.allows(a) and full.allows(b)
+  claim a == b
+}

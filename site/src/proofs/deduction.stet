@@ -4,9 +4,6 @@ proof fn refuted_is_wrong(clue: Clue, cell: Cell, sheet: Sheet, wiring: [Valve])
   require sheet.allows(wiring) and clue.allows(wiring)
   require is_within(cell, wiring) and clue.refutes(cell, sheet)
   claim is_wrong(cell, wiring)
-
-  prove clue.is_left_open(valves_worked(clue.handles, wiring), sheet)
-  prove clue.has_rival_of(cell, valves_worked(clue.handles, wiring))
 }
 
 // The sheet already rules out all that the step does.
