@@ -1,6 +1,7 @@
 import codec
 import sha256 { sha256 }
 import ./network { Junction, ring }
+import ./survey { city_with_twins }
 
 // A slow model of the water, which shares no code with `Network.flow`. It walks out from the house.
 pub fn reaches_reservoir(network: Network, closed: [Valve], house: Junction) -> Bool {
@@ -63,17 +64,22 @@ test "a puzzle's notes suit its level" {
   }
 }
 
-// Today's layouts give every district a house, and haven't been seen to have twins. So this test
-// brings its own network. `Puzzle.checked` would refuse it too, but only after notes were drawn.
+// `Puzzle.checked` would refuse it too, but only after notes had been drawn.
+fn is_rejected_at_once(level: Level, network: Network) -> Bool {
+  var rng = random.new(1), unused = random.new(1)
+  try_puzzle(level, network, edit rng) is none
+    and rng.below(1_000_000_000) == unused.below(1_000_000_000)
+}
+
 test "a network with twin valves is rejected before any note is drawn" {
   houseless = each(1, 3, 4)
   twinned = Network { ..ring(), houses: ring().houses.filter(house => house != houseless) }
-  var rng = random.new(1), unused = random.new(1)
-  expect try_puzzle(:hamlet, twinned, edit rng) is none
-  expect rng.below(1_000_000_000) == unused.below(1_000_000_000)
+  expect is_rejected_at_once(:hamlet, twinned)
 }
 
-test "the same network with all its houses makes a puzzle" {
+test "so is a city that's laid with twins" { expect is_rejected_at_once(:city, city_with_twins()) }
+
+test "the ring makes a puzzle while it has all its houses" {
   var rng = random.new(1)
   expect try_puzzle(:hamlet, ring(), edit rng)?.network == ring()
 }

@@ -40,6 +40,15 @@ fn are_twins_slowly(network: Network, a: Valve, b: Valve, most: Size) -> Bool {
   true
 }
 
+// About one city in 150 is laid with twins. The smaller sizes haven't been seen to have any.
+pub fn city_with_twins() -> Network { some_network(:city, 201) }
+
+test "a city can have twins, though each of its districts has a house" {
+  expect any a in 0..10 {
+    any b in 0..a { are_twins_slowly(city_with_twins(), a, b, 3) }
+  }
+}
+
 type Few = Int where 1 <= it <= 3
 type HouseIndex = Int where 0 <= it < 9
 
