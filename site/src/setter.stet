@@ -44,13 +44,15 @@ fn try_puzzle(level: Level, network: Network, edit rng: Rng) -> Puzzle? {
 }
 
 // What's settled before any note is written.
-data Plan {
+type Plan {
   level: Level,
   network: Network,
   closures: List<Closure>,
   wiring: List<Valve>,
   untouched: Handle,
 }
+  // So the test for twin valves was made on what the water really does.
+  claim every closure in @closures { closure.is_true_of(@network) }
 
 data Entry { note: Note, clue: Clue }
 

@@ -56,7 +56,7 @@ fn is_alike_swapped(network: Network, closure: Closure, a: Valve, b: Valve) -> B
   network.houses.all(house => swapped.has_water(house) == closure.flow.has_water(house))
 }
 
-spec fn Closure.is_true_of(self, network: Network) -> Bool {
+pub spec fn Closure.is_true_of(self, network: Network) -> Bool {
   every junction: Junction {
     @flow.has_water(junction) == has_route(network, @valves, junction)
   }
