@@ -89,3 +89,13 @@ test "the keyboard undoes and redoes too" {
   tab.press("ctrl+shift+z")
   expect rows(tab)[0] == "✕___"
 }
+
+test "crossing a square that's crossed already leaves Undo and Redo as they were" {
+  tab = open_tab("/")
+  for name in ["A1", "A2", "A3"] { tab.click(square(name)) }
+  tab.click("Undo")
+  tab.press_in(square("A1"), "x")
+  expect tab.is_enabled("Redo")
+  tab.click("Undo")
+  expect rows(tab)[0] == "✕___"
+}
