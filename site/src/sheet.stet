@@ -132,6 +132,7 @@ pub fn Sheet.mark(edit self, cell: Cell, mark: Mark) {
   // Undo compares sheets, so one that looks no different has to be no different.
   claim if (old self).mark_at(cell) == mark { self == old self }
 
+  if @mark_at(cell) == mark { return }
   if mark == :tick {
     if @handle_of(cell.valve) is some(rival) { @rows[rival].ticked = none }
   }
