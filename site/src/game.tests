@@ -64,3 +64,15 @@ test "a puzzle can be played when nothing can be saved" {
   tick(tab, "A3 B1 C2 D4")
   expect tab.count(css(".wall.solved")) == 1
 }
+
+// A tab hears of another's save a little late, and not at all while it's frozen.
+test "a tab that hasn't heard of another's marks doesn't rub them out" {
+  tab = open_tab("/")
+  tab.click(square("A1"))
+  newer = `{"sheet":{"rows":[{"crossed":[0,1]},{"ticked":0},{},{}]}}`
+  tab.store(:local, "work/hamlet/1", newer, is_heard: false)
+
+  (target, last_row) = each((square("D2"), "·✕__"), ("Undo", "·___"))
+  tab.click(target)
+  expect rows(tab) == ["✕✕__", "✓···", "·___", last_row]
+}
