@@ -1,0 +1,120 @@
+// Plays a puzzle that another tab is saving too, against a plain model of the grid and its Undo.
+import json
+import test_tabs { BrowserTab, open_tab }
+import ./grid { rows, square }
+import ./map { close_valves }
+import ./sheet { Mark, Sheet, cell }
+import ./work { Work, read_work }
+
+with test_tabs
+
+const key = "work/hamlet/1"
+
+// With so few squares, moves often meet, and the puzzle is never solved.
+type Index = Int where 0 <= it < 2
+type Move = mark(Index, Index, Mark) | clear | undo | redo | find_way | ask_for_hint
+
+// The other tab may move first. This one hears of that before its own move, or else after it.
+data Turn { other_move: Move?, is_heard_in_time: Bool, own_move: Move }
+type Turns = List<Turn> where it.size <= 8
+
+fn play(tab: BrowserTab, move: Move) {
+  match move {
+    :mark(handle, valve, mark) => {
+      name = "{["A", "B"][handle]}{valve + 1}"
+      tab.press_in(square(name), match mark {
+        :cross => "x"
+        :tick => "m"
+        :blank => "backspace"
+      })
+    }
+    :clear => if tab.is_enabled("Clear") { tab.click("Clear") }
+    :undo => tab.press_in(square("D4"), "ctrl+z")
+    :redo => tab.press_in(square("D4"), "ctrl+shift+z")
+    :find_way => {
+      close_valves(tab, [1, 4])
+      tab.click("Open all")
+    }
+    :ask_for_hint => {
+      tab.click("Hint")
+      if tab.is_visible("Thanks") { tab.click("Thanks") }
+    }
+  }
+}
+
+// A browser tells a page only of a write that changes something.
+fn hear_at_last(tab: BrowserTab) {
+  saved = tab.stored(:local, key)
+  tab.store(:local, key, none, is_heard: false)
+  tab.store(:local, key, saved)
+}
+
+// The grid as `rows` reads it from the page.
+fn drawn(sheet: Sheet) -> List<Text> {
+  List.filled_by(4, handle => {
+    List
+      .filled_by(4, valve => match sheet.mark_at(cell(handle, valve)) {
+        :tick => "✓"
+        :cross => "✕"
+        :blank => if sheet.is_possible(cell(handle, valve)) { "_" } else { "·" }
+      })
+      .join("")
+  })
+}
+
+// The saved grid, and those that one tab's Undo and Redo would bring back.
+data Model { grid: Sheet, undos: List<Sheet> = [], redos: List<Sheet> = [] }
+
+fn Model.play(edit self, move: Move) {
+  var next = copy @grid
+  match move {
+    :mark(handle, valve, mark) => next.mark(cell(handle, valve), mark)
+    :clear => next = Sheet(4)
+    :undo => if @undos.pop() is some(earlier) { return @redos.push(replace(edit @grid, earlier)) }
+    :redo => if @redos.pop() is some(later) { return @undos.push(replace(edit @grid, later)) }
+    :find_way | :ask_for_hint => return
+  }
+
+  if drawn(next) == drawn(@grid) { return }
+  @undos.push(replace(edit @grid, next))
+  @redos.clear()
+}
+
+// What another tab, which has just been opened, would save after this move.
+fn saved_elsewhere(saved: Text?, move: Move) -> Work {
+  var work = read_work(saved else "", 4) else Work(4)
+  match move {
+    :mark(handle, valve, mark) => work.sheet.mark(cell(handle, valve), mark)
+    :clear => work.sheet = Sheet(4)
+    :undo | :redo => {}
+    :find_way => work.jot_down(1, [0, 2])
+    :ask_for_hint => work.hints_taken += 1
+  }
+
+  work
+}
+
+test "a move changes the newest grid, and Undo takes back only this tab's own" (turns: Turns) {
+  set_time_limit(2m)
+  tab = open_tab("/")
+  var model = Model { grid: Sheet(4) }
+
+  for turn in turns {
+    if turn.other_move is some(move) {
+      work = saved_elsewhere(tab.stored(:local, key), move)
+      if json.encode(work) != tab.stored(:local, key) {
+        model = Model { grid: work.sheet }
+        tab.store(:local, key, json.encode(work), is_heard: turn.is_heard_in_time)
+      }
+    }
+
+    is_disabled = turn.own_move == :clear and tab.is_disabled("Clear")
+    play(tab, turn.own_move)
+    if not is_disabled { model.play(turn.own_move) }
+
+    hear_at_last(tab)
+    expect rows(tab) == drawn(model.grid)
+    expect tab.is_enabled("Undo") == not model.undos.is_empty()
+    expect tab.is_enabled("Redo") == not model.redos.is_empty()
+  }
+}
