@@ -53,8 +53,8 @@ pub helper game(level: Level, number: Int) {
 
   // A solved sheet takes no more marks, so that a stray click can't spoil it.
   pub fn mark(cell: Cell, new_mark: Mark) {
-    if @is_solved { return }
-    change_sheet(it => it.mark(cell, new_mark))
+    played = @puzzle
+    change_sheet(it => if not played.is_solved_by(it) { it.mark(cell, new_mark) })
 
     // A hint stays up while the player is making its marks by hand.
     if @advice is some(advice) and (advice.hint.is_done(@sheet) or not @hinted_cells.has(cell)) {
@@ -63,29 +63,38 @@ pub helper game(level: Level, number: Int) {
   }
 
   pub fn undo_mark() {
-    var changed = copy @sheet
-    if @history.undo(edit changed) { save_sheet(changed) }
+    var earlier = copy @sheet
+    if @history.undo(edit earlier) { restore_sheet(earlier) }
     dismiss_hint()
   }
 
   pub fn redo_mark() {
-    var changed = copy @sheet
-    if @history.redo(edit changed) { save_sheet(changed) }
+    var later = copy @sheet
+    if @history.redo(edit later) { restore_sheet(later) }
     dismiss_hint()
   }
 
   pub fn clear_sheet() {
-    change_sheet(it => it = Sheet(level.valves))
+    change_sheet(it => it = Sheet(it.size()))
     dismiss_hint()
   }
 
-  fn change_sheet(make_change: fn(edit Sheet)) {
-    var changed = copy @sheet
-    @history.change(edit changed, make_change)
-    save_sheet(changed)
+  // Changes the newest saved sheet, which this tab may not have heard of yet, as one step of Undo.
+  fn change_sheet(make_change: pure fn(edit Sheet)) {
+    before = @saved.change(it => {
+      newest = copy it.sheet
+      make_change(edit it.sheet)
+      newest
+    })
+
+    if @sheet != before { @history.record(before) }
   }
 
-  fn save_sheet(changed: Sheet) { @saved.change(it => it.sheet = changed) }
+  // Does nothing if another tab turns out to have saved since.
+  fn restore_sheet(restored: Sheet) {
+    shown = copy @work
+    @saved.change(it => if it == shown { it.sheet = restored })
+  }
 
   pub fn ask_for_hint() {
     hint = hint_for(@puzzle, @sheet) else return

@@ -76,3 +76,11 @@ test "a tab that hasn't heard of another's marks doesn't rub them out" {
   tab.click(target)
   expect rows(tab) == ["✕✕__", "✓···", "·___", last_row]
 }
+
+test "nor does it spoil a grid that the other has solved" {
+  tab = open_tab("/")
+  solved = `{"sheet":{"rows":[{"ticked":2},{"ticked":0},{"ticked":1},{"ticked":3}]}}`
+  tab.store(:local, "work/hamlet/1", solved, is_heard: false)
+  tab.click(square("A3"))
+  expect rows(tab)[0] == "··✓·" and tab.is_visible("All labeled")
+}
