@@ -84,3 +84,17 @@ test "nor does it spoil a grid that the other has solved" {
   tab.click(square("A3"))
   expect rows(tab)[0] == "··✓·" and tab.is_visible("All labeled")
 }
+
+test "Undo and a hint outlast what another tab does, unless that changes the grid" {
+  first = open_tab("/")
+  second = open_tab("/")
+  first.click(square("A1"))
+  first.click("Clear")
+  first.click("Hint")
+  close_valves(second, [1, 4])
+  second.click("Hint")
+  expect ways(first, 1) == ["1 + 4"] and first.is_visible("Tell me more")
+
+  first.click("Undo")
+  expect rows(first)[0] == "✕___"
+}
