@@ -102,10 +102,8 @@ test "a move changes the newest grid, and Undo takes back only this tab's own" (
   for turn in turns {
     if turn.other_move is some(move) {
       work = saved_elsewhere(tab.stored(:local, key), move)
-      if json.encode(work) != tab.stored(:local, key) {
-        model = Model { grid: work.sheet }
-        tab.store(:local, key, json.encode(work), is_heard: turn.is_heard_in_time)
-      }
+      tab.store(:local, key, json.encode(work), is_heard: turn.is_heard_in_time)
+      if drawn(work.sheet) != drawn(model.grid) { model = Model { grid: work.sheet } }
     }
 
     is_disabled = turn.own_move == :clear and tab.is_disabled("Clear")
