@@ -21,20 +21,27 @@ pub helper game(level: Level, number: Int) {
   pub var selected: Int? = 0
   pub live note = @selected.map(at => @puzzle.notes[at])
 
-  // If another tab changes the sheet, Undo mustn't take that back, and a hint may be out of date.
   live saved = storage.slot(
     "work/{level.name}/{number}",
     Work(level.valves),
     from_text: read_work(_, level.valves),
-    on.outside_change: {
-      @history.clear()
-      dismiss_hint()
-    },
+    on.outside_change: catch_up(),
   )
 
   pub live work = @saved.value
   pub live sheet = @work.sheet
   pub var history = undo.History<Sheet>.new()
+
+  // The sheet that the history leads up to, and that any hint is about.
+  var known_sheet = copy @sheet
+
+  // If another tab changes the sheet, Undo mustn't take that back, and a hint may be out of date.
+  fn catch_up() {
+    if @sheet == @known_sheet { return }
+    @known_sheet = @sheet
+    @history.clear()
+    dismiss_hint()
+  }
 
   pub live is_solved = @puzzle.is_solved_by(@sheet)
 
@@ -87,13 +94,15 @@ pub helper game(level: Level, number: Int) {
       newest
     })
 
+    @known_sheet = @sheet
     if @sheet != before { @history.record(before) }
   }
 
-  // Does nothing if another tab turns out to have saved since.
+  // Does nothing if another tab turns out to have changed the sheet.
   fn restore_sheet(restored: Sheet) {
-    shown = copy @work
-    @saved.change(it => if it == shown { it.sheet = restored })
+    shown = copy @sheet
+    @saved.change(it => if it.sheet == shown { it.sheet = restored })
+    @known_sheet = @sheet
   }
 
   pub fn ask_for_hint() {
