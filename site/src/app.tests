@@ -110,3 +110,18 @@ test "no run of clicks and keys breaks the page" {
   tab = open_tab(each("/", "/?size=village&no=3"))
   tab.run_random_steps(80)
 }
+
+test "the keys for Undo and Redo work wherever the focus is, or if it's nowhere" {
+  tab = open_tab("/?size=hamlet&no=2")
+  tab.click(square("A1"))
+  tab.click(css("h1"))
+
+  // The page has some two dozen stops for the Tab key, so this goes all the way round.
+  for _ in 0..30 {
+    tab.press("ctrl+z")
+    expect rows(tab)[0] == "____"
+    tab.press("ctrl+shift+z")
+    expect rows(tab)[0] == "✕___"
+    tab.press("tab")
+  }
+}
