@@ -30,14 +30,6 @@ task keep_place {
   if @addressed is none { router.replace(id.address()) }
 }
 
-view Page() {
-  <div class="light room">
-    <Masthead id={@current} progress={@progress.value}/>
-    <Desk key="{@current.level.name} {@current.number}" id={@current}/>
-    <toasts.ToastList/>
-  </div>
-}
-
 type Shortcut = undo | redo
 
 const commands = [
@@ -45,9 +37,31 @@ const commands = [
   Command { id: Shortcut.redo, label: "Redo", keys: "mod+shift+z" },
 ]
 
-view Desk(id: PuzzleId) {
-  live play = game(id.level, id.number)
+// Only the outermost element hears every key, so it hands each shortcut on to the desk.
+view Page() {
   var listener = shortcuts.Listener()
+  var pressed: Shortcut? = none
+
+  <div class="light room" on.keydown={@pressed = @listener.press(event, commands)}>
+    <Masthead id={@current} progress={@progress.value}/>
+    <Desk key="{@current.level.name} {@current.number}" id={@current} pressed={edit @pressed}/>
+    <toasts.ToastList/>
+  </div>
+}
+
+view Desk(id: PuzzleId, edit pressed: Shortcut?) {
+  live play = game(id.level, id.number)
+
+  task run_shortcut {
+    run while @pressed is some(shortcut)
+
+    match shortcut {
+      :undo => @play.undo_mark()
+      :redo => @play.redo_mark()
+    }
+
+    @pressed = none
+  }
 
   task record_win {
     run while @play.is_solved
@@ -57,15 +71,7 @@ view Desk(id: PuzzleId) {
   }
 
   <title>"{id.level.title} No. {id.number} · The Unmarked Valves"</title>
-  <main
-    class="desk"
-    tabindex="-1"
-    on.keydown={match @listener.press(event, commands) {
-      some(:undo) => @play.undo_mark()
-      some(:redo) => @play.redo_mark()
-      none => return
-    }}
-  >
+  <main class="desk" tabindex="-1">
     <div class="desk-map">
       <Wall play={@play}/>
       <MapSheet play={@play}/>
