@@ -71,3 +71,11 @@ test "a hint about a mistake goes when the player marks that square rightly" {
   tab.press_in(square(name), right_key)
   expect foreman(tab) == "Stuck? Ask the foreman."
 }
+
+test "thanking the foreman leaves the keyboard by his card" {
+  tab = open_tab("/")
+  tab.click("Hint")
+  tab.press_in("Thanks", "enter")
+  tab.press("tab")
+  expect tab.is_focused("Hint")
+}
