@@ -125,3 +125,20 @@ test "the keys for Undo and Redo work wherever the focus is, or if it's nowhere"
     tab.press("tab")
   }
 }
+
+// A control may remove or disable itself, and so may the card that it's on.
+test "no key that's pressed in or under the grid sends the keyboard back up the desk" {
+  set_time_limit(2m)
+  tab = open_tab("/")
+  tick(tab, "A3 B1 D4")
+  tab.click("Hint")
+  if each(false, true) { tick(tab, "C2") }
+
+  tab.focus(css(".square[tabindex='0']"))
+  for _ in 0..each(0..5) { tab.press("tab") }
+  tab.press(each("enter", "ctrl+z"))
+  if tab.is_visible("No. 2") { return }  // A new puzzle does start from the top.
+
+  tab.press("tab")
+  expect tab.count(css(".desk-map :focus, .desk-notes :focus")) == 0
+}
