@@ -38,10 +38,9 @@ body {
   max-width: 100rem;
   margin: 0 auto;
   padding: 0 1.25rem 1rem;
-  outline: none;
 }
 .desk-notes { grid-area: notes; min-width: 0 }
-.desk-grid { grid-area: grid; display: grid; gap: .75rem }
+.desk-grid { grid-area: grid; display: grid; gap: .75rem; outline: none }
 .desk-map { grid-area: map; container-type: inline-size; display: grid; gap: .75rem }
 :is(.desk-notes, .desk-grid) h2 { margin: 0 0 .5rem; color: var(--chalk); font: italic 1.1rem/1.5rem var(--font-heading) }
 

@@ -71,13 +71,14 @@ view Desk(id: PuzzleId, edit pressed: Shortcut?) {
   }
 
   <title>"{id.level.title} No. {id.number} · The Unmarked Valves"</title>
-  <main class="desk" tabindex="-1">
+  <main class="desk">
     <div class="desk-map">
       <Wall play={@play}/>
       <MapSheet play={@play}/>
     </div>
     <div class="desk-notes"><Notes play={@play}/></div>
-    <div class="desk-grid">
+    // This takes the focus if it's on one of the two cards when the other replaces it.
+    <div class="desk-grid" tabindex="-1">
       <GridSheet play={@play}/>
       if @play.is_solved {
         <Ending play={@play} next={@progress.value.first_unsolved(id)}/>

@@ -1,3 +1,3 @@
-.foreman { display: flex; flex-wrap: wrap; align-items: center; gap: .5rem; padding: .7rem .9rem }
+.foreman { display: flex; flex-wrap: wrap; align-items: center; gap: .5rem; padding: .7rem .9rem; outline: none }
 p { margin: 0; font: 1rem/1.35 var(--font-heading) }
 .buttons { display: flex; gap: .4rem; margin-left: auto }

@@ -14,7 +14,8 @@ pub view Foreman(play: game) {
     }
   }
 
-  <section class="paper foreman" aria-label="Hints">
+  // The card takes the focus when Thanks goes, so Tab goes on from here.
+  <section class="paper foreman" aria-label="Hints" tabindex="-1">
     <p role="status">
       if play.advice is some(advice) {
         if play.is_spelled_out { {advice.reason} } else { {advice.nudge} }
