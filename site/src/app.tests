@@ -61,6 +61,15 @@ test "the next puzzle skips those that are solved" {
   expect tab.is_visible("No. 3") and tab.is_visible("2 solved")
 }
 
+test "after the last number, the next puzzle is the first that's unsolved" {
+  tab = open_tab("/")
+  tick(tab, "A3 B1 C2 D4")
+  tab.visit("/?size=hamlet&no=999999")
+  while tab.count(css(".foreman")) == 1 { take_hint(tab) }
+  tab.click("Next puzzle")
+  expect tab.is_visible("No. 2")
+}
+
 test "a size leads to its first unsolved puzzle" {
   tab = open_tab("/")
   tick(tab, "A3 B1 C2 D4")
