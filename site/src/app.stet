@@ -81,7 +81,7 @@ view Desk(id: PuzzleId, edit pressed: Shortcut?) {
     <div class="desk-grid" tabindex="-1">
       <GridSheet play={@play}/>
       if @play.is_solved {
-        <Ending play={@play} next={@progress.value.first_unsolved(id)}/>
+        <Ending play={@play} next={@progress.value.next_after(id)}/>
       } else {
         <Foreman play={@play}/>
       }

@@ -45,3 +45,23 @@ pub fn Progress.first_unsolved(self, start: PuzzleId) -> PuzzleId {
   while @solved.has(id) and id.plus(1) is some(next) { id = next }
   id
 }
+
+// Where "Next puzzle" leads. No. 1 comes after the last number.
+pub fn Progress.next_after(self, id: PuzzleId) -> PuzzleId {
+  claim result.level == id.level
+
+  // While any other is unsolved, it's one of those, and no other comes sooner.
+  claim every number: Number {
+    if number != id.number and not @solved.has(PuzzleId { ..id, number }) {
+      result != id
+        and not @solved.has(result)
+        and steps_on(id.number, result.number) <= steps_on(id.number, number)
+    }
+  }
+
+  @first_unsolved(id)
+}
+
+spec fn steps_on(from: Number, to: Number) -> Int {
+  if to > from { to - from } else { to - from + 999_999 }
+}
