@@ -59,7 +59,12 @@ pub fn Progress.next_after(self, id: PuzzleId) -> PuzzleId {
     }
   }
 
-  @first_unsolved(id)
+  if id.plus(1) is some(following) {
+    later = @first_unsolved(following)
+    if not @solved.has(later) { return later }
+  }
+
+  @first_unsolved(PuzzleId { level: id.level })
 }
 
 spec fn steps_on(from: Number, to: Number) -> Int {
