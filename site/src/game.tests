@@ -58,6 +58,14 @@ test "saved work that doesn't fit the puzzle is set aside" {
   expect rows(tab)[0] == "··✓·"
 }
 
+test "a hint is given even if the saved count of hints can go no higher" {
+  tab = open_tab("/")
+  saved = `{"sheet":{"rows":[{},{},{},{}]},"hints_taken":72057594037927936}`
+  tab.store(:local, "work/hamlet/1", saved)
+  tab.click("Hint")
+  expect tab.is_visible("Tell me more")
+}
+
 test "a puzzle can be played when nothing can be saved" {
   tab = open_tab("/")
   tab.set_storage_full(true)
