@@ -1,0 +1,26 @@
+import test_tabs { css, open_tab }
+import ./foreman { take_hint }
+import ./map { close_valves }
+import ./sheet { Mark, cell }
+
+type Index = Int where 0 <= it < 4
+
+// Saved text may have been written by hand, so its numbers may be any that their types allow.
+test "whatever saved work is read, the puzzle can be played to its end" (
+  ticks: List<(Index, Index)>,
+  crosses: List<(Index, Valve)>,
+  hints_taken: Size,
+  findings: List<Finding>,
+) with test_tabs {
+  set_time_limit(2m)
+  var work = Work { sheet: Sheet(4), hints_taken, findings }
+  for (handle, valve) in ticks { work.sheet.mark(cell(handle, valve), :tick) }
+  for (handle, valve) in crosses { work.sheet.mark(cell(handle, valve), :cross) }
+  expect read_work(json.encode(work), 4) == work
+
+  tab = open_tab("/")
+  tab.store(:local, "work/hamlet/1", json.encode(work))
+  close_valves(tab, [1, 4])
+  while tab.count(css(".foreman")) == 1 { take_hint(tab) }
+  expect tab.is_visible("All labeled")
+}
