@@ -108,7 +108,7 @@ pub helper game(level: Level, number: Int) {
   pub fn ask_for_hint() {
     hint = hint_for(@puzzle, @sheet) else return
     @advice = advise(hint, @puzzle, @sheet)
-    @saved.change(it => it.hints_taken += 1)
+    @saved.change(it => it.count_hint())
     if hint is :step(:rule_out(at, _)) and @selected != at { toggle_note(at) }
   }
 

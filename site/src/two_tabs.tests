@@ -88,7 +88,7 @@ fn saved_elsewhere(saved: Text?, move: Move) -> Work {
     :clear => work.sheet = Sheet(4)
     :undo | :redo => {}
     :find_way => work.jot_down(1, [0, 2])
-    :ask_for_hint => work.hints_taken += 1
+    :ask_for_hint => work.count_hint()
   }
 
   work

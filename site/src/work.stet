@@ -8,7 +8,7 @@ import ./sheet { Sheet }
 data Finding { note: Int, valves: List<Valve> }
 Finding is Json
 
-pub type Work { pub sheet: Sheet, pub hints_taken: Size = 0, findings: List<Finding> = [] }
+pub type Work { pub sheet: Sheet, pub readonly hints_taken: Size = 0, findings: List<Finding> = [] }
 pub Work is Json
 
 pub fn Work.new(size: Size) -> Work { Work { sheet: Sheet(size) } }
@@ -19,6 +19,13 @@ pub fn read_work(text: Str, size: Size) -> Work? {
 
   work = try json.try_decode<Work>(text)
   if work.sheet.fits(size) { work } else { none }
+}
+
+// A count that was written by hand may be as high as a count can go, and then it stays there.
+pub fn Work.count_hint(edit self) {
+  claim never panics
+
+  if Size.of(@hints_taken + 1) is some(more) { @hints_taken = more }
 }
 
 pub fn Work.jot_down(edit self, note: Int, valves: [Valve]) {
