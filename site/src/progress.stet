@@ -30,6 +30,9 @@ pub fn Progress.record_solved(edit self, id: PuzzleId) {
     @solved.has(other) == (old @solved.has(other) or other == id)
   }
 
+  // A puzzle is counted once, however often it's solved or opened again.
+  claim @solved.size == old @solved.size + if old @solved.has(id) { 0 } else { 1 }
+
   if not @solved.has(id) { @solved.push(id) }
 }
 

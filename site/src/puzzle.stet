@@ -190,6 +190,22 @@ pub fn Puzzle.is_solved_by(self, sheet: Sheet) -> Bool {
   every handle in 0..@size() { sheet.valve_of(handle) == @wiring[handle] }
 }
 
+// The type's claims say these two things by way of helpers that `Puzzle.checked` calls too, so a
+// slip in one of those would change the rule along with the check.
+pub proof fn no_note_has_the_untouched_handle(puzzle: Puzzle) {
+  claim every note in puzzle.notes { not note.handles.has(puzzle.untouched) }
+
+  prove not is_in_a_note(puzzle.untouched, puzzle.notes)
+}
+
+pub proof fn each_handle_has_a_valve_of_its_own(puzzle: Puzzle) {
+  claim puzzle.wiring.size == puzzle.network.valve_count
+  claim every handle, valve in puzzle.wiring {
+    0 <= valve < puzzle.network.valve_count
+      and every other in 0..handle { puzzle.wiring[other] != valve }
+  }
+}
+
 // So the notes tell any two valves apart: give each the other's handle, and some note is false.
 pub proof fn valves_are_told_apart(puzzle: Puzzle, a: Handle, b: Handle) {
   require 0 <= a < b < puzzle.size()

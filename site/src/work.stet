@@ -17,6 +17,9 @@ pub fn Work.new(size: Size) -> Work { Work { sheet: Sheet(size) } }
 pub fn read_work(text: Str, size: Size) -> Work? {
   claim if result is some(saved) { saved.sheet.fits(size) }
 
+  // Nothing else is set aside, and what's read isn't changed.
+  claim if json.try_decode<Work>(text) is some(saved) and saved.sheet.fits(size) { result == saved }
+
   work = try json.try_decode<Work>(text)
   if work.sheet.fits(size) { work } else { none }
 }
