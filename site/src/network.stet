@@ -89,6 +89,43 @@ pub fn Network.flow(self, closed: [Valve]) -> Flow {
   flow
 }
 
+// Whether a puzzle could be set on this network.
+pub fn Network.is_sound(self) -> Bool {
+  claim result == (@has_no_stray_valve() and @supplies_every_house() and @has_a_loop())
+
+  flow = @flow([])
+  @pipes.all(pipe => pipe.valve is none or pipe.valve is some(valve) and 0 <= valve < @valve_count)
+    and @houses.all(house => flow.has_water(house))
+    and @pipes.any(pipe => @has_a_way_round(pipe))
+}
+
+fn Network.has_a_way_round(self, pipe: Pipe) -> Bool {
+  claim result == @is_on_a_loop(pipe)
+
+  valve = pipe.valve else return false
+  flow = @flow([valve])
+  flow.has_water(pipe.from) and flow.has_water(pipe.to)
+}
+
+pub spec fn Network.has_no_stray_valve(self) -> Bool {
+  every pipe in @pipes {
+    if pipe.valve is some(valve) { 0 <= valve < @valve_count }
+  }
+}
+
+pub spec fn Network.supplies_every_house(self) -> Bool {
+  every house in @houses { has_route(self, [], house) }
+}
+
+pub spec fn Network.has_a_loop(self) -> Bool { any pipe in @pipes { @is_on_a_loop(pipe) } }
+
+// With the pipe's valve closed, the water still reaches both of its ends.
+spec fn Network.is_on_a_loop(self, pipe: Pipe) -> Bool {
+  pipe.valve is some(valve)
+    and has_route(self, [valve], pipe.from)
+    and has_route(self, [valve], pipe.to)
+}
+
 // The rest of this file says what a route is, and proves that `flow` finds them all.
 
 spec fn are_joined(network: Network, closed: [Valve], a: Junction, b: Junction) -> Bool {

@@ -27,6 +27,8 @@ pub type Puzzle {
   claim every valve in 0..@network.valve_count {
     @network.pipes.count(pipe => pipe.valve == valve) == 1
   }
+  // The map has no other valve, no house that's always dry, and at least one loop.
+  claim @network.has_no_stray_valve() and @network.supplies_every_house() and @network.has_a_loop()
   // Each clue is that of the note at its index.
   claim @clues.size == @notes.size
   claim every at, note in @notes { is_clue_of(@clues[at], note, @network) }
@@ -65,8 +67,9 @@ fn clue_from(note: Note, network: Network) -> Clue {
   Clue { handles: note.handles, choices: note.explanations(network) }
 }
 
-// Returns none unless each valve is on one pipe, and the notes are true of `wiring`, name only
-// houses and every handle but `untouched`, and lead to the whole wiring by deduction alone.
+// Returns none unless the network is sound, each valve is on one pipe, and the notes are true of
+// `wiring`, name only houses and every handle but `untouched`, and lead to the whole wiring by
+// deduction alone.
 pub fn Puzzle.checked(
   network: Network,
   notes: [Note],
@@ -78,7 +81,7 @@ pub fn Puzzle.checked(
   }
 
   size = network.valve_count
-  if not is_wiring(wiring, size) { return none }
+  if not network.is_sound() or not is_wiring(wiring, size) { return none }
   if any valve in 0..size { network.pipes.count(pipe => pipe.valve == valve) != 1 } { return none }
   if not notes.all(note => note.names_only(network.houses)) { return none }
   if not notes.all(note => are_distinct(note.handles, size)) { return none }

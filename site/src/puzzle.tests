@@ -1,4 +1,4 @@
-import ./network { ring }
+import ./network { Pipe, ring }
 import ./sheet { cell }
 
 // On the ring, only valves 1 and 2 explain the first note, and only 0 and 2 explain the second.
@@ -48,4 +48,21 @@ test "a valve that's on no pipe, or on two, is refused" {
   var network = ring()
   if each(true, false) { network.pipes[4].valve = none } else { network.pipes[0].valve = 3 }
   expect Puzzle.checked(network, ring_puzzle().notes, ring_wiring, 3) is none
+}
+
+test "so is a valve that has no handle" {
+  var network = ring()
+  network.pipes[0].valve = each(-1, 4)
+  expect Puzzle.checked(network, ring_puzzle().notes, ring_wiring, 3) is none
+}
+
+test "a house that's dry with every valve open is refused" {
+  network = Network { ..ring(), junction_count: 6, houses: ring().houses + [5] }
+  expect Puzzle.checked(network, ring_puzzle().notes, ring_wiring, 3) is none
+}
+
+test "a network that has no loop is refused" {
+  pipes = [Pipe { from: 0, to: 1, valve: 0 }, Pipe { from: 0, to: 2, valve: 1 }]
+  fork = Network { junction_count: 3, valve_count: 2, reservoir: 0, houses: [1, 2], pipes }
+  expect Puzzle.checked(fork, [Note { handles: [0], dry: [1], wet: [] }], [0, 1], 1) is none
 }
