@@ -93,6 +93,14 @@ test "nor does it spoil a grid that the other has solved" {
   expect rows(tab)[0] == "··✓·" and tab.is_visible("All labeled")
 }
 
+test "and the hint that it asks for is about the other's marks" {
+  tab = open_tab("/")
+  wrong = `{"sheet":{"rows":[{"ticked":0},{},{},{}]}}`
+  tab.store(:local, "work/hamlet/1", wrong, is_heard: false)
+  tab.click("Hint")
+  expect tab.is_visible("One of your marks is wrong.")
+}
+
 test "Undo and a hint outlast what another tab does, unless that changes the grid" {
   first = open_tab("/")
   second = open_tab("/")

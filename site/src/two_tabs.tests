@@ -37,7 +37,7 @@ fn play(tab: BrowserTab, move: Move) {
     }
     :ask_for_hint => {
       tab.click("Hint")
-      if tab.is_visible("Thanks") { tab.click("Thanks") }
+      tab.click("Thanks")
     }
   }
 }
