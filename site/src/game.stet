@@ -106,9 +106,12 @@ pub helper game(level: Level, number: Int) {
   }
 
   pub fn ask_for_hint() {
+    // Saving comes first, since it brings in any marks that this tab hasn't heard of.
+    played = @puzzle
+    @saved.change(it => if not played.is_solved_by(it.sheet) { it.count_hint() })
+
     hint = hint_for(@puzzle, @sheet) else return
     @advice = advise(hint, @puzzle, @sheet)
-    @saved.change(it => it.count_hint())
     if hint is :step(:rule_out(at, _)) and @selected != at { toggle_note(at) }
   }
 
