@@ -117,7 +117,9 @@ pub spec fn Network.supplies_every_house(self) -> Bool {
   every house in @houses { has_route(self, [], house) }
 }
 
-pub spec fn Network.has_a_loop(self) -> Bool { any pipe in @pipes { @is_on_a_loop(pipe) } }
+pub spec fn Network.has_a_loop(self) -> Bool {
+  any pipe in @pipes { @is_on_a_loop(pipe) }
+}
 
 // With the pipe's valve closed, the water still reaches both of its ends.
 spec fn Network.is_on_a_loop(self, pipe: Pipe) -> Bool {

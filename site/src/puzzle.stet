@@ -81,7 +81,7 @@ pub fn Puzzle.checked(
   }
 
   size = network.valve_count
-  if not network.is_sound() or not is_wiring(wiring, size) { return none }
+  if not is_wiring(wiring, size) { return none }
   if any valve in 0..size { network.pipes.count(pipe => pipe.valve == valve) != 1 } { return none }
   if not notes.all(note => note.names_only(network.houses)) { return none }
   if not notes.all(note => are_distinct(note.handles, size)) { return none }
@@ -116,6 +116,8 @@ pub fn Puzzle.checked(
     is_full_if_stuck(clues, other, sheet, wiring)
   }
 
+  // This check comes last, since its facts would slow the proofs above.
+  if not network.is_sound() { return none }
   Puzzle { network, notes, clues, wiring, untouched }
 }
 
