@@ -1,6 +1,6 @@
 // When the ending takes the keyboard and scrolls the page, and when it doesn't.
-import test_tabs { BrowserTab, css, open_tab }
-import ./grid { tick }
+import test_tabs { BrowserTab, css, open_tab, wait }
+import ./grid { square, tick }
 import ./level { Level }
 import ./setter { set_puzzle }
 
@@ -14,6 +14,14 @@ fn answer(level: Level, number: Int) -> List<Text> {
 
 // How far down the page the window is.
 fn scroll(tab: BrowserTab) -> F64 { -tab.bounding_box(css(".masthead")).y }
+
+// The scroll, and the label of whatever has the keyboard.
+fn place(tab: BrowserTab) -> (F64, Text?) {
+  wait(1s)
+  focused = css(":focus")
+  if tab.count(focused) == 0 { return (scroll(tab), none) }
+  (scroll(tab), tab.attribute(focused, "aria-label") else "unlabeled")
+}
 
 test "the back arrow steps through solved puzzles, and the page stays at its top" {
   set_time_limit(2m)
@@ -34,4 +42,71 @@ test "the back arrow steps through solved puzzles, and the page stays at its top
 
   tab.visit("/?size=hamlet&no=2")
   expect tab.is_visible("All labeled") and scroll(tab) == 0.0
+}
+
+type Route =
+  | address
+  | arrow_by_key
+  | arrow_by_click
+  | back
+  | forward
+  | reload
+  | own_size
+  | bare_address
+
+// Opens Hamlets 2 and 3 by every route, on a phone, and notes the place after each.
+fn tour(is_solved: Bool) -> List<(F64, Text?)> {
+  tab = open_tab("/", browser: if is_solved { "solved" } else { "unsolved" })
+  tab.resize(390, 844)
+  for number in 2..=3 {
+    tab.visit("/?size=hamlet&no={number}")
+    tick(tab, answer(:hamlet, number)[if is_solved { 0 } else { 1 }..].join(" "))
+  }
+
+  var places = List<(F64, Text?)>()
+  for route in Route.all {
+    match route {
+      :address => tab.visit("/?size=hamlet&no=2")
+      :arrow_by_key => tab.press_in("Next number", "enter")
+      :arrow_by_click => tab.click("Previous number")
+      :back => tab.back()
+      :forward => tab.forward()
+      :reload => tab.reload()
+      :own_size => tab.press_in(css(".sizes [aria-current]"), "enter")
+      :bare_address => tab.visit("/")
+    }
+
+    expect tab.is_visible("All labeled") == is_solved
+    places.push(place(tab))
+    tab.scroll_by(css(".sizes"), 0.0, 30.0)
+  }
+
+  places
+}
+
+test "a solved puzzle opens with the scroll and the keyboard of an unsolved one, by any route" {
+  set_time_limit(2m)
+  expect tour(is_solved: true) == tour(is_solved: false)
+}
+
+test "a win in another tab shows the ending here, and scrolls nothing" {
+  set_time_limit(2m)
+  here = open_tab("/?size=hamlet&no=3")
+  there = open_tab("/?size=hamlet&no=3")
+  here.resize(390, 844)
+
+  // Having won here once makes no difference.
+  tick(here, "A4 B2 C1 D3")
+  here.click("Undo")
+
+  // The foreman's button goes with his card, and so can't keep the keyboard.
+  (target, keeps_keyboard) = each(("Next number", true), (square("A1"), true), ("Hint", false))
+  here.focus(target)
+  here.scroll_by(css(".sizes"), 0.0, -2000.0)
+  expect place(here).0 == 0.0
+
+  tick(there, "D3")
+  expect place(here).0 == 0.0 and here.is_visible("All labeled")
+  expect not here.is_focused(css(".ending"))
+  if keeps_keyboard { expect here.is_focused(target) }
 }
