@@ -7,7 +7,7 @@ pub view Ending(play: game, next: PuzzleId) {
   untouched = play.puzzle.untouched
   hints = play.work.hints_taken
 
-  <section class="paper ending" aria-label="Solved" tabindex="-1" autofocus>
+  <section id="ending" class="paper ending" aria-label="Solved" tabindex="-1">
     <strong class="stamp">"All labeled"</strong>
     <p>
       "{play.town.name} can trust its handles again. "
@@ -18,3 +18,7 @@ pub view Ending(play: game, next: PuzzleId) {
     <a class="button primary" href={next.address()}>"Next puzzle"</a>
   </section>
 }
+
+// This is for a win that was just made here. The card also appears when a solved puzzle is opened,
+// or another tab wins, and then it leaves the player where they are.
+pub fn go_to_ending() { Window.focus("ending") }

@@ -1,5 +1,6 @@
 // When the ending takes the keyboard and scrolls the page, and when it doesn't.
 import test_tabs { BrowserTab, css, open_tab, wait }
+import ./foreman { take_hint }
 import ./grid { square, tick }
 import ./level { Level }
 import ./setter { set_puzzle }
@@ -109,4 +110,43 @@ test "a win in another tab shows the ending here, and scrolls nothing" {
   expect place(here).0 == 0.0 and here.is_visible("All labeled")
   expect not here.is_focused(css(".ending"))
   if keeps_keyboard { expect here.is_focused(target) }
+}
+
+type WinningMove = click | right_click | key | foreman | undo | undo_by_key | redo | redo_by_key
+
+// Solves the puzzle that's open, with this as the last move.
+fn win_by(move: WinningMove, tab: BrowserTab, answer: [Text]) {
+  last = square(answer[0])
+  tick(tab, answer[1..].join(" "))
+  match move {
+    :click => for _ in 0..2 { tab.click(last) }
+    :right_click => tab.right_click(last)
+    :key => tab.press_in(last, "m")
+    :foreman => take_hint(tab)
+    :undo | :undo_by_key => {
+      tab.right_click(last)
+      tab.click("Clear")
+      if move == :undo { tab.click("Undo") } else { tab.press_in("Next number", "ctrl+z") }
+    }
+    :redo | :redo_by_key => {
+      tab.right_click(last)
+      tab.click("Undo")
+      if move == :redo { tab.click("Redo") } else { tab.press_in("Next number", "ctrl+shift+z") }
+    }
+  }
+}
+
+test "any move that wins gives the ending the keyboard" {
+  tab = open_tab("/?size=hamlet&no=3")
+  win_by(each(WinningMove.all), tab, answer(:hamlet, 3))
+  expect tab.is_focused(css(".ending"))
+}
+
+test "a move that only brings news of another tab's win leaves the keyboard alone" {
+  tab = open_tab("/")
+  tab.click(square("A1"))
+  solved = `{"sheet":{"rows":[{"ticked":2},{"ticked":0},{"ticked":1},{"ticked":3}]}}`
+  tab.store(:local, "work/hamlet/1", solved, is_heard: false)
+  tab.press_in(square("B2"), each("x", "ctrl+z"))
+  expect tab.is_visible("All labeled") and tab.is_focused(square("B2"))
 }

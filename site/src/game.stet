@@ -9,7 +9,8 @@ import ./sheet { Cell, Mark, Sheet }
 import ./town { Town }
 import ./work { Work, read_work }
 
-pub helper game(level: Level, number: Int) {
+// `on.win` runs when a move in this tab solves the puzzle.
+pub helper game(level: Level, number: Int, on.win) {
   pub live town = Town(level, number)
   pub live puzzle = @town.puzzle
 
@@ -86,8 +87,20 @@ pub helper game(level: Level, number: Int) {
     dismiss_hint()
   }
 
-  // Changes the newest saved sheet, which this tab may not have heard of yet, as one step of Undo.
+  // Makes a change as one step of Undo.
   fn change_sheet(make_change: pure fn(edit Sheet)) {
+    before = save_sheet(make_change)
+    if @sheet != before { @history.record(before) }
+  }
+
+  // Does nothing if another tab turns out to have changed the sheet.
+  fn restore_sheet(restored: Sheet) {
+    shown = copy @sheet
+    _ = save_sheet(it => if it == shown { it = restored })
+  }
+
+  // Changes the newest saved sheet, which this tab may not have heard of yet. Returns what it was.
+  fn save_sheet(make_change: pure fn(edit Sheet)) -> Sheet {
     before = @saved.change(it => {
       newest = copy it.sheet
       make_change(edit it.sheet)
@@ -95,14 +108,8 @@ pub helper game(level: Level, number: Int) {
     })
 
     @known_sheet = @sheet
-    if @sheet != before { @history.record(before) }
-  }
-
-  // Does nothing if another tab turns out to have changed the sheet.
-  fn restore_sheet(restored: Sheet) {
-    shown = copy @sheet
-    @saved.change(it => if it.sheet == shown { it.sheet = restored })
-    @known_sheet = @sheet
+    if @is_solved and not @puzzle.is_solved_by(before) { on.win() }
+    before
   }
 
   pub fn ask_for_hint() {
