@@ -102,6 +102,27 @@ def test_a_win_shows_the_whole_ending_and_so_does_undoing_a_clear(phone):
     phone.expect_whole_ending()
 
 
+def test_nothing_is_ever_wider_than_the_screen(phone):
+    """Watches every frame while a way is found, a puzzle is won, and a solved one is opened."""
+    for width, height in [(320, 568), (390, 844), (844, 390), (820, 1180)]:
+        phone.open("size=hamlet&no=1", width, height)
+        phone.ask("""window.widest = 0; (function watch() {
+          widest = Math.max(widest, innerWidth, document.documentElement.scrollWidth)
+          requestAnimationFrame(watch)
+        })()""")
+
+        for valve in [1, 4]:
+            phone.click(f"[aria-label='Valve {valve}']")
+        phone.match("A3 B1 C2 D4")
+        widest = phone.ask("widest")
+        assert widest == width, f"the page grew to {widest}, on a screen {width} wide"
+        phone.expect_whole_ending()
+
+        phone.click(".ending a")
+        phone.click("[aria-label='Previous number']")
+        assert phone.ask("[widest, scrollY, !!document.querySelector('.ending')]") == [width, 0, True]
+
+
 class Site(http.server.SimpleHTTPRequestHandler):
     def log_message(self, *_):
         pass
@@ -118,6 +139,7 @@ threading.Thread(target=server.serve_forever, daemon=True).start()
 with tempfile.TemporaryDirectory(ignore_cleanup_errors=True) as profile:
     phone = Phone(chromium, profile)
     try:
+        test_nothing_is_ever_wider_than_the_screen(phone)
         test_a_win_shows_the_whole_ending_and_so_does_undoing_a_clear(phone)
     finally:
         phone.close()

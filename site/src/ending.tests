@@ -136,10 +136,42 @@ fn win_by(move: WinningMove, tab: BrowserTab, answer: [Text]) {
   }
 }
 
-test "any move that wins gives the ending the keyboard" {
-  tab = open_tab("/?size=hamlet&no=3")
-  win_by(each(WinningMove.all), tab, answer(:hamlet, 3))
+fn expect_whole_ending(tab: BrowserTab, window_height: Int) {
+  wait(1s)
+  ending = tab.bounding_box(css(".ending"))
+  expect 0.0 <= ending.y and ending.y + ending.height <= F64(window_height)
   expect tab.is_focused(css(".ending"))
+}
+
+test "any move that wins gives the ending the keyboard, and brings all of it into view" {
+  set_time_limit(2m)
+  tab = open_tab("/?size=hamlet&no=3")
+  tab.resize(390, 844)
+  win_by(each(WinningMove.all), tab, answer(:hamlet, 3))
+  expect_whole_ending(tab, 844)
+}
+
+// From 1100 by 640 up, the grid's column stays in view while the notes scroll past it.
+test "so it does in every layout, wherever the page was scrolled to" {
+  set_time_limit(2m)
+  tab = open_tab("/?size=city&no=4711")
+  tick(tab, answer(:city, 4711).join(" "))
+  (width, height) = each((320, 568), (844, 390), (1100, 640), (1366, 650), (1920, 700), (1280, 600))
+  tab.resize(width, height)
+
+  for distance in [0.0, 60.0, 700.0, 3000.0] {
+    tab.press_in("Next number", "ctrl+z")
+    tab.scroll_by(css(".sizes"), 0.0, distance)
+    tab.press("ctrl+shift+z")
+    expect_whole_ending(tab, height)
+  }
+}
+
+test "a win scrolls nothing if the whole ending is in view already" {
+  tab = open_tab("/?size=city&no=4711")
+  tab.resize(1440, 800)
+  tick(tab, answer(:city, 4711).join(" "))
+  expect place(tab) == (0.0, some("Solved"))
 }
 
 test "a move that only brings news of another tab's win leaves the keyboard alone" {
