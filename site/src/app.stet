@@ -4,7 +4,7 @@ import site
 import storage
 import widgets/shortcuts { Command }
 import widgets/toasts
-import ./ending { Ending, go_to_ending }
+import ./ending { Ending }
 import ./foreman { Foreman }
 import ./game { game }
 import ./grid { GridSheet }
@@ -50,7 +50,7 @@ view Page() {
 }
 
 view Desk(id: PuzzleId, edit pressed: Shortcut?) {
-  live play = game(id.level, id.number, on.win: go_to_ending())
+  live play = game(id.level, id.number, on.win: ending.go_to_ending())
 
   task run_shortcut {
     run while @pressed is some(shortcut)

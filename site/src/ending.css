@@ -1,4 +1,4 @@
-.ending { display: grid; justify-items: center; gap: .7rem; padding: 1rem; outline: none; text-align: center }
+.ending { display: grid; justify-items: center; gap: .7rem; padding: 1rem; outline: none; text-align: center; scroll-margin: .75rem }
 p { margin: 0; font: 1rem/1.35 var(--font-heading) }
 
 .stamp {
@@ -14,5 +14,7 @@ p { margin: 0; font: 1rem/1.35 var(--font-heading) }
 
 @media (prefers-reduced-motion: no-preference) {
   .stamp { animation: stamp .35s ease-in }
+  /* The stamp starts out wider than a phone, which would enlarge its window and scroll too little. */
+  .ending { overflow-x: clip }
 }
 @keyframes stamp { from { scale: 2.5; opacity: 0 } }
