@@ -30,6 +30,12 @@ body {
 .paper button.small:not(.primary, .ghost) { background: #e4d6b2; color: var(--ink) }
 .paper button.small:not(.primary, :disabled):hover { background: #d8c89e }
 
+/* The question that Clear asks. */
+dialog:has(.confirm-buttons) { background: var(--paper); color: var(--ink) }
+dialog:has(.confirm-buttons) h2 { font: 700 1.3rem var(--font-heading) }
+.confirm-buttons button:not(.danger) { background: #e4d6b2; color: var(--ink) }
+.confirm-buttons button:not(.danger):hover { background: #d8c89e }
+
 .desk {
   display: grid;
   grid-template: "notes map grid" / minmax(15rem, 1fr) minmax(0, 2.25fr) minmax(18rem, 1.15fr);

@@ -2,6 +2,7 @@
 import router
 import site
 import storage
+import widgets/dialog
 import widgets/shortcuts { Command }
 import widgets/toasts
 import ./ending { Ending }
@@ -15,6 +16,9 @@ import ./progress { Progress, PuzzleId }
 import ./wall { Wall }
 
 const config = site.Config { base: "./" }
+
+// Clear rubs out an unsolved sheet's marks only after the player has said yes.
+claim before game.game.rub_out_marks() { dialog.confirm returned true }
 
 live progress = storage.slot("progress", Progress {})
 
@@ -45,6 +49,7 @@ view Page() {
   <div class="light room" on.keydown={@pressed = @listener.press(event, commands)}>
     <Masthead id={@current} progress={@progress.value}/>
     <Desk key="{@current.level.name} {@current.number}" id={@current} pressed={edit @pressed}/>
+    <dialog.ConfirmDialog/>
     <toasts.ToastList/>
   </div>
 }

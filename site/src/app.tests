@@ -146,6 +146,7 @@ test "no key that's pressed in or under the grid sends the keyboard back up the 
   tab.focus(css(".square[tabindex='0']"))
   for _ in 0..each(0..5) { tab.press("tab") }
   tab.press(each("enter", "ctrl+z"))
+  if tab.is_visible("Keep them") { tab.press_in(each("Keep them", "Rub them out"), "enter") }
   if tab.is_visible("No. 2") { return }  // A new puzzle does start from the top.
 
   tab.press("tab")

@@ -45,6 +45,7 @@ test "a hint goes when the grid changes in any other way" {
     tab.click("Tell me more")
     expect tab.count(css(".hinted")) > 0
     tab.click(change)
+    if change == "Clear" { tab.click("Rub them out") }
     expect foreman(tab) == "Stuck? Ask the foreman." and tab.count(css(".hinted")) == 0
   }
 }

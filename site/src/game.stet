@@ -1,6 +1,7 @@
 // The state of one puzzle while it's being played.
 import storage
 import extra/undo
+import widgets/dialog
 import ./advice { Advice, advise }
 import ./hint { hint_for }
 import ./level { Level }
@@ -82,7 +83,27 @@ pub helper game(level: Level, number: Int, on.win) {
     dismiss_hint()
   }
 
-  pub fn clear_sheet() {
+  // A solved sheet is cleared at once, unless another tab turns out to have started it again.
+  pub action clear_sheet() {
+    skip if running
+
+    if @is_solved {
+      played = @puzzle
+      change_sheet(it => if played.is_solved_by(it) { it = Sheet(it.size()) })
+      if @sheet == Sheet(level.valves) { return }
+    }
+
+    is_sure = await dialog.confirm(
+      "Rub out all your marks?",
+      accept: "Rub them out",
+      decline: "Keep them",
+      is_destructive: true,
+    )
+
+    if is_sure { rub_out_marks() }
+  }
+
+  fn rub_out_marks() {
     change_sheet(it => it = Sheet(it.size()))
     dismiss_hint()
   }

@@ -1,5 +1,5 @@
 import test_tabs { css, open_tab }
-import ./grid { rows, square, tick }
+import ./grid { rows, rub_out, square, tick }
 import ./map { close_valves }
 import ./notes { ways }
 
@@ -105,7 +105,7 @@ test "Undo and a hint outlast what another tab does, unless that changes the gri
   first = open_tab("/")
   second = open_tab("/")
   first.click(square("A1"))
-  first.click("Clear")
+  rub_out(first)
   first.click("Hint")
   close_valves(second, [1, 4])
   second.click("Hint")

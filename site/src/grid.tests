@@ -12,6 +12,11 @@ pub fn tick(tab: BrowserTab, names: Str) {
   for name in names.split(' ') { tab.right_click(square(name)) }
 }
 
+// Presses Clear on an unsolved grid, and says yes.
+pub fn rub_out(tab: BrowserTab) {
+  for button in ["Clear", "Rub them out"] { tab.click(button) }
+}
+
 // The grid's rows, with "_" for an open square.
 pub fn rows(tab: BrowserTab) -> List<Text> {
   symbols = tab.texts(css(".square")).map(symbol => if symbol == "" { "_" } else { symbol })
@@ -50,7 +55,7 @@ test "marks can be undone and redone, and so can clearing them" {
   expect tab.is_disabled("Undo") and tab.is_disabled("Redo") and tab.is_disabled("Clear")
   tab.click(square("A1"))
   tab.click(square("A2"))
-  tab.click("Clear")
+  rub_out(tab)
   expect rows(tab)[0] == "____"
   tab.click("Undo")
   expect rows(tab)[0] == "✕✕__"

@@ -1,7 +1,7 @@
 // Plays a puzzle that another tab is saving too, against a plain model of the grid and its Undo.
 import json
 import test_tabs { BrowserTab, open_tab }
-import ./grid { rows, square }
+import ./grid { rows, rub_out, square }
 import ./map { close_valves }
 import ./sheet { Mark, Sheet, cell }
 import ./work { Work, read_work }
@@ -12,7 +12,15 @@ const key = "work/hamlet/1"
 
 // With so few squares, moves often meet, and the puzzle is never solved.
 type Index = Int where 0 <= it < 2
-type Move = mark(Index, Index, Mark) | clear | undo | redo | find_way | ask_for_hint
+
+type Move =
+  | mark(Index, Index, Mark)
+  | clear
+  | clear_but_keep
+  | undo
+  | redo
+  | find_way
+  | ask_for_hint
 
 // The other tab may move first. This one hears of that before its own move, or else after it.
 data Turn { other_move: Move?, is_heard_in_time: Bool, own_move: Move }
@@ -28,7 +36,10 @@ fn play(tab: BrowserTab, move: Move) {
         :blank => "backspace"
       })
     }
-    :clear => if tab.is_enabled("Clear") { tab.click("Clear") }
+    :clear => if tab.is_enabled("Clear") { rub_out(tab) }
+    :clear_but_keep => if tab.is_enabled("Clear") {
+      for button in ["Clear", "Keep them"] { tab.click(button) }
+    }
     :undo => tab.press_in(square("D4"), "ctrl+z")
     :redo => tab.press_in(square("D4"), "ctrl+shift+z")
     :find_way => {
@@ -72,7 +83,7 @@ fn Model.play(edit self, move: Move) {
     :clear => next = Sheet(4)
     :undo => if @undos.pop() is some(earlier) { return @redos.push(replace(edit @grid, earlier)) }
     :redo => if @redos.pop() is some(later) { return @undos.push(replace(edit @grid, later)) }
-    :find_way | :ask_for_hint => return
+    :clear_but_keep | :find_way | :ask_for_hint => return
   }
 
   if drawn(next) == drawn(@grid) { return }
@@ -86,7 +97,7 @@ fn saved_elsewhere(saved: Text?, move: Move) -> Work {
   match move {
     :mark(handle, valve, mark) => work.sheet.mark(cell(handle, valve), mark)
     :clear => work.sheet = Sheet(4)
-    :undo | :redo => {}
+    :clear_but_keep | :undo | :redo => {}
     :find_way => work.jot_down(1, [0, 2])
     :ask_for_hint => work.count_hint()
   }

@@ -1,0 +1,141 @@
+// The question that Clear asks.
+import test_tabs { BrowserTab, css, open_tab }
+import ./grid { rows, rub_out, square, tick }
+
+with test_tabs
+
+const question = "Rub out all your marks?"
+const key = "work/hamlet/1"
+
+fn is_matched(tab: BrowserTab, name: Str) -> Bool { tab.texts(square(name)) == ["✓"] }
+
+test "Clear asks first, Escape keeps the marks, and rubbing them out is one step of Undo" {
+  tab = open_tab("/?size=city&no=4711")
+  tick(tab, "A3 B7")
+  tab.click("Undo")
+  tab.click("Clear")
+  expect tab.is_visible(question) and tab.is_focused("Keep them")
+  tab.press("ctrl+z")
+  expect tab.is_visible(question)
+
+  tab.press("escape")
+  expect not tab.is_visible(question) and tab.is_focused("Clear")
+  expect is_matched(tab, "A3") and tab.is_visible("1 of 10 matched")
+  tab.click("Redo")
+  expect is_matched(tab, "B7")
+
+  rub_out(tab)
+  expect tab.is_visible("0 of 10 matched") and not tab.is_visible(question)
+  if each(true, false) { tab.click("Undo") } else { tab.press("ctrl+z") }
+  expect is_matched(tab, "A3") and is_matched(tab, "B7")
+}
+
+// Leaves a grid that has something to undo and to redo, and a hint that's spelled out.
+fn open_busy_tab() -> BrowserTab {
+  tab = open_tab("/")
+  for target in [square("A1"), square("A4"), "Undo", "Hint", "Tell me more"] { tab.click(target) }
+  tab
+}
+
+test "keeping the marks changes nothing, and the keyboard goes back to Clear" {
+  tab = open_busy_tab()
+  (screen, saved) = (tab.screen(), tab.stored(:local, key))
+  tab.press_in("Clear", "enter")
+  answer = each("click", "enter", "escape")
+  if answer == "click" { tab.click("Keep them") } else { tab.press(answer) }
+
+  expect tab.screen() == screen and tab.stored(:local, key) == saved and tab.is_focused("Clear")
+  tab.click("Redo")
+  expect rows(tab)[0] == "✕__✕"
+  for _ in 0..2 { tab.click("Undo") }
+  expect rows(tab)[0] == "____"
+}
+
+fn press_every_key(tab: BrowserTab) {
+  saved = tab.stored(:local, key)
+  for name in ["ctrl+z", "ctrl+shift+z", "x", "m", "backspace"] {
+    tab.press(name)
+    expect tab.stored(:local, key) == saved
+  }
+}
+
+test "while the question is up, no key or click changes the grid, wherever the keyboard is" {
+  set_time_limit(2m)
+  tab = open_busy_tab()
+  saved = tab.stored(:local, key)
+  behind = [square("D4"), "Undo", "Redo", "Mark it for me"].map(it => tab.bounding_box(it))
+  tab.click("Clear")
+
+  // Tab goes round both buttons, and out of the page.
+  for _ in 0..4 {
+    press_every_key(tab)
+    tab.press("tab")
+  }
+
+  // The dialog's backdrop covers the whole window.
+  dialog = tab.bounding_box(css("dialog"))
+  for box in behind {
+    tab.point_at(css("dialog"), box.x + 5.0 - dialog.x, box.y + 5.0 - dialog.y)
+    tab.pointer_down()
+    tab.pointer_up()
+    press_every_key(tab)
+  }
+
+  expect tab.is_visible(question) and tab.stored(:local, key) == saved
+}
+
+test "leaving the puzzle is no answer" {
+  tab = open_tab("/?size=hamlet&no=2")
+  tick(tab, "A1")
+  tab.click("Previous number")
+  tick(tab, "B2")
+  tab.click("Clear")
+  tab.back()
+  expect tab.count(css("dialog")) == 0 and is_matched(tab, "A1")
+  tab.forward()
+  expect tab.count(css("dialog")) == 0 and is_matched(tab, "B2")
+}
+
+test "a solved grid clears at once, but one that's full and wrong is asked about" {
+  tab = open_tab("/")
+  (matches, is_solved) = each(("A3 B1 C2 D4", true), ("A2 B1 C3 D4", false))
+  tick(tab, matches)
+  tab.click("Clear")
+  expect tab.is_visible(question) != is_solved
+  expect tab.is_visible(if is_solved { "0 of 4 matched" } else { "4 of 4 matched" })
+}
+
+test "so is one that has been solved before, and started again" {
+  tab = open_tab("/")
+  tick(tab, "A3 B1 C2 D4")
+  tab.click("Clear")
+  tab.click(square("A1"))
+  tab.click("Clear")
+  expect tab.is_visible("No. 1 ✓") and tab.is_visible(question) and rows(tab)[0] == "✕___"
+}
+
+test "a grid that only looks solved, since another tab has started it again, is asked about" {
+  tab = open_tab("/")
+  tick(tab, "A3 B1 C2 D4")
+  tab.store(:local, key, `{"sheet":{"rows":[{"crossed":[0]},{},{},{}]}}`, is_heard: false)
+  tab.click("Clear")
+  expect tab.is_visible(question)
+
+  (answer, first_row) = each(("Keep them", "✕___"), ("Rub them out", "____"))
+  tab.click(answer)
+  expect rows(tab)[0] == first_row
+}
+
+test "the answer is about the newest grid, if another tab marks or solves it meanwhile" {
+  (here, there) = (open_tab("/"), open_tab("/"))
+  tick(here, "A3")
+  here.click("Clear")
+  tick(there, each("B1", "B1 C2 D4"))
+  newest = rows(there)
+  expect here.is_focused("Keep them")
+
+  here.click("Rub them out")
+  expect rows(there) == List<Text>.filled(4, "____")
+  here.click("Undo")
+  expect rows(there) == newest
+}
