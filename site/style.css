@@ -61,4 +61,14 @@ dialog:has(.confirm-buttons) h2 { font: 700 1.3rem var(--font-heading) }
 /* A long column of notes scrolls past the map and the grid. */
 @media (min-width: 1100px) and (min-height: 640px) {
   .desk-map, .desk-grid { position: sticky; top: .75rem }
+
+  /* Scrolling the page doesn't move a stuck column, so one that's too tall has to scroll by itself
+     to show the ending. The padding leaves room for the cards' shadows. */
+  .desk-grid:has(.ending) {
+    max-height: calc(100dvh - .75rem);
+    overflow-y: auto;
+    scrollbar-width: thin;
+    margin: 0 -1rem -1rem;
+    padding: 0 1rem 1rem;
+  }
 }

@@ -5,7 +5,7 @@ import storage
 import widgets/dialog
 import widgets/shortcuts { Command }
 import widgets/toasts
-import ./ending { Ending }
+import ./ending { Ending, go_to_ending }
 import ./foreman { Foreman }
 import ./game { game }
 import ./grid { GridSheet }
@@ -55,7 +55,7 @@ view Page() {
 }
 
 view Desk(id: PuzzleId, edit pressed: Shortcut?) {
-  live play = game(id.level, id.number, on.win: ending.go_to_ending())
+  live play = game(id.level, id.number, on.win: go_to_ending())
 
   task run_shortcut {
     run while @pressed is some(shortcut)

@@ -1,5 +1,4 @@
 // The card that takes the foreman's place once a puzzle is solved.
-import page
 import ./game { game }
 import ./progress { PuzzleId }
 import ./wording { handle_name, valve_name }
@@ -20,19 +19,9 @@ pub view Ending(play: game, next: PuzzleId) {
   </section>
 }
 
-const past_the_foot = 1_000_000
-
 // This is for a win that was just made here. The card also appears when a solved puzzle is opened,
 // or another tab wins, and then it leaves the player where they are.
-pub action go_to_ending() {
-  restart if running
-
+pub fn go_to_ending() {
   Window.focus("ending")
   Window.scroll_into_view("ending")
-
-  // A column that sticks to the top of a short window only shows its foot at the foot of the page.
-  await next_draw()
-  card = page.rect("#ending") else return
-  (_, window_height) = Window.size()
-  if card.y + card.height > F64(window_height) { Window.scroll("html", 0, past_the_foot) }
 }
