@@ -30,7 +30,7 @@ task keep_place {
   restart on @addressed
 
   id = @current
-  @progress.change(it => it.last_opened = id)
+  @progress.change(it => it.record_opened(id))
   if @addressed is none { router.replace(id.address()) }
 }
 

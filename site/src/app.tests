@@ -70,7 +70,7 @@ test "after the last number, the next puzzle is the first that's unsolved" {
   expect tab.is_visible("No. 2")
 }
 
-test "a size leads to its first unsolved puzzle" {
+test "a size whose last puzzle was solved leads to its first unsolved one" {
   tab = open_tab("/")
   tick(tab, "A3 B1 C2 D4")
   tab.click(css(".sizes a:nth-child(2)"))

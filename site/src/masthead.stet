@@ -28,7 +28,7 @@ pub view Masthead(id: PuzzleId, progress: Progress) {
 
 view SizeLink(level: Level, current: PuzzleId, progress: Progress) {
   is_current = level == current.level
-  target = if is_current { current } else { progress.first_unsolved(PuzzleId { level }) }
+  target = if is_current { current } else { progress.place_in(level) }
   solved = progress.solved_count(level)
 
   <a href={target.address()} aria-current={if is_current { "page" }}>

@@ -1,4 +1,4 @@
-// Which puzzles a player has solved, and which one comes next.
+// Which puzzles a player has opened and solved, and which one comes next.
 import json { Json }
 import ./level { Level }
 
@@ -22,8 +22,29 @@ pub fn PuzzleId.plus(self, steps: Int) -> PuzzleId? {
   PuzzleId { ..self, number: try Number.of(@number + steps) }
 }
 
-pub data Progress { last_opened: PuzzleId = PuzzleId {}, solved: List<PuzzleId> = [] }
+pub data Progress {
+  last_opened: PuzzleId = PuzzleId {},
+  solved: List<PuzzleId> = [],
+  left_at: List<PuzzleId> = [],  // The puzzle that was opened last in each of the other sizes.
+}
 pub Progress is Json
+
+fn Progress.last_opened_in(self, level: Level) -> PuzzleId? {
+  if @last_opened.level == level { return @last_opened }
+  @left_at.first_where(id => id.level == level)
+}
+
+pub fn Progress.record_opened(edit self, id: PuzzleId) {
+  claim @last_opened == id and @solved == old @solved
+
+  // No other size loses its place.
+  claim every level: Level {
+    @last_opened_in(level) == if level == id.level { some(id) } else { old @last_opened_in(level) }
+  }
+
+  @left_at = Level.all.filter(level => level != id.level).filter_map(level => @last_opened_in(level))
+  @last_opened = id
+}
 
 pub fn Progress.record_solved(edit self, id: PuzzleId) {
   claim every other: PuzzleId {
@@ -33,13 +54,15 @@ pub fn Progress.record_solved(edit self, id: PuzzleId) {
   // A puzzle is counted once, however often it's solved or opened again.
   claim @solved.size == old @solved.size + if old @solved.has(id) { 0 } else { 1 }
 
+  claim identical(self, Progress { ..old self, solved: @solved })
+
   if not @solved.has(id) { @solved.push(id) }
 }
 
 pub fn Progress.solved_count(self, level: Level) -> Size { @solved.count(id => id.level == level) }
 
 // The first puzzle from `start` on that hasn't been solved, or the last if they all have.
-pub fn Progress.first_unsolved(self, start: PuzzleId) -> PuzzleId {
+fn Progress.first_unsolved(self, start: PuzzleId) -> PuzzleId {
   claim result.level == start.level and result.number >= start.number
   claim not @solved.has(result) or result.number == 999_999
   claim every number in start.number..result.number { @solved.has(PuzzleId { ..start, number }) }
@@ -47,6 +70,24 @@ pub fn Progress.first_unsolved(self, start: PuzzleId) -> PuzzleId {
   var id = start
   while @solved.has(id) and id.plus(1) is some(next) { id = next }
   id
+}
+
+// Where the link to another size leads.
+pub fn Progress.place_in(self, level: Level) -> PuzzleId {
+  claim result == if @last_opened_in(level) is some(id) and not @solved.has(id) {
+    id
+  } else {
+    @first_unsolved(PuzzleId { level })
+  }
+
+  // It never leads to the wrong size, or to a solved puzzle while that size has any other.
+  claim result.level == level
+  claim every number: Number {
+    if not @solved.has(PuzzleId { level, number }) { not @solved.has(result) }
+  }
+
+  if @last_opened_in(level) is some(id) and not @solved.has(id) { return id }
+  @first_unsolved(PuzzleId { level })
 }
 
 // Where "Next puzzle" leads. No. 1 comes after the last number.
