@@ -152,6 +152,12 @@ test "a number still gives the puzzle that it always did" {
     """
 }
 
+pub fn pinned_numbers() -> List<Int> {
+  List.filled_by(200, i => i + 1) + List.filled_by(100, i => 999_999 - 9973 * i)
+}
+
+pub fn digest_of(texts: [Text]) -> Text { codec.hex(sha256(texts.join("\n\n")))[..16] }
+
 // A change to the setter may alter only a rare puzzle. To see which, compare `written_out` before
 // and after it. Don't just write the new digest here, since that breaks people's links.
 test "so do the first 200 numbers, and 100 more that are spread up to the last" {
@@ -163,7 +169,6 @@ test "so do the first 200 numbers, and 100 more that are spread up to the last" 
     (Level.city, "b280b692f77a195a"),
   )
 
-  numbers = List.filled_by(200, i => i + 1) + List.filled_by(100, i => 999_999 - 9973 * i)
-  puzzles = numbers.map(number => written_out(set_puzzle(level, number)))
-  expect codec.hex(sha256(puzzles.join("\n\n")))[..16] == digest
+  puzzles = pinned_numbers().map(number => written_out(set_puzzle(level, number)))
+  expect digest_of(puzzles) == digest
 }

@@ -24,7 +24,8 @@ pub type Town {
 }
 
 pub fn Town.new(level: Level, number: Int) -> Town {
-  // The scenery has random numbers of its own, so it can change without changing any puzzle.
+  // The scenery has random numbers of its own, so it can change without changing any puzzle. The
+  // houses' names mustn't change either, so they're drawn first.
   var rng = random.stream(-number, Int(level))
   var buildings: List<Building> = Building.all
   rng.shuffle(edit buildings)
