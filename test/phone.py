@@ -128,13 +128,12 @@ class Site(http.server.SimpleHTTPRequestHandler):
         pass
 
 
-URL = f"http://127.0.0.1:{os.environ['PORT']}"
 names = [os.environ.get("CHROME"), os.environ.get("CHROME_PATH"), "chromium", "chromium-browser", "google-chrome"]
 chromium = next(filter(None, (shutil.which(name) for name in names if name)), None) or sys.exit("no Chromium")
 signal.alarm(300)
 
-server = http.server.ThreadingHTTPServer(
-    ("127.0.0.1", int(os.environ["PORT"])), functools.partial(Site, directory=os.environ["SITE"]))
+server = http.server.ThreadingHTTPServer(("127.0.0.1", 0), functools.partial(Site, directory=os.environ["SITE"]))
+URL = f"http://127.0.0.1:{server.server_port}"
 threading.Thread(target=server.serve_forever, daemon=True).start()
 with tempfile.TemporaryDirectory(ignore_cleanup_errors=True) as profile:
     phone = Phone(chromium, profile)
