@@ -27,6 +27,7 @@ pub data Progress {
   solved: List<PuzzleId> = [],
   left_at: List<PuzzleId> = [],  // The puzzle that was opened last in each of the other sizes.
 }
+
 pub Progress is Json
 
 fn Progress.last_opened_in(self, level: Level) -> PuzzleId? {
@@ -42,7 +43,8 @@ pub fn Progress.record_opened(edit self, id: PuzzleId) {
     @last_opened_in(level) == if level == id.level { some(id) } else { old @last_opened_in(level) }
   }
 
-  @left_at = Level.all.filter(level => level != id.level).filter_map(level => @last_opened_in(level))
+  other_levels = Level.all.filter(level => level != id.level)
+  @left_at = other_levels.filter_map(level => @last_opened_in(level))
   @last_opened = id
 }
 
@@ -54,6 +56,7 @@ pub fn Progress.record_solved(edit self, id: PuzzleId) {
   // A puzzle is counted once, however often it's solved or opened again.
   claim @solved.size == old @solved.size + if old @solved.has(id) { 0 } else { 1 }
 
+  // No size loses its place.
   claim identical(self, Progress { ..old self, solved: @solved })
 
   if not @solved.has(id) { @solved.push(id) }
@@ -74,11 +77,12 @@ fn Progress.first_unsolved(self, start: PuzzleId) -> PuzzleId {
 
 // Where the link to another size leads.
 pub fn Progress.place_in(self, level: Level) -> PuzzleId {
-  claim result == if @last_opened_in(level) is some(id) and not @solved.has(id) {
-    id
-  } else {
-    @first_unsolved(PuzzleId { level })
-  }
+  claim result
+    == if @last_opened_in(level) is some(id) and not @solved.has(id) {
+      id
+    } else {
+      @first_unsolved(PuzzleId { level })
+    }
 
   // It never leads to the wrong size, or to a solved puzzle while that size has any other.
   claim result.level == level
