@@ -31,7 +31,13 @@ task keep_place {
 
   id = @current
   @progress.change(it => it.record_opened(id))
-  if @addressed is none { router.replace(id.address()) }
+  if @addressed is not none { return }
+
+  if router.query("size") is not none or router.query("no") is not none {
+    toasts.show("That link names no puzzle.")
+  }
+
+  router.replace(id.address())
 }
 
 type Shortcut = undo | redo

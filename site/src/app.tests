@@ -86,6 +86,29 @@ test "an address that names no puzzle opens the last one" {
   expect tab.address().ends_with("?size=village&no=7") and tab.is_visible("No. 7")
 }
 
+const bad_link = "That link names no puzzle."
+
+test "it says so, unless it has neither a size nor a number" {
+  tab = open_tab("/?size=city&no=4")
+  expect not tab.is_visible(bad_link)
+  (address, has_notice) = each(
+    ("/?size=city&no=0", true),
+    ("/?size=castle&no=4", true),
+    ("/?size=town", true),
+    ("/?no=5", true),
+    ("/?size=&no=", true),
+    ("/", false),
+    ("/?from=a-friend", false),
+  )
+
+  tab.visit(address)
+  expect tab.title().starts_with("City No. 4 ") and tab.is_visible(bad_link) == has_notice
+
+  // The address has been put right.
+  tab.reload()
+  expect tab.title().starts_with("City No. 4 ") and not tab.is_visible(bad_link)
+}
+
 test "two tabs can each have a puzzle of their own" {
   first = open_tab("/")
   second = open_tab("/?size=village&no=2")
