@@ -164,18 +164,33 @@ view House(play: game, house: Junction) {
     <rect class="plate" x="-39" y="-12" width="78" height="24" rx="12"/>
     <text y="5">{building.title()}</text>
     if play.note is some(note) and (note.dry.has(house) or note.wet.has(house)) {
-      <Tag should_be_dry={note.dry.has(house)} is_met={note.dry.has(house) == is_dry}/>
+      <Tag place={play.town.places[house]} should_be_dry={note.dry.has(house)} is_dry={is_dry}/>
     }
   </g>
 }
 
-// What the selected note says of a house, and whether the map agrees.
-view Tag(should_be_dry: Bool, is_met: Bool) {
-  <g class="tag" class.met={is_met} transform="translate(10 -58) rotate(-10)">
-    <path d="M0 0l9-11h45v22h-45z"/>
-    <text x="31" y="5">
-      if should_be_dry { "dry" } else { "wet" }
-      if is_met { " ✓" } else { " ✗" }
-    </text>
+// What the selected note says of a house, or what to do about it if the map doesn't agree.
+view Tag(place: Point, should_be_dry: Bool, is_dry: Bool) {
+  is_met = should_be_dry == is_dry
+  state = if should_be_dry { "dry" } else { "wet" }
+
+  // By the right edge it slides in, far enough for a phone, which draws it nearly a quarter larger.
+  left = min(10, (map_width - place.x) * 4 / 5 - 56)
+
+  <g class="tag" class.met={is_met} transform="translate({left} -58) rotate(-10)">
+    if is_met {
+      <path d="M0 0l9-11h45v22h-45z"/>
+      <text x="31" y="5">"{state} ✓"</text>
+    } else {
+      // On one line, it would run into the next house's tag.
+      <path d="M0 5l9-16h43v32h-43z"/>
+      <text>
+        <tspan x="30" y="2">
+          if should_be_dry { "make" } else { "keep" }
+        </tspan>
+        " "
+        <tspan x="30" y="16">{state}</tspan>
+      </text>
+    }
   </g>
 }

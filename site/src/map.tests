@@ -1,4 +1,4 @@
-import test_tabs { BrowserTab, css, open_tab, role }
+import test_tabs { BoundingBox, BrowserTab, css, open_tab, role }
 
 import ./setter { reaches_reservoir }
 import ./town { Town }
@@ -100,4 +100,45 @@ test "the dry half of a closed pipe is on the far side of its valve" {
   halves = tab.bounding_boxes(css(".bore.dry"))
   expect halves.size == 4 and halves.all(half => half.x + half.width / 2.0 > valve_x)
   expect tab.count(css(".garden.dry")) == 1 and tab.count(css(".joint.dry")) == 1
+}
+
+fn lies_within(inner: BoundingBox, outer: BoundingBox) -> Bool {
+  outer.x <= inner.x
+    and inner.x + inner.width <= outer.x + outer.width
+    and outer.y <= inner.y
+    and inner.y + inner.height <= outer.y + outer.height
+}
+
+const map_paper = "section[aria-label=Map]"
+
+test "on a phone, the Manor's tag says to make it dry, and lies on the paper" {
+  tab = open_tab("/?size=city&no=4")
+  tab.resize(390, 844)
+  expect tab.texts(css(".manor .tag")) == ["make dry"]
+  expect lies_within(tab.bounding_box(css(".manor .tag")), tab.bounding_box(css(map_paper)))
+}
+
+fn expect_tidy_tags(tab: BrowserTab) {
+  paper = tab.bounding_box(css(map_paper))
+  tags = tab.bounding_boxes(css(".tag"))
+  expect not tags.is_empty() and tags.all(tag => lies_within(tag, paper))
+  expect tags.all(tag => tags.count(other => other.overlaps(tag)) == 1)
+}
+
+// City No. 25 has houses as near to the right edge as any can be.
+test "so does every tag, met or not, and none covers another" {
+  set_time_limit(2m)
+  number = each(25, 4711)
+  puzzle = Town(:city, number).puzzle
+  tab = open_tab("/?size=city&no={number}")
+  tab.resize(each(320, 540, 1280), 800)
+  tab.click("Note 1")
+  for at, note in puzzle.notes {
+    tab.click("Note {at + 1}")
+    expect_tidy_tags(tab)
+
+    // What really happened meets every tag.
+    close_valves(tab, note.handles.map(handle => puzzle.wiring[handle] + 1))
+    expect_tidy_tags(tab)
+  }
 }

@@ -26,12 +26,13 @@ test "a note can have three handles, or no house that kept its water" {
 
 test "the selected note's houses are tagged, and a tag is ticked while the map agrees" {
   tab = open_tab("/")
-  expect tab.texts(css(".bakery .tag")) == ["wet ✓"] and tab.texts(css(".chapel .tag")) == ["dry ✗"]
-  expect tab.texts(css(".brewery .tag")) == ["dry ✗"] and tab.count(css(".school .tag")) == 0
+  expect tab.texts(css(".bakery .tag")) == ["wet ✓"]
+    and tab.texts(css(".chapel .tag")) == ["make dry"]
+  expect tab.texts(css(".brewery .tag")) == ["make dry"] and tab.count(css(".school .tag")) == 0
   close_valves(tab, [2, 3])
-  expect tab.texts(css(".tag")) == ["wet ✗", "dry ✓", "dry ✗"]
+  expect tab.texts(css(".tag")) == ["keep wet", "dry ✓", "make dry"]
   tab.click("Note 2")
-  expect tab.texts(css(".tag")) == ["wet ✓", "dry ✗"] and closed_valves(tab).is_empty()
+  expect tab.texts(css(".tag")) == ["wet ✓", "make dry"] and closed_valves(tab).is_empty()
 }
 
 test "the map says what's wrong with a closure, and none of those is jotted down" {
