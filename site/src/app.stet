@@ -17,7 +17,7 @@ import ./wall { Wall }
 
 const config = site.Config { base: "./" }
 
-// Clear rubs out an unsolved sheet's marks only after the player has said yes.
+// Clear rubs out an unsolved puzzle's marks only after the player has said yes.
 claim before game.game.rub_out_marks() { dialog.confirm returned true }
 
 live progress = storage.slot("progress", Progress {})

@@ -6,9 +6,9 @@ import ./advice { Advice, advise }
 import ./hint { hint_for }
 import ./level { Level }
 import ./network { Valve }
-import ./sheet { Cell, Mark, Sheet }
+import ./sheet { Cell, Mark }
 import ./town { Town }
-import ./work { Work, read_work }
+import ./work { Marks, Work, read_work }
 
 // `on.win` runs when a move in this tab solves the puzzle.
 pub helper game(level: Level, number: Int, on.win) {
@@ -32,15 +32,17 @@ pub helper game(level: Level, number: Int, on.win) {
 
   pub live work = @saved.value
   pub live sheet = @work.sheet
-  pub var history = undo.History<Sheet>.new()
+  live marks = @work.marks()
+  pub live has_marks = @marks != Marks(level.valves)
+  pub var history = undo.History<Marks>.new()
 
-  // The sheet that the history leads up to, and that any hint is about.
-  var known_sheet = copy @sheet
+  // The marks that the history leads up to, and that any hint is about.
+  var known_marks = copy @marks
 
-  // If another tab changes the sheet, Undo mustn't take that back, and a hint may be out of date.
+  // If another tab changes the marks, Undo mustn't take that back, and a hint may be out of date.
   fn catch_up() {
-    if @sheet == @known_sheet { return }
-    @known_sheet = @sheet
+    if @marks == @known_marks { return }
+    @known_marks = @marks
     @history.clear()
     dismiss_hint()
   }
@@ -60,10 +62,10 @@ pub helper game(level: Level, number: Int, on.win) {
   pub var is_spelled_out = false
   pub live hinted_cells = if @is_spelled_out { @advice?.hint.cells() else [] } else { [] }
 
-  // A solved sheet takes no more marks, so that a stray click can't spoil it.
+  // A solved puzzle takes no more marks, so that a stray click can't spoil it.
   pub fn mark(cell: Cell, new_mark: Mark) {
     played = @puzzle
-    change_sheet(it => if not played.is_solved_by(it) { it.mark(cell, new_mark) })
+    change_marks(it => if not played.is_solved_by(it.sheet) { it.sheet.mark(cell, new_mark) })
 
     // A hint stays up while the player is making its marks by hand.
     if @advice is some(advice) and (advice.hint.is_done(@sheet) or not @hinted_cells.has(cell)) {
@@ -71,26 +73,35 @@ pub helper game(level: Level, number: Int, on.win) {
     }
   }
 
+  pub fn set_struck(at: Int, valves: [Valve], is_struck: Bool) {
+    played = @puzzle
+    change_marks(it => if not played.is_solved_by(it.sheet) {
+      it.set_struck(at, valves, is_struck)
+    })
+
+    dismiss_hint()
+  }
+
   pub fn undo_mark() {
-    var earlier = copy @sheet
-    if @history.undo(edit earlier) { restore_sheet(earlier) }
+    var earlier = copy @marks
+    if @history.undo(edit earlier) { restore_marks(earlier) }
     dismiss_hint()
   }
 
   pub fn redo_mark() {
-    var later = copy @sheet
-    if @history.redo(edit later) { restore_sheet(later) }
+    var later = copy @marks
+    if @history.redo(edit later) { restore_marks(later) }
     dismiss_hint()
   }
 
-  // A solved sheet is cleared at once, unless another tab turns out to have started it again.
-  pub action clear_sheet() {
+  // A solved puzzle is cleared at once, unless another tab turns out to have started it again.
+  pub action clear_marks() {
     skip if running
 
     if @is_solved {
       played = @puzzle
-      change_sheet(it => if played.is_solved_by(it) { it = Sheet(it.size()) })
-      if @sheet == Sheet(level.valves) { return }
+      change_marks(it => if played.is_solved_by(it.sheet) { it.set_marks(Marks(it.sheet.size())) })
+      if not @has_marks { return }
     }
 
     is_sure = await dialog.confirm(
@@ -104,32 +115,32 @@ pub helper game(level: Level, number: Int, on.win) {
   }
 
   fn rub_out_marks() {
-    change_sheet(it => it = Sheet(it.size()))
+    change_marks(it => it.set_marks(Marks(it.sheet.size())))
     dismiss_hint()
   }
 
   // Makes a change as one step of Undo.
-  fn change_sheet(make_change: pure fn(edit Sheet)) {
-    before = save_sheet(make_change)
-    if @sheet != before { @history.record(before) }
+  fn change_marks(make_change: pure fn(edit Work)) {
+    before = save_marks(make_change)
+    if @marks != before { @history.record(before) }
   }
 
-  // Does nothing if another tab turns out to have changed the sheet.
-  fn restore_sheet(restored: Sheet) {
-    shown = copy @sheet
-    _ = save_sheet(it => if it == shown { it = restored })
+  // Does nothing if another tab turns out to have changed the marks.
+  fn restore_marks(restored: Marks) {
+    shown = copy @marks
+    _ = save_marks(it => if it.marks() == shown { it.set_marks(restored) })
   }
 
-  // Changes the newest saved sheet, which this tab may not have heard of yet. Returns what it was.
-  fn save_sheet(make_change: pure fn(edit Sheet)) -> Sheet {
+  // Changes the newest saved work, which this tab may not have heard of. Returns the marks it had.
+  fn save_marks(make_change: pure fn(edit Work)) -> Marks {
     before = @saved.change(it => {
-      newest = copy it.sheet
-      make_change(edit it.sheet)
+      newest = it.marks()
+      make_change(edit it)
       newest
     })
 
-    @known_sheet = @sheet
-    if @is_solved and not @puzzle.is_solved_by(before) { on.win() }
+    @known_marks = @marks
+    if @is_solved and not @puzzle.is_solved_by(before.sheet) { on.win() }
     before
   }
 
@@ -147,7 +158,7 @@ pub helper game(level: Level, number: Int, on.win) {
 
   pub fn follow_hint() {
     hint = @advice?.hint else return
-    change_sheet(it => hint.apply(edit it))
+    change_marks(it => hint.apply(edit it.sheet))
     dismiss_hint()
   }
 

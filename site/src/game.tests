@@ -49,6 +49,7 @@ test "saved work that doesn't fit the puzzle is set aside" {
     `{"sheet":{"rows":[{"ticked":0}]}}`,
     `{"sheet":{"rows":[{"ticked":4},{},{},{}]}}`,
     `{"sheet":{"rows":[{},{},{},{}]},"findings":[{"note":0,"valves":[0,1]},{"note":9,"valves":[]}]}`,
+    `{"sheet":{"rows":[{"crossed":[0]},{},{},{}]},"strikes":[{"note":0,"valves":[0,3]}]}`,
   )
 
   tab.store(:local, "work/hamlet/1", saved)

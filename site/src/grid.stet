@@ -27,7 +27,7 @@ pub view GridSheet(play: game) {
         <button class="small" disabled={not play.history.can_redo()} on.click={play.redo_mark()}>
           <Icon name={icons.redo_2}/>"Redo"
         </button>
-        <button class="small" disabled={play.sheet == Sheet(size)} on.click={play.clear_sheet()}>
+        <button class="small" disabled={not play.has_marks} on.click={play.clear_marks()}>
           <Icon name={icons.eraser}/>"Clear"
         </button>
       </div>

@@ -44,8 +44,24 @@ p { margin: .15rem 0 .4rem; font: 1rem/1.35 var(--font-heading) }
   text-align: center;
   word-spacing: -.1em;
 }
-button.way { position: relative; background: #fffaf0; cursor: pointer; animation: jot .35s }
+.found { position: relative; display: flex; border-radius: 1rem; animation: jot .35s }
+button.way { border-radius: 1rem 0 0 1rem; background: #fffaf0; white-space: nowrap; cursor: pointer }
+.struck .way { background: #ddd5c4; color: var(--faded-ink); text-decoration: line-through 2px }
 button.way[aria-current=true] { background: var(--moss); border-color: var(--moss); color: #fff }
+.strike {
+  display: grid;
+  place-items: center;
+  width: 1.75rem;
+  padding: 0;
+  border: 1px solid var(--faded-ink);
+  border-left: 0;
+  border-radius: 0 1rem 1rem 0;
+  background: #e4d6b2;
+  font-size: .8rem;
+  cursor: pointer;
+  touch-action: manipulation;
+}
+.strike[aria-disabled=true] { color: #a89b80; cursor: default }
 .unfound { border-style: dashed; color: var(--faded-ink); font-weight: 400 }
 @keyframes jot { from { scale: 1.5; opacity: 0 } }
 
@@ -55,5 +71,5 @@ button.way[aria-current=true] { background: var(--moss); border-color: var(--mos
 }
 
 @media (prefers-reduced-motion: reduce) {
-  button.way { animation: none }
+  .found { animation: none }
 }

@@ -1,5 +1,7 @@
 // The old notes, each with the ways to explain it that the player has found.
+import icons { Icon }
 import ./game { game }
+import ./network { Valve }
 import ./wording { handle_name, houses_text, way_text }
 
 pub view Notes(play: game) {
@@ -63,18 +65,37 @@ view Ways(play: game, at: Int) {
 
   <div class="ways">
     for valves in play.work.ways_found(play.puzzle, at) key way_text(valves) {
-      <button
-        class="plain way"
-        aria-label="Close {way_text(valves)} for note {at + 1}"
-        aria-current={play.selected == at and play.closed == valves}
-        on.click={play.replay(at, valves)}
-      >
-        {way_text(valves)}
-      </button>
+      <FoundWay play={play} at={at} valves={valves}/>
     }
     for _i in 0..left { <span class="way unfound" aria-hidden="true">"?"</span> }
     if left > 0 {
       <span class="sr-only">"{left.with_noun("way", "ways")} still to find"</span>
     }
   </div>
+}
+
+// A win leaves the second button focusable, since another tab's win mustn't move the keyboard.
+view FoundWay(play: game, at: Int, valves: [Valve]) {
+  is_struck = play.work.is_struck(at, valves)
+
+  <span class="found" class.struck={is_struck}>
+    <button
+      class="plain way"
+      aria-label="Close {way_text(valves)} for note {at + 1}"
+      aria-current={play.selected == at and play.closed == valves}
+      on.click={play.replay(at, valves)}
+    >
+      {way_text(valves)}
+    </button>
+    <button
+      class="plain strike"
+      title={if is_struck { "Put it back" } else { "Strike it through" }}
+      aria-label="Strike {way_text(valves)} for note {at + 1}"
+      aria-pressed={is_struck}
+      aria-disabled={play.is_solved}
+      on.click={play.set_struck(at, valves, not is_struck)}
+    >
+      <Icon name={if is_struck { icons.undo_2 } else { icons.strikethrough }}/>
+    </button>
+  </span>
 }

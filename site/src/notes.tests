@@ -1,5 +1,6 @@
 import test_tabs { BrowserTab, css, open_tab }
 import ./map { close_valves, closed_valves, dry_houses }
+import ./reading { way_called }
 
 with test_tabs
 
@@ -7,6 +8,22 @@ pub fn trial(tab: BrowserTab) -> Text { tab.texts(css(".trial p")).join("") }
 
 pub fn ways(tab: BrowserTab, note: Int) -> List<Text> {
   tab.texts(css(".slip:nth-child({note}) .way"))
+}
+
+pub fn struck(tab: BrowserTab, note: Int) -> List<Text> {
+  tab.texts(css(".slip:nth-child({note}) .struck .way"))
+}
+
+// Strikes a way through, or puts it back.
+pub fn strike(tab: BrowserTab, note: Int, way: Str) { tab.click("Strike {way} for note {note}") }
+
+// Picks the note, and closes the valves of each of these ways in turn.
+pub fn find_ways(tab: BrowserTab, note: Int, found: [Text]) {
+  if tab.attribute("Note {note}", "aria-pressed") != "true" { tab.click("Note {note}") }
+  for way in found {
+    if tab.is_enabled("Open all") { tab.click("Open all") }
+    close_valves(tab, way_called(way).map(valve => valve + 1))
+  }
 }
 
 test "the notes say which handles were closed, and what happened" {

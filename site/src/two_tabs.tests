@@ -1,10 +1,11 @@
-// Plays a puzzle that another tab is saving too, against a plain model of the grid and its Undo.
+// Plays a puzzle that another tab is saving too, against a plain model of its marks and Undo.
 import json
 import test_tabs { BrowserTab, open_tab }
 import ./grid { rows, rub_out, square }
 import ./map { close_valves }
+import ./notes { strike, struck }
 import ./sheet { Mark, Sheet, cell }
-import ./work { Work, read_work }
+import ./work { Marks, Work, read_work }
 
 with test_tabs
 
@@ -15,12 +16,17 @@ type Index = Int where 0 <= it < 2
 
 type Move =
   | mark(Index, Index, Mark)
+  | strike(Index)
   | clear
   | clear_but_keep
   | undo
   | redo
   | find_way
   | ask_for_hint
+
+// The two ways of note 2, which have been found before the moves begin.
+const ways: List<List<Int>> = [[0, 2], [0, 3]]
+const way_names: List<Text> = ["1 + 3", "1 + 4"]
 
 // The other tab may move first. This one hears of that before its own move, or else after it.
 data Turn { other_move: Move?, is_heard_in_time: Bool, own_move: Move }
@@ -36,6 +42,7 @@ fn play(tab: BrowserTab, move: Move) {
         :blank => "backspace"
       })
     }
+    :strike(way) => strike(tab, 2, way_names[way])
     :clear => if tab.is_enabled("Clear") { rub_out(tab) }
     :clear_but_keep => if tab.is_enabled("Clear") {
       for button in ["Clear", "Keep them"] { tab.click(button) }
@@ -73,21 +80,29 @@ fn drawn(sheet: Sheet) -> List<Text> {
   })
 }
 
-// The saved grid, and those that one tab's Undo and Redo would bring back.
-data Model { grid: Sheet, undos: List<Sheet> = [], redos: List<Sheet> = [] }
+data Pencil { grid: Sheet = Sheet(4), is_struck: List<Bool> = [false, false] }
 
-fn Model.play(edit self, move: Move) {
-  var next = copy @grid
+fn Pencil.looks_like(self, other: Pencil) -> Bool {
+  drawn(@grid) == drawn(other.grid) and @is_struck == other.is_struck
+}
+
+// The saved marks, and those that one tab's Undo and Redo would bring back.
+data Model { now: Pencil = Pencil {}, undos: List<Pencil> = [], redos: List<Pencil> = [] }
+
+// A press on a way does what its button offered, going by the strikes that were `shown`.
+fn Model.play(edit self, move: Move, shown: [Text]) {
+  var next = copy @now
   match move {
-    :mark(handle, valve, mark) => next.mark(cell(handle, valve), mark)
-    :clear => next = Sheet(4)
-    :undo => if @undos.pop() is some(earlier) { return @redos.push(replace(edit @grid, earlier)) }
-    :redo => if @redos.pop() is some(later) { return @undos.push(replace(edit @grid, later)) }
+    :mark(handle, valve, mark) => next.grid.mark(cell(handle, valve), mark)
+    :strike(way) => next.is_struck[way] = not shown.has(way_names[way])
+    :clear => next = Pencil {}
+    :undo => if @undos.pop() is some(earlier) { return @redos.push(replace(edit @now, earlier)) }
+    :redo => if @redos.pop() is some(later) { return @undos.push(replace(edit @now, later)) }
     :clear_but_keep | :find_way | :ask_for_hint => return
   }
 
-  if drawn(next) == drawn(@grid) { return }
-  @undos.push(replace(edit @grid, next))
+  if next.looks_like(@now) { return }
+  @undos.push(replace(edit @now, next))
   @redos.clear()
 }
 
@@ -96,33 +111,39 @@ fn saved_elsewhere(saved: Text?, move: Move) -> Work {
   var work = read_work(saved else "", 4) else Work(4)
   match move {
     :mark(handle, valve, mark) => work.sheet.mark(cell(handle, valve), mark)
-    :clear => work.sheet = Sheet(4)
+    :strike(way) => work.set_struck(1, ways[way], not work.is_struck(1, ways[way]))
+    :clear => work.set_marks(Marks(4))
     :clear_but_keep | :undo | :redo => {}
-    :find_way => work.jot_down(1, [0, 2])
+    :find_way => work.jot_down(0, [0, 3])
     :ask_for_hint => work.count_hint()
   }
 
   work
 }
 
-test "a move changes the newest grid, and Undo takes back only this tab's own" (turns: Turns) {
+test "a move changes the newest marks, and Undo takes back only this tab's own" (turns: Turns) {
   set_time_limit(2m)
   tab = open_tab("/")
-  var model = Model { grid: Sheet(4) }
+  var start = Work(4), model = Model {}
+  for way in ways { start.jot_down(1, way) }
+  tab.store(:local, key, json.encode(start))
 
   for turn in turns {
     if turn.other_move is some(move) {
       work = saved_elsewhere(tab.stored(:local, key), move)
       tab.store(:local, key, json.encode(work), is_heard: turn.is_heard_in_time)
-      if drawn(work.sheet) != drawn(model.grid) { model = Model { grid: work.sheet } }
+      now = Pencil { grid: work.sheet, is_struck: ways.map(way => work.is_struck(1, way)) }
+      if not now.looks_like(model.now) { model = Model { now } }
     }
 
     is_disabled = turn.own_move == :clear and tab.is_disabled("Clear")
+    shown = struck(tab, 2)
     play(tab, turn.own_move)
-    if not is_disabled { model.play(turn.own_move) }
+    if not is_disabled { model.play(turn.own_move, shown) }
 
     hear_at_last(tab)
-    expect rows(tab) == drawn(model.grid)
+    expect rows(tab) == drawn(model.now.grid)
+    expect way_names.map(way => struck(tab, 2).has(way)) == model.now.is_struck
     expect tab.is_enabled("Undo") == not model.undos.is_empty()
     expect tab.is_enabled("Redo") == not model.redos.is_empty()
   }

@@ -8,8 +8,22 @@ import ./sheet { Sheet }
 data Finding { note: Int, valves: List<Valve> }
 Finding is Json
 
-pub type Work { pub sheet: Sheet, pub readonly hints_taken: Size = 0, findings: List<Finding> = [] }
+pub type Work {
+  pub sheet: Sheet,
+  pub readonly hints_taken: Size = 0,
+  findings: List<Finding> = [],
+  strikes: List<Finding> = [],
+}
+  // Only a way that has been found can be struck, so none is struck already when it's found.
+  // allow(slow-guard): a puzzle has a few dozen ways at most, and they come from this browser.
+  claim every struck in @strikes { @findings.has(struck) }
+
 pub Work is Json
+
+// The part of the work that Undo takes back and Clear rubs out.
+pub type Marks { pub readonly sheet: Sheet, strikes: List<Finding> = [] }
+
+pub fn Marks.new(size: Size) -> Marks { Marks { sheet: Sheet(size) } }
 
 pub fn Work.new(size: Size) -> Work { Work { sheet: Sheet(size) } }
 
@@ -57,4 +71,45 @@ pub fn Work.ways_left(self, puzzle: Puzzle, note: Int) -> Size {
   claim result == puzzle.ways(note).count(valves => not @findings.has(Finding { note, valves }))
 
   puzzle.ways(note).size - @ways_found(puzzle, note).size
+}
+
+pub fn Work.is_struck(self, note: Int, valves: [Valve]) -> Bool {
+  @strikes.has(Finding { note, valves })
+}
+
+// Strikes a way through, or puts it back.
+pub fn Work.set_struck(edit self, note: Int, valves: [Valve], is_struck: Bool) {
+  claim every way: Finding {
+    @strikes.has(way)
+      == if way == Finding { note, valves } {
+        is_struck and @findings.has(way)
+      } else {
+        old @strikes.has(way)
+      }
+  }
+
+  claim identical(self, Work { ..old self, strikes: @strikes })
+
+  // Undo compares marks, so those that look no different have to be no different.
+  claim if old @is_struck(note, valves) == is_struck { self == old self }
+
+  way = Finding { note, valves }
+  if @strikes.has(way) == is_struck or not @findings.has(way) { return }
+  if is_struck { @strikes.push(way) } else { @strikes.retain(other => other != way) }
+}
+
+pub fn Work.marks(self) -> Marks { Marks { sheet: @sheet, strikes: @strikes } }
+
+// A strike is left out if its way is no longer found, as when the browser's storage was emptied.
+pub fn Work.set_marks(edit self, marks: Marks) {
+  claim @sheet == marks.sheet
+  claim every way: Finding {
+    @strikes.has(way) == (marks.strikes.has(way) and @findings.has(way))
+  }
+
+  // The ways that were found stay found.
+  claim identical(self, Work { ..old self, sheet: @sheet, strikes: @strikes })
+
+  @sheet = marks.sheet
+  @strikes = marks.strikes.filter(way => @findings.has(way))
 }
