@@ -64,7 +64,7 @@ fn Clue.refuted_cells(self, sheet: Sheet, open: [Cell]) -> List<Cell> {
 }
 
 // The cells that are neither ticked nor ruled out.
-fn open_cells(sheet: Sheet) -> List<Cell> {
+pub fn open_cells(sheet: Sheet) -> List<Cell> {
   claim every cell: Cell { result.has(cell) == is_open(cell, sheet) }
 
   var cells = List<Cell>()
@@ -81,7 +81,7 @@ fn open_cells(sheet: Sheet) -> List<Cell> {
   cells
 }
 
-fn is_open(cell: Cell, sheet: Sheet) -> Bool {
+pub fn is_open(cell: Cell, sheet: Sheet) -> Bool {
   0 <= cell.handle < sheet.size()
     and 0 <= cell.valve < sheet.size()
     and sheet.valve_of(cell.handle) is none

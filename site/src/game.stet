@@ -3,6 +3,7 @@ import storage
 import extra/undo
 import widgets/dialog
 import ./advice { Advice, advise }
+import ./crossing
 import ./hint { hint_for }
 import ./level { Level }
 import ./network { Valve }
@@ -66,11 +67,20 @@ pub helper game(level: Level, number: Int, on.win) {
   pub fn mark(cell: Cell, new_mark: Mark) {
     played = @puzzle
     change_marks(it => if not played.is_solved_by(it.sheet) { it.sheet.mark(cell, new_mark) })
+    review_hint([cell])
+  }
 
-    // A hint stays up while the player is making its marks by hand.
-    if @advice is some(advice) and (advice.hint.is_done(@sheet) or not @hinted_cells.has(cell)) {
-      dismiss_hint()
-    }
+  pub fn cross_off(at: Int) {
+    played = @puzzle
+    cells = crossing.cells_to_cross(played, @work, at)
+    change_marks(it => crossing.cross_off(played, edit it, at))
+    review_hint(cells)
+  }
+
+  // A hint stays up while the player is making its marks, and no others.
+  fn review_hint(marked: [Cell]) {
+    hint = @advice?.hint else return
+    if hint.is_done(@sheet) or not marked.all(cell => @hinted_cells.has(cell)) { dismiss_hint() }
   }
 
   pub fn set_struck(at: Int, valves: [Valve], is_struck: Bool) {

@@ -46,7 +46,7 @@ p { margin: .15rem 0 .4rem; font: 1rem/1.35 var(--font-heading) }
 }
 .found { position: relative; display: flex; border-radius: 1rem; animation: jot .35s }
 button.way { border-radius: 1rem 0 0 1rem; background: #fffaf0; white-space: nowrap; cursor: pointer }
-.struck .way { background: #ddd5c4; color: var(--faded-ink); text-decoration: line-through 2px }
+.struck .way { background: #ddd5c4; color: var(--faded-ink); text-decoration: line-through }
 button.way[aria-current=true] { background: var(--moss); border-color: var(--moss); color: #fff }
 .strike {
   display: grid;
@@ -64,6 +64,10 @@ button.way[aria-current=true] { background: var(--moss); border-color: var(--mos
 .strike[aria-disabled=true] { color: #a89b80; cursor: default }
 .unfound { border-style: dashed; color: var(--faded-ink); font-weight: 400 }
 @keyframes jot { from { scale: 1.5; opacity: 0 } }
+
+/* It's as wide without a count as with one, so that pressing it doesn't move it. */
+.cross-off { position: relative; min-width: 5.6rem; min-height: 0; margin-left: auto; padding: 0 .5rem; font-size: .8rem; line-height: 1.5rem }
+.cross-off:disabled { box-shadow: inset 0 0 0 1px var(--faded-ink) }
 
 /* Without room for a column, the notes are a row that scrolls, just under the map. */
 @media (max-width: 1099px) {

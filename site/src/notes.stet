@@ -1,5 +1,6 @@
 // The old notes, each with the ways to explain it that the player has found.
 import icons { Icon }
+import ./crossing { cells_to_cross }
 import ./game { game }
 import ./network { Valve }
 import ./wording { handle_name, houses_text, way_text }
@@ -17,6 +18,8 @@ pub view Notes(play: game) {
   </section>
 }
 
+fn title_id(at: Int) -> HtmlName { "note-title-{at}" }
+
 view Slip(play: game, at: Int) {
   note = play.puzzle.notes[at]
   occasion = play.town.occasions[at]
@@ -24,6 +27,7 @@ view Slip(play: game, at: Int) {
   <li class="slip paper" class.selected={play.selected == at}>
     <header>
       <button
+        id={title_id(at)}
         class="plain"
         aria-pressed={play.selected == at}
         aria-describedby="note-{at}"
@@ -71,6 +75,7 @@ view Ways(play: game, at: Int) {
     if left > 0 {
       <span class="sr-only">"{left.with_noun("way", "ways")} still to find"</span>
     }
+    <CrossOff play={play} at={at}/>
   </div>
 }
 
@@ -98,4 +103,22 @@ view FoundWay(play: game, at: Int, valves: [Valve]) {
       <Icon name={if is_struck { icons.undo_2 } else { icons.strikethrough }}/>
     </button>
   </span>
+}
+
+// Pressing it disables it, so it hands the keyboard to its note.
+view CrossOff(play: game, at: Int) {
+  count = cells_to_cross(play.puzzle, play.work, at).size
+
+  <button
+    class="small cross-off"
+    class.primary={count > 0}
+    aria-describedby={title_id(at)}
+    disabled={count == 0}
+    on.click={
+      play.cross_off(at)
+      Window.focus(title_id(at))
+    }
+  >
+    if count == 0 { "Cross off" } else { "Cross off {count}" }
+  </button>
 }

@@ -14,6 +14,8 @@ pub fn struck(tab: BrowserTab, note: Int) -> List<Text> {
   tab.texts(css(".slip:nth-child({note}) .struck .way"))
 }
 
+pub fn cross_off_button(note: Int) -> Text { css(".slip:nth-child({note}) .cross-off") }
+
 // Strikes a way through, or puts it back.
 pub fn strike(tab: BrowserTab, note: Int, way: Str) { tab.click("Strike {way} for note {note}") }
 

@@ -138,6 +138,15 @@ pub fn Puzzle.ways(self, note: Int) -> List<List<Valve>> {
   @clues[note].choices.filter(valves => valves == valves.sorted())
 }
 
+// The valves that the note's handles really closed, in ascending order.
+pub fn Puzzle.real_way(self, note: Int) -> List<Valve> {
+  require 0 <= note < @notes.size
+  claim never panics
+  claim result == valves_worked(@notes[note].handles, @wiring).sorted()
+
+  @notes[note].handles.map(handle => @wiring[handle]).sorted()
+}
+
 pub spec fn is_ascending(valves: [Valve]) -> Bool {
   every i in 1..valves.size { valves[i - 1] < valves[i] }
 }

@@ -3,7 +3,7 @@
 import test_tabs { BrowserTab, css, open_blank_tab, open_tab }
 import ./grid { rows, rub_out, square, tick }
 import ./map { closed_valves }
-import ./notes { find_ways, strike, struck, ways }
+import ./notes { cross_off_button, find_ways, strike, struck, ways }
 
 with test_tabs
 
@@ -71,9 +71,10 @@ test "an older save opens unstruck, Clear asks about strikes, and a win fixes th
     + `"hints_taken":0,"findings":[{"note":1,"valves":[0,2]},{"note":1,"valves":[0,3]}]}`
   tab.store(:local, key, saved)
   tab.visit("/")
-  expect ways(tab, 2) == both and struck(tab, 2).is_empty()
+  expect ways(tab, 2) == both and struck(tab, 2).is_empty() and tab.is_enabled("Cross off 4")
 
   for way in both { strike(tab, 2, way) }
+  expect tab.texts(cross_off_button(2)) == ["Cross off"] and tab.is_disabled(cross_off_button(2))
   expect rows(tab) == empty_grid
   rub_out(tab)
   expect ways(tab, 2) == both and struck(tab, 2).is_empty()

@@ -73,6 +73,10 @@ pub fn Work.ways_left(self, puzzle: Puzzle, note: Int) -> Size {
   puzzle.ways(note).size - @ways_found(puzzle, note).size
 }
 
+pub fn Work.has_found(self, note: Int, valves: [Valve]) -> Bool {
+  @findings.has(Finding { note, valves })
+}
+
 pub fn Work.is_struck(self, note: Int, valves: [Valve]) -> Bool {
   @strikes.has(Finding { note, valves })
 }
@@ -112,4 +116,8 @@ pub fn Work.set_marks(edit self, marks: Marks) {
 
   @sheet = marks.sheet
   @strikes = marks.strikes.filter(way => @findings.has(way))
+}
+
+pub spec fn Work.differs_only_in_sheet(self, other: Work) -> Bool {
+  identical(self, Work { ..other, sheet: @sheet })
 }
