@@ -10,6 +10,8 @@ pub data Advice { hint: Hint, nudge: Text, reason: Text }
 
 pub fn advise(hint: Hint, puzzle: Puzzle, sheet: Sheet) -> Advice {
   (nudge, reason) = match hint {
+    :wrong_strike(at, way) =>
+      ("One of your marks is wrong.", "Nothing rules out {way_text(way)} for note {at + 1}.")
     :mistake(cell, mark) => ("One of your marks is wrong.", mistake_text(cell, mark))
     :step(:last_valve(cell)) =>
       ("One handle has only one valve left.", last_valve_text(cell, puzzle))

@@ -1,16 +1,18 @@
-import ./hint { hint_for }
+import ./hint { Scribbles, hint_for }
 import ./level { Level }
 import ./puzzle { ring_puzzle }
-import ./reading { blanks, handle_called, items_in, valve_called, way_called }
+import ./reading { blanks, handle_called, items_in, note_called, valve_called, way_called }
 import ./setter { explains_slowly, set_puzzle }
 import ./sheet { cell }
+import ./work { Work }
 
 // Follows the hints from this sheet to the end.
-fn reasons(take sheet: Sheet) -> List<Text> {
-  var said = List<Text>()
-  while hint_for(ring_puzzle(), sheet) is some(hint) {
-    said.push(advise(hint, ring_puzzle(), sheet).reason)
-    hint.apply(edit sheet)
+fn reasons(sheet: Sheet) -> List<Text> {
+  var work = Work(4), said = List<Text>()
+  work.sheet = sheet
+  while hint_for(ring_puzzle(), work) is some(hint) {
+    said.push(advise(hint, ring_puzzle(), work.sheet).reason)
+    hint.apply(edit work)
   }
 
   said
@@ -69,7 +71,8 @@ fn stories(puzzle: Puzzle, at: Int, sheet: Sheet) -> List<List<Valve>> {
 
 // Each sentence has to be true, and together they have to account for just the squares that get
 // crossed.
-fn check_rule_out(advice: Advice, puzzle: Puzzle, sheet: Sheet) {
+fn check_rule_out(advice: Advice, puzzle: Puzzle, work: Work) {
+  sheet = work.sheet
   sentences = advice.reason[..advice.reason.size - 1].split_text(". ").map(words => "{words}.")
   whatever_the_grid = blanks(sentences[0], "Only _ can explain note _.")
   some([ways, number]) = (if whatever_the_grid is none {
@@ -79,7 +82,7 @@ fn check_rule_out(advice: Advice, puzzle: Puzzle, sheet: Sheet) {
   }) else panic("can't read {sentences[0]}")
 
   expect advice.nudge == "Note {number} rules out something that's still open in your grid."
-  at = (number.to_int() else panic("no note is called {number}")) - 1
+  at = note_called(number)
   handles = puzzle.notes[at].handles
   possible =
     stories(puzzle, at, if whatever_the_grid is none { sheet } else { Sheet(sheet.size()) })
@@ -114,13 +117,13 @@ fn check_rule_out(advice: Advice, puzzle: Puzzle, sheet: Sheet) {
     }
   }
 
-  var after = copy sheet
+  var after = copy work
   advice.hint.apply(edit after)
   for handle in 0..puzzle.size() {
     for valve in 0..puzzle.size() {
       square = cell(handle, valve)
       is_news = ruled_out.has(square) and looks_possible(sheet, handle, valve)
-      expect after.mark_at(square) == if is_news { :cross } else { sheet.mark_at(square) }
+      expect after.sheet.mark_at(square) == if is_news { :cross } else { sheet.mark_at(square) }
     }
   }
 }
@@ -132,13 +135,18 @@ fn square_in(sentence: Str, pattern: Str, handle_first: Bool = true) -> Cell? {
   cell(handle_called(second), valve_called(first))
 }
 
-fn check_words(advice: Advice, puzzle: Puzzle, sheet: Sheet) {
-  reason = advice.reason
+fn check_words(advice: Advice, puzzle: Puzzle, work: Work) {
+  (reason, sheet) = (advice.reason, work.sheet)
   all = numbers_below(puzzle.size())
   untouched = square_in(reason, "Nobody ever touched _, but valve _ is the only one left for it.")
   touched = square_in(reason, "Every other valve is ruled out for _, so it works valve _.")
 
-  if square_in(reason, "Handle _ doesn't work valve _.") is some(square) {
+  if blanks(reason, "Nothing rules out _ for note _.") is some([name, number]) {
+    (at, way) = (note_called(number), way_called(name))
+    expect advice.nudge == "One of your marks is wrong."
+    expect advice.hint == :wrong_strike(at, way) and work.is_struck(at, way)
+    expect Set.of(way) == Set.of(puzzle.notes[at].handles.map(handle => puzzle.wiring[handle]))
+  } else if square_in(reason, "Handle _ doesn't work valve _.") is some(square) {
     expect advice.nudge == "One of your marks is wrong."
     expect advice.hint == :mistake(square, :tick) and puzzle.wiring[square.handle] != square.valve
   } else if square_in(reason, "Nothing rules out valve _ for handle _.", handle_first: false)
@@ -159,17 +167,17 @@ fn check_words(advice: Advice, puzzle: Puzzle, sheet: Sheet) {
     expect advice.hint.cells() == [square] and puzzle.wiring[square.handle] == square.valve
     expect all.filter(handle => looks_possible(sheet, handle, square.valve)) == [square.handle]
   } else {
-    check_rule_out(advice, puzzle, sheet)
+    check_rule_out(advice, puzzle, work)
   }
 }
 
 // Follows the hints to the end, and returns how many were about a note that has three handles.
-fn check_hints(puzzle: Puzzle, take sheet: Sheet) -> Int {
+fn check_hints(puzzle: Puzzle, take work: Work) -> Int {
   var about_three = 0
-  while hint_for(puzzle, sheet) is some(hint) {
-    check_words(advise(hint, puzzle, sheet), puzzle, sheet)
+  while hint_for(puzzle, work) is some(hint) {
+    check_words(advise(hint, puzzle, work.sheet), puzzle, work)
     if hint is :step(:rule_out(at, _)) and puzzle.notes[at].handles.size == 3 { about_three += 1 }
-    hint.apply(edit sheet)
+    hint.apply(edit work)
   }
 
   about_three
@@ -179,22 +187,16 @@ test "every word of every hint is true, in puzzles of each size" {
   set_time_limit(2m)
   level = each(Level.hamlet, Level.village, Level.town, Level.city)
   about_three =
-    numbers_below(25).sum(at => check_hints(set_puzzle(level, at + 1), Sheet(level.valves)))
+    numbers_below(25).sum(at => check_hints(set_puzzle(level, at + 1), Work(level.valves)))
   expect (about_three >= 25) == (level.valves >= 8)
 }
 
-type Index = Int where 0 <= it < 10
-
-test "so it is, whatever the player has marked" (
+test "so it is, whatever the player has marked, found or struck" (
   level: Level,
   number: u16,
-  marks: List<(Index, Index, Mark)>,
+  scribbles: Scribbles,
 ) {
   set_time_limit(2m)
-  var sheet = Sheet(level.valves)
-  for (handle, valve, mark) in marks {
-    sheet.mark(cell(handle % level.valves, valve % level.valves), mark)
-  }
-
-  _ = check_hints(set_puzzle(level, Int(number) + 1), sheet)
+  puzzle = set_puzzle(level, Int(number) + 1)
+  _ = check_hints(puzzle, scribbles.on(puzzle))
 }

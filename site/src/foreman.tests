@@ -1,5 +1,6 @@
 import test_tabs { BrowserTab, css, open_tab }
 import ./grid { rows, square, tick }
+import ./notes { find_ways, strike, struck }
 
 with test_tabs
 
@@ -79,4 +80,25 @@ test "thanking the foreman leaves the keyboard by his card" {
   tab.press_in("Thanks", "enter")
   tab.press("tab")
   expect tab.is_focused("Hint")
+}
+
+test "striking what really happened is a mistake, and putting it back leaves its crosses" {
+  tab = open_tab("/")
+  find_ways(tab, 2, ["1 + 3", "1 + 4"])
+  strike(tab, 2, "1 + 3")
+  tab.click("Cross off 8")
+  crossed: List<Text> = ["_✕✕_", "_✕✕_", "✕__✕", "✕__✕"]
+
+  tab.click("Hint")
+  expect foreman(tab) == "One of your marks is wrong." and tab.count(css(".hinted")) == 0
+  tab.click("Tell me more")
+  expect foreman(tab) == "Nothing rules out 1 + 3 for note 2."
+  expect tab.texts(css(".hinted")) == ["1 + 3"]
+  if each(true, false) { tab.click("Mark it for me") } else { strike(tab, 2, "1 + 3") }
+  expect struck(tab, 2).is_empty() and rows(tab) == crossed
+
+  for button in ["Hint", "Tell me more"] { tab.click(button) }
+  expect foreman(tab) == "Nothing rules out valve 3 for handle A."
+  tab.click("Undo")
+  expect struck(tab, 2) == ["1 + 3"] and rows(tab) == crossed
 }

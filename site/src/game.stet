@@ -80,7 +80,7 @@ pub helper game(level: Level, number: Int, on.win) {
   // A hint stays up while the player is making its marks, and no others.
   fn review_hint(marked: [Cell]) {
     hint = @advice?.hint else return
-    if hint.is_done(@sheet) or not marked.all(cell => @hinted_cells.has(cell)) { dismiss_hint() }
+    if hint.is_done(@work) or not marked.all(cell => @hinted_cells.has(cell)) { dismiss_hint() }
   }
 
   pub fn set_struck(at: Int, valves: [Valve], is_struck: Bool) {
@@ -159,7 +159,7 @@ pub helper game(level: Level, number: Int, on.win) {
     played = @puzzle
     @saved.change(it => if not played.is_solved_by(it.sheet) { it.count_hint() })
 
-    hint = hint_for(@puzzle, @sheet) else return
+    hint = hint_for(@puzzle, @work) else return
     @advice = advise(hint, @puzzle, @sheet)
     if hint is :step(:rule_out(at, _)) and @selected != at { toggle_note(at) }
   }
@@ -168,7 +168,7 @@ pub helper game(level: Level, number: Int, on.win) {
 
   pub fn follow_hint() {
     hint = @advice?.hint else return
-    change_marks(it => hint.apply(edit it.sheet))
+    change_marks(it => hint.apply(edit it))
     dismiss_hint()
   }
 

@@ -3,24 +3,46 @@ import ./deduction { Step, next_step }
 import ./network { Valve }
 import ./puzzle { Puzzle }
 import ./sheet { Cell, Mark, Sheet, is_wiring, sum_falls }
+import ./work { Work }
 
 pub type Written = Mark where it != :blank
 
 // A mistake names its mark, since the player may change the square while the hint is up.
-pub type Hint = mistake(Cell, Written) | step(Step)
+pub type Hint = wrong_strike(note: Int, way: List<Valve>) | mistake(Cell, Written) | step(Step)
 
 // A mistake comes before anything else, since no reasoning that starts from one can be trusted.
-pub fn hint_for(puzzle: Puzzle, sheet: Sheet) -> Hint? {
-  require sheet.size() == puzzle.size()
+pub fn hint_for(puzzle: Puzzle, work: Work) -> Hint? {
+  require work.sheet.size() == puzzle.size()
 
-  // A hint never blames a mark that's right, and never suggests one that's wrong.
+  // A hint never blames a mark or a strike that's right, and never suggests a mark that's wrong.
   claim if result is some(hint) { hint.is_right_for(puzzle.wiring) }
-  claim if result is some(:mistake(cell, mark)) { sheet.mark_at(cell) == mark }
-  claim if not sheet.allows(puzzle.wiring) { result is some(:mistake(_, _)) }
+  claim if result is some(:mistake(cell, mark)) { work.sheet.mark_at(cell) == mark }
+  claim if result is some(:wrong_strike(at, way)) {
+    0 <= at < puzzle.notes.size and way == puzzle.real_way(at) and work.is_struck(at, way)
+  }
+
+  // Wrong strikes come first, from the lowest note up, and then the grid's mistakes.
+  claim every at in 0..puzzle.notes.size {
+    if result is some(hint) and work.is_struck(at, puzzle.real_way(at)) {
+      hint is :wrong_strike(blamed, _) and blamed <= at
+    }
+  }
+
+  claim if not work.sheet.allows(puzzle.wiring) {
+    result is some(:wrong_strike(_, _) | :mistake(_, _))
+  }
 
   // There's a hint for every sheet that hasn't won, and a step is one that the player could see.
-  claim (result is none) == puzzle.is_solved_by(sheet)
-  claim if result is some(:step(step)) { step.follows_from(puzzle.clues, sheet) }
+  claim (result is none) == puzzle.is_solved_by(work.sheet)
+  claim if result is some(:step(step)) { step.follows_from(puzzle.clues, work.sheet) }
+
+  sheet = work.sheet
+  if puzzle.is_solved_by(sheet) { return none }
+
+  for at in 0..puzzle.notes.size {
+    way = puzzle.real_way(at)
+    if work.is_struck(at, way) { return :wrong_strike(at, way) }
+  }
 
   for handle, valve in puzzle.wiring {
     invariant every earlier in 0..handle { has_no_mistake(earlier, puzzle, sheet) }
@@ -40,27 +62,35 @@ pub fn Hint.cells(self) -> List<Cell> {
   match self {
     :mistake(cell, _) | :step(:last_valve(cell)) | :step(:last_handle(cell)) => [cell]
     :step(:rule_out(_, cells)) => cells
+    :wrong_strike(_, _) => []
   }
 }
 
-pub fn Hint.apply(self, edit sheet: Sheet) {
-  claim sheet.size() == old sheet.size()
-  claim if @is_done(sheet) returns is_done { is_done }
+pub fn Hint.apply(self, edit work: Work) {
+  claim work.sheet.size() == old work.sheet.size()
+  claim if @is_done(work) returns is_done { is_done }
 
   // It makes its own marks, and changes no other square, unless a new tick displaces an old one.
   claim every cell: Cell {
-    if sheet.has_row(cell) {
-      sheet.mark_at(cell) == @mark_after(cell, (old sheet).mark_at(cell))
+    if work.sheet.has_row(cell) {
+      work.sheet.mark_at(cell) == @mark_after(cell, (old work).sheet.mark_at(cell))
+    }
+  }
+
+  // It strikes no way, and puts back only the one that it blames.
+  claim every at: Int {
+    every way: [Valve] {
+      work.is_struck(at, way) == ((old work).is_struck(at, way) and not @blames(at, way))
     }
   }
 
   // Whatever has been marked since the hint was given, it spoils no right mark and adds no wrong
   // one.
   claim every wiring: [Valve] {
-    if is_wiring(wiring, sheet.size()) and @is_right_for(wiring) {
+    if is_wiring(wiring, work.sheet.size()) and @is_right_for(wiring) {
       every cell: Cell {
-        if sheet.has_row(cell) {
-          (before, after) = ((old sheet).mark_at(cell), sheet.mark_at(cell))
+        if work.sheet.has_row(cell) {
+          (before, after) = ((old work).sheet.mark_at(cell), work.sheet.mark_at(cell))
           after == before
             or (before != right_mark(cell, wiring) and not is_wrong(cell, after, wiring))
         }
@@ -69,42 +99,50 @@ pub fn Hint.apply(self, edit sheet: Sheet) {
   }
 
   match self {
-    :mistake(cell, mark) => if sheet.mark_at(cell) == mark { sheet.mark(cell, :blank) }
-    :step(step) => step.apply(edit sheet)
+    :wrong_strike(at, way) => work.set_struck(at, way, false)
+    :mistake(cell, mark) => if work.sheet.mark_at(cell) == mark { work.sheet.mark(cell, :blank) }
+    :step(step) => step.apply(edit work.sheet)
   }
 }
 
-pub fn Hint.is_done(self, sheet: Sheet) -> Bool {
+pub fn Hint.is_done(self, work: Work) -> Bool {
+  sheet = work.sheet
   match self {
+    :wrong_strike(at, way) => not work.is_struck(at, way)
     :mistake(cell, mark) => sheet.mark_at(cell) != mark
     :step(:last_valve(cell)) | :step(:last_handle(cell)) => sheet.mark_at(cell) == :tick
     :step(:rule_out(_, cells)) => cells.all(cell => not sheet.is_possible(cell))
   }
 }
 
-// The page never calls this. It's here to be proved: whatever has been marked, following the hints
-// comes to an end, with the puzzle solved.
-pub fn hints_finish(puzzle: Puzzle, take sheet: Sheet) -> Bool {
-  require sheet.fits(puzzle.size())
+// The page never calls this. It's here to be proved: whatever has been marked or struck, following
+// the hints comes to an end, with the puzzle solved.
+pub fn hints_finish(puzzle: Puzzle, take work: Work) -> Bool {
+  require work.sheet.fits(puzzle.size())
   claim terminates
   claim never panics
   claim result
 
-  while hint_for(puzzle, sheet) is some(hint) {
-    invariant sheet.size() == puzzle.size() and sheet.has_no_stray_tick()
-    decreases sheet.cells().sum(cell => changes_left(cell, sheet, puzzle.wiring))
-
-    spec before = sheet
-    hint.apply(edit sheet)
-    proof sum_falls(
-      sheet.cells(),
-      cell => changes_left(cell, sheet, puzzle.wiring),
-      cell => changes_left(cell, before, puzzle.wiring),
-      hint.cells()[0],
+  while hint_for(puzzle, work) is some(hint) {
+    invariant work.sheet.size() == puzzle.size() and work.sheet.has_no_stray_tick()
+    decreases (
+      work.sheet.cells().sum(cell => changes_left(cell, work.sheet, puzzle.wiring)),
+      work.strike_count(),
     )
+
+    spec before = work.sheet
+    hint.apply(edit work)
+    if hint is :mistake(_, _) | :step(_) {
+      proof sum_falls(
+        work.sheet.cells(),
+        cell => changes_left(cell, work.sheet, puzzle.wiring),
+        cell => changes_left(cell, before, puzzle.wiring),
+        hint.cells()[0],
+      )
+    }
   }
 
-  puzzle.is_solved_by(sheet)
+  puzzle.is_solved_by(work.sheet)
 }
 
 // A wrong mark has to be rubbed out, and then the right one made.
@@ -121,8 +159,14 @@ spec fn is_wrong(cell: Cell, mark: Mark, wiring: [Valve]) -> Bool {
   0 <= cell.handle < wiring.size and mark != :blank and mark != right_mark(cell, wiring)
 }
 
+spec fn Hint.blames(self, note: Int, valves: [Valve]) -> Bool {
+  self is :wrong_strike(at, way) and at == note and way == valves
+}
+
+// What it says of the grid is true of this wiring.
 spec fn Hint.is_right_for(self, wiring: [Valve]) -> Bool {
   match self {
+    :wrong_strike(_, _) => true
     :mistake(cell, mark) => is_wrong(cell, mark, wiring)
     :step(step) => step.is_right_for(wiring)
   }
@@ -131,6 +175,7 @@ spec fn Hint.is_right_for(self, wiring: [Valve]) -> Bool {
 // What following the hint leaves in a square that held `was`.
 spec fn Hint.mark_after(self, cell: Cell, was: Mark) -> Mark {
   match self {
+    :wrong_strike(_, _) => was
     :mistake(blamed, mark) => if cell == blamed and was == mark { :blank } else { was }
     :step(step) => step.mark_after(cell, was)
   }

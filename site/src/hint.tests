@@ -5,31 +5,68 @@ import ./sheet { cell }
 
 type Index = Int where 0 <= it < 10
 
-test "hints finish any sheet, whatever has been marked on it" (
+// Some marks in the grid, and some ways that were found. Each is a note, a way and whether it's
+// struck.
+pub data Scribbles { marks: List<(Index, Index, Mark)>, ways: List<(Index, Index, Bool)> }
+
+pub fn Scribbles.on(self, puzzle: Puzzle) -> Work {
+  var work = Work(puzzle.size())
+  for (handle, valve, mark) in @marks {
+    work.sheet.mark(cell(handle % puzzle.size(), valve % puzzle.size()), mark)
+  }
+
+  for (note, place, is_struck) in @ways {
+    at = note % puzzle.notes.size
+    way = puzzle.ways(at)[place % puzzle.ways(at).size]
+    work.jot_down(at, way)
+    work.set_struck(at, way, is_struck)
+  }
+
+  work
+}
+
+test "hints finish any puzzle, whatever has been marked or struck" (
   level: Level,
   number: Index,
-  marks: List<(Index, Index, Mark)>,
+  scribbles: Scribbles,
 ) {
   set_time_limit(2m)
   puzzle = set_puzzle(level, number + 1)
-  var sheet = Sheet(level.valves)
-  for (handle, valve, mark) in marks {
-    sheet.mark(cell(handle % level.valves, valve % level.valves), mark)
+  var work = scribbles.on(puzzle)
+  while hint_for(puzzle, work) is some(hint) {
+    expect not hint.is_done(work)
+    hint.apply(edit work)
+    expect hint.is_done(work)
   }
 
-  while hint_for(puzzle, sheet) is some(hint) {
-    expect not hint.is_done(sheet)
-    hint.apply(edit sheet)
-    expect hint.is_done(sheet)
-  }
-
-  expect puzzle.is_solved_by(sheet)
+  expect puzzle.is_solved_by(work.sheet)
 }
 
 test "a wrong tick or a wrong cross is pointed out first" {
-  var sheet = Sheet(4)
-  sheet.mark(cell(3, 3), :cross)
-  expect hint_for(ring_puzzle(), sheet) == :mistake(cell(3, 3), :cross)
-  sheet.mark(cell(2, 1), :tick)
-  expect hint_for(ring_puzzle(), sheet) == :mistake(cell(2, 1), :tick)
+  var work = Work(4)
+  work.sheet.mark(cell(3, 3), :cross)
+  expect hint_for(ring_puzzle(), work) == :mistake(cell(3, 3), :cross)
+  work.sheet.mark(cell(2, 1), :tick)
+  expect hint_for(ring_puzzle(), work) == :mistake(cell(2, 1), :tick)
+}
+
+test "a wrong strike comes before that, lowest note first, and other strikes are ignored" {
+  puzzle = set_puzzle(:hamlet, 1)
+  var work = Work(4), hints = List<Hint>()
+  work.sheet.mark(cell(0, 0), :tick)
+  for at in [1, 0] {
+    for way in puzzle.ways(at) {
+      work.jot_down(at, way)
+      work.set_struck(at, way, true)
+    }
+  }
+
+  while hint_for(puzzle, work) is some(hint) {
+    hint.apply(edit work)
+    hints.push(hint)
+  }
+
+  expect hints[..3]
+    == [:wrong_strike(0, [0, 3]), :wrong_strike(1, [0, 2]), :mistake(cell(0, 0), :tick)]
+  expect work.is_struck(1, [0, 3])
 }

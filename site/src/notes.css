@@ -62,6 +62,7 @@ button.way[aria-current=true] { background: var(--moss); border-color: var(--mos
   touch-action: manipulation;
 }
 .strike[aria-disabled=true] { color: #a89b80; cursor: default }
+.found.hinted { outline: 3px dashed var(--iron) }
 .unfound { border-style: dashed; color: var(--faded-ink); font-weight: 400 }
 @keyframes jot { from { scale: 1.5; opacity: 0 } }
 

@@ -2,6 +2,7 @@
 import icons { Icon }
 import ./crossing { cells_to_cross }
 import ./game { game }
+import ./hint { Hint }
 import ./network { Valve }
 import ./wording { handle_name, houses_text, way_text }
 
@@ -82,8 +83,9 @@ view Ways(play: game, at: Int) {
 // A win leaves the second button focusable, since another tab's win mustn't move the keyboard.
 view FoundWay(play: game, at: Int, valves: [Valve]) {
   is_struck = play.work.is_struck(at, valves)
+  is_hinted = play.is_spelled_out and play.advice?.hint == Hint.wrong_strike(at, valves)
 
-  <span class="found" class.struck={is_struck}>
+  <span class="found" class.struck={is_struck} class.hinted={is_hinted}>
     <button
       class="plain way"
       aria-label="Close {way_text(valves)} for note {at + 1}"

@@ -16,6 +16,10 @@ pub fn valve_called(number: Str) -> Valve {
   (number.to_int() else panic("no valve is called {number}")) - 1
 }
 
+pub fn note_called(number: Str) -> Int {
+  (number.to_int() else panic("no note is called {number}")) - 1
+}
+
 // A way such as "1 + 4".
 pub fn way_called(text: Str) -> List<Valve> { text.split_text(" + ").map(valve_called) }
 

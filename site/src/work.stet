@@ -121,3 +121,5 @@ pub fn Work.set_marks(edit self, marks: Marks) {
 pub spec fn Work.differs_only_in_sheet(self, other: Work) -> Bool {
   identical(self, Work { ..other, sheet: @sheet })
 }
+
+pub spec fn Work.strike_count(self) -> Int { @strikes.size }
