@@ -5,14 +5,19 @@ import ./network { Valve }
 import ./puzzle { Puzzle }
 import ./sheet { Cell, Handle, Mark, Sheet }
 import ./wording { handle_name, handles_text, listed, valve_name, way_text }
+import ./work { Work }
 
 pub data Advice { hint: Hint, nudge: Text, reason: Text }
 
-pub fn advise(hint: Hint, puzzle: Puzzle, sheet: Sheet) -> Advice {
+pub fn advise(hint: Hint, puzzle: Puzzle, work: Work) -> Advice {
   (nudge, reason) = match hint {
     :wrong_strike(at, way) =>
       ("One of your marks is wrong.", "Nothing rules out {way_text(way)} for note {at + 1}.")
     :mistake(cell, mark) => ("One of your marks is wrong.", mistake_text(cell, mark))
+    :missing_way(at, way) => (
+      "Note {at + 1} has a way that you haven't found.",
+      missing_way_text(way, work.ways_found(puzzle, at)),
+    )
     :step(:last_valve(cell)) =>
       ("One handle has only one valve left.", last_valve_text(cell, puzzle))
     :step(:last_handle(cell)) => (
@@ -21,7 +26,7 @@ pub fn advise(hint: Hint, puzzle: Puzzle, sheet: Sheet) -> Advice {
     )
     :step(:rule_out(at, cells)) => (
       "Note {at + 1} rules out something that's still open in your grid.",
-      rule_out_text(at, puzzle.clues[at], cells, sheet),
+      rule_out_text(at, puzzle.clues[at], cells, work.sheet),
     )
   }
 
@@ -32,6 +37,12 @@ fn mistake_text(cell: Cell, mark: Mark) -> Text {
   (handle, valve) = (handle_name(cell.handle), valve_name(cell.valve))
   if mark == :tick { return "Handle {handle} doesn't work valve {valve}." }
   "Nothing rules out valve {valve} for handle {handle}."
+}
+
+// A way's valves are in ascending order, so this names the lowest that's new, or else the lowest.
+fn missing_way_text(way: [Valve], found: [List<Valve>]) -> Text {
+  valve = way.first_where(it => not found.any(other => other.has(it))) else way[0]
+  "Try it with valve {valve_name(valve)} closed."
 }
 
 fn last_valve_text(cell: Cell, puzzle: Puzzle) -> Text {

@@ -11,7 +11,7 @@ fn reasons(sheet: Sheet) -> List<Text> {
   var work = Work(4), said = List<Text>()
   work.sheet = sheet
   while hint_for(ring_puzzle(), work) is some(hint) {
-    said.push(advise(hint, ring_puzzle(), work.sheet).reason)
+    said.push(advise(hint, ring_puzzle(), work).reason)
     hint.apply(edit work)
   }
 
@@ -21,7 +21,9 @@ fn reasons(sheet: Sheet) -> List<Text> {
 // A and B closed valves 2 and 3, and B and C closed 1 and 3.
 test "the hints tell the whole story of a puzzle" {
   expect reasons(Sheet(4)) == [
+    "Try it with valve 2 closed.",
     "Only 2 + 3 can explain note 1. A and B can only be 2 or 3. No handle outside the note can be 2 or 3.",
+    "Try it with valve 1 closed.",
     "With your grid as it is, only 1 + 3 can explain note 2. B can only be 3. C can only be 1. No handle outside the note can be 1 or 3.",
     "Every other valve is ruled out for A, so it works valve 2.",
     "Every other valve is ruled out for B, so it works valve 3.",
@@ -83,6 +85,7 @@ fn check_rule_out(advice: Advice, puzzle: Puzzle, work: Work) {
 
   expect advice.nudge == "Note {number} rules out something that's still open in your grid."
   at = note_called(number)
+  expect work.ways_left(puzzle, at) == 0
   handles = puzzle.notes[at].handles
   possible =
     stories(puzzle, at, if whatever_the_grid is none { sheet } else { Sheet(sheet.size()) })
@@ -128,6 +131,20 @@ fn check_rule_out(advice: Advice, puzzle: Puzzle, work: Work) {
   }
 }
 
+// The way is the first that's missing, and the valve is its lowest new one, or else its lowest.
+fn check_missing_way(advice: Advice, named: Valve, puzzle: Puzzle, work: Work) {
+  some([number]) = blanks(advice.nudge, "Note _ has a way that you haven't found.")
+    else panic("can't read {advice.nudge}")
+
+  at = note_called(number)
+  ways = stories(puzzle, at, Sheet(puzzle.size())).map(story => story.sorted())
+  missing = ways.filter(way => not work.has_found(at, way)).min() else panic("none is missing")
+  expect advice.hint == :missing_way(at, missing)
+
+  seen = ways.filter(way => work.has_found(at, way)).flat_map(way => way)
+  expect named == missing.min_by(valve => (seen.has(valve), valve))
+}
+
 // The square that the sentence names, if it has this pattern.
 fn square_in(sentence: Str, pattern: Str, handle_first: Bool = true) -> Cell? {
   [first, second] = try blanks(sentence, pattern) else panic("the pattern has two blanks")
@@ -146,6 +163,8 @@ fn check_words(advice: Advice, puzzle: Puzzle, work: Work) {
     expect advice.nudge == "One of your marks is wrong."
     expect advice.hint == :wrong_strike(at, way) and work.is_struck(at, way)
     expect Set.of(way) == Set.of(puzzle.notes[at].handles.map(handle => puzzle.wiring[handle]))
+  } else if blanks(reason, "Try it with valve _ closed.") is some([number]) {
+    check_missing_way(advice, valve_called(number), puzzle, work)
   } else if square_in(reason, "Handle _ doesn't work valve _.") is some(square) {
     expect advice.nudge == "One of your marks is wrong."
     expect advice.hint == :mistake(square, :tick) and puzzle.wiring[square.handle] != square.valve
@@ -175,7 +194,7 @@ fn check_words(advice: Advice, puzzle: Puzzle, work: Work) {
 fn check_hints(puzzle: Puzzle, take work: Work) -> Int {
   var about_three = 0
   while hint_for(puzzle, work) is some(hint) {
-    check_words(advise(hint, puzzle, work.sheet), puzzle, work)
+    check_words(advise(hint, puzzle, work), puzzle, work)
     if hint is :step(:rule_out(at, _)) and puzzle.notes[at].handles.size == 3 { about_three += 1 }
     hint.apply(edit work)
   }

@@ -1,5 +1,6 @@
 // The question that Clear asks.
 import test_tabs { BrowserTab, css, open_tab }
+import ./foreman { open_with_first_way_found }
 import ./grid { rows, rub_out, square, tick }
 
 with test_tabs
@@ -32,7 +33,7 @@ test "Clear asks first, Escape keeps the marks, and rubbing them out is one step
 
 // Leaves a grid that has something to undo and to redo, and a hint that's spelled out.
 fn open_busy_tab() -> BrowserTab {
-  tab = open_tab("/")
+  tab = open_with_first_way_found()
   for target in [square("A1"), square("A4"), "Undo", "Hint", "Tell me more"] { tab.click(target) }
   tab
 }

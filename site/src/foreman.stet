@@ -34,7 +34,7 @@ pub view Foreman(play: game) {
         if play.advice is none {
           "Hint"
         } else if play.is_spelled_out {
-          "Mark it for me"
+          if play.advice?.hint is some(:missing_way(_, _)) { "Show me" } else { "Mark it for me" }
         } else {
           "Tell me more"
         }

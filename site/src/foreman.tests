@@ -1,17 +1,26 @@
 import test_tabs { BrowserTab, css, open_tab }
 import ./grid { rows, square, tick }
-import ./notes { find_ways, strike, struck }
+import ./map { close_valves, closed_valves }
+import ./notes { find_ways, strike, struck, ways }
 
 with test_tabs
 
 fn foreman(tab: BrowserTab) -> Text { tab.texts(css(".foreman p")).join("") }
 
 pub fn take_hint(tab: BrowserTab) {
-  for button in ["Hint", "Tell me more", "Mark it for me"] { tab.click(button) }
+  for button in ["Hint", "Tell me more"] { tab.click(button) }
+  tab.click(if tab.is_visible("Show me") { "Show me" } else { "Mark it for me" })
+}
+
+// With the one way of note 1 found, the first hint is about the grid.
+pub fn open_with_first_way_found() -> BrowserTab {
+  tab = open_tab("/")
+  find_ways(tab, 1, ["1 + 4"])
+  tab
 }
 
 test "a hint nudges, then explains, and then makes its marks as one step" {
-  tab = open_tab("/")
+  tab = open_with_first_way_found()
   tab.click("Note 2")
   tab.click("Hint")
   expect foreman(tab) == "Note 1 rules out something that's still open in your grid."
@@ -29,7 +38,7 @@ test "a hint nudges, then explains, and then makes its marks as one step" {
 }
 
 test "a hint stays while its marks are made by hand, and goes with the last" {
-  tab = open_tab("/")
+  tab = open_with_first_way_found()
   tab.click("Hint")
   tab.click("Tell me more")
   for name in "A1 A4 B2 B3 C1 C4 D2".split(' ') { tab.click(square(name)) }
@@ -39,7 +48,7 @@ test "a hint stays while its marks are made by hand, and goes with the last" {
 }
 
 test "a hint goes when the grid changes in any other way" {
-  tab = open_tab("/")
+  tab = open_with_first_way_found()
   for name in ["A1", "A4"] { tab.click(square(name)) }
   for change in ["Thanks", square("B1"), "Undo", "Redo", "Clear"] {
     tab.click("Hint")
@@ -101,4 +110,66 @@ test "striking what really happened is a mistake, and putting it back leaves its
   expect foreman(tab) == "Nothing rules out valve 3 for handle A."
   tab.click("Undo")
   expect struck(tab, 2) == ["1 + 3"] and rows(tab) == crossed
+}
+
+const first_note_nudge = "Note 1 has a way that you haven't found."
+
+test "he helps to find a note's ways before he reasons from it" {
+  set_time_limit(2m)
+  tab = open_tab("/?size=city&no=4711")
+  tab.click("Hint")
+  expect foreman(tab) == first_note_nudge
+  tab.click("Tell me more")
+  expect foreman(tab) == "Try it with valve 1 closed." and tab.count(css(".hinted")) == 0
+  tab.click("Show me")
+  expect closed_valves(tab) == ["1", "4", "7"] and ways(tab, 1) == ["1 + 4 + 7", "?"]
+  expect rows(tab) == List<Text>.filled(10, "__________") and tab.is_disabled("Undo")
+
+  tab.click("Hint")
+  expect foreman(tab) == first_note_nudge
+  tab.click("Tell me more")
+  close_valves(tab, [7])
+  expect foreman(tab) == "Try it with valve 10 closed."
+  close_valves(tab, [10])
+  expect foreman(tab) == "Stuck? Ask the foreman."
+
+  tab.click("Hint")
+  expect foreman(tab) == "Note 1 rules out something that's still open in your grid."
+  tick(tab, "A3 B7 C5 D4 E8 F10 G2 H6 J1 K9")
+  expect tab.has_text(css(".ending"), "You took 3 hints.")
+}
+
+test "finding another way leaves the hint up, and he names a valve that's new by then" {
+  set_time_limit(2m)
+  tab = open_tab("/?size=city&no=4711")
+  tab.click("Hint")
+  find_ways(tab, 1, ["1 + 4 + 10"])
+  expect foreman(tab) == first_note_nudge
+  tab.click("Tell me more")
+
+  // The way that he has in mind is one of note 3's too.
+  find_ways(tab, 3, ["1 + 4 + 7"])
+  expect foreman(tab) == "Try it with valve 7 closed."
+  tab.click("Show me")
+  expect tab.texts(css(".selected .way")) == ["1 + 4 + 7", "1 + 4 + 10"]
+}
+
+test "a hint about a way goes at any mark, or when either tab finds that way" {
+  (here, there) = (open_tab("/"), open_tab("/"))
+  here.click("Note 2")
+  here.click("Hint")
+  expect foreman(here) == first_note_nudge
+  expect here.texts(css(".selected header button")) == ["Note 1"]
+  if each(false, true) { here.click("Tell me more") }
+
+  tab = each(here, there)
+  if each(false, true) { tab.click(square("A1")) } else { close_valves(tab, [1, 4]) }
+  expect foreman(here) == "Stuck? Ask the foreman."
+}
+
+test "being shown a way is no step of Undo, and leaves Redo as it was" {
+  tab = open_tab("/")
+  for target in [square("A1"), "Undo"] { tab.click(target) }
+  take_hint(tab)
+  expect ways(tab, 1) == ["1 + 4"] and tab.is_disabled("Undo") and tab.is_enabled("Redo")
 }

@@ -42,7 +42,7 @@ pub helper game(level: Level, number: Int, on.win) {
 
   // If another tab changes the marks, Undo mustn't take that back, and a hint may be out of date.
   fn catch_up() {
-    if @marks == @known_marks { return }
+    if @marks == @known_marks { return review_hint([]) }
     @known_marks = @marks
     @history.clear()
     dismiss_hint()
@@ -77,7 +77,7 @@ pub helper game(level: Level, number: Int, on.win) {
     review_hint(cells)
   }
 
-  // A hint stays up while the player is making its marks, and no others.
+  // A hint goes once it's been carried out, or when a square that it doesn't show is marked.
   fn review_hint(marked: [Cell]) {
     hint = @advice?.hint else return
     if hint.is_done(@work) or not marked.all(cell => @hinted_cells.has(cell)) { dismiss_hint() }
@@ -160,15 +160,21 @@ pub helper game(level: Level, number: Int, on.win) {
     @saved.change(it => if not played.is_solved_by(it.sheet) { it.count_hint() })
 
     hint = hint_for(@puzzle, @work) else return
-    @advice = advise(hint, @puzzle, @sheet)
-    if hint is :step(:rule_out(at, _)) and @selected != at { toggle_note(at) }
+    @advice = advise(hint, @puzzle, @work)
+    if hint.note_to_pick() is some(at) and @selected != at { toggle_note(at) }
   }
 
-  pub fn spell_out_hint() { @is_spelled_out = true }
+  // Its words are chosen again, since other ways may have been found after the nudge.
+  pub fn spell_out_hint() {
+    hint = @advice?.hint else return
+    @advice = advise(hint, @puzzle, @work)
+    @is_spelled_out = true
+  }
 
   pub fn follow_hint() {
     hint = @advice?.hint else return
     change_marks(it => hint.apply(edit it))
+    if hint is :missing_way(at, way) { replay(at, way) }
     dismiss_hint()
   }
 
@@ -199,6 +205,7 @@ pub helper game(level: Level, number: Int, on.win) {
     @closed = way
     if @selected is some(at) and @puzzle.ways(at).has(way) {
       @saved.change(it => it.jot_down(at, way))
+      review_hint([])
     }
   }
 }

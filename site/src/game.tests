@@ -1,7 +1,7 @@
 import test_tabs { css, open_tab }
 import ./grid { rows, rub_out, square, tick }
 import ./map { close_valves }
-import ./notes { ways }
+import ./notes { find_ways, ways }
 
 with test_tabs
 
@@ -108,9 +108,9 @@ test "Undo and a hint outlast what another tab does, unless that changes the gri
   first.click(square("A1"))
   rub_out(first)
   first.click("Hint")
-  close_valves(second, [1, 4])
+  find_ways(second, 2, ["1 + 4"])
   second.click("Hint")
-  expect ways(first, 1) == ["1 + 4"] and first.is_visible("Tell me more")
+  expect ways(first, 2) == ["1 + 4", "?"] and first.is_visible("Tell me more")
 
   first.click("Undo")
   expect rows(first)[0] == "✕___"

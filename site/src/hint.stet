@@ -8,7 +8,11 @@ import ./work { Work }
 pub type Written = Mark where it != :blank
 
 // A mistake names its mark, since the player may change the square while the hint is up.
-pub type Hint = wrong_strike(note: Int, way: List<Valve>) | mistake(Cell, Written) | step(Step)
+pub type Hint =
+  | wrong_strike(note: Int, way: List<Valve>)
+  | mistake(Cell, Written)
+  | missing_way(note: Int, way: List<Valve>)
+  | step(Step)
 
 // A mistake comes before anything else, since no reasoning that starts from one can be trusted.
 pub fn hint_for(puzzle: Puzzle, work: Work) -> Hint? {
@@ -36,6 +40,18 @@ pub fn hint_for(puzzle: Puzzle, work: Work) -> Hint? {
   claim (result is none) == puzzle.is_solved_by(work.sheet)
   claim if result is some(:step(step)) { step.follows_from(puzzle.clues, work.sheet) }
 
+  // No step comes from a note that has a question mark. The hint is then its first missing way.
+  claim if result is some(:step(:rule_out(at, _))) {
+    every way in puzzle.ways(at) { work.has_found(at, way) }
+  }
+
+  claim if result is some(:missing_way(at, way)) {
+    0 <= at < puzzle.notes.size
+      and next_step(puzzle.clues, work.sheet) is some(:rule_out(from, _))
+      and from == at
+      and puzzle.ways(at).first_where(other => not work.has_found(at, other)) == way
+  }
+
   sheet = work.sheet
   if puzzle.is_solved_by(sheet) { return none }
 
@@ -55,14 +71,25 @@ pub fn hint_for(puzzle: Puzzle, work: Work) -> Hint? {
     if sheet.mark_at(cell) == :cross { return :mistake(cell, :cross) }
   }
 
-  :step(try next_step(puzzle.clues, sheet))
+  step = try next_step(puzzle.clues, sheet)
+  if step is :rule_out(at, _)
+      and puzzle.ways(at).first_where(way => not work.has_found(at, way)) is some(missing) {
+    return :missing_way(at, missing)
+  }
+
+  :step(step)
+}
+
+// The index of the note that the foreman picks when he gives this hint.
+pub fn Hint.note_to_pick(self) -> Int? {
+  if self is :missing_way(at, _) | :step(:rule_out(at, _)) { at } else { none }
 }
 
 pub fn Hint.cells(self) -> List<Cell> {
   match self {
     :mistake(cell, _) | :step(:last_valve(cell)) | :step(:last_handle(cell)) => [cell]
     :step(:rule_out(_, cells)) => cells
-    :wrong_strike(_, _) => []
+    :wrong_strike(_, _) | :missing_way(_, _) => []
   }
 }
 
@@ -77,10 +104,11 @@ pub fn Hint.apply(self, edit work: Work) {
     }
   }
 
-  // It strikes no way, and puts back only the one that it blames.
+  // It strikes no way, puts back only the one that it blames, and jots down only the one it shows.
   claim every at: Int {
     every way: [Valve] {
       work.is_struck(at, way) == ((old work).is_struck(at, way) and not @blames(at, way))
+        and work.has_found(at, way) == ((old work).has_found(at, way) or @shows(at, way))
     }
   }
 
@@ -101,6 +129,7 @@ pub fn Hint.apply(self, edit work: Work) {
   match self {
     :wrong_strike(at, way) => work.set_struck(at, way, false)
     :mistake(cell, mark) => if work.sheet.mark_at(cell) == mark { work.sheet.mark(cell, :blank) }
+    :missing_way(at, way) => work.jot_down(at, way)
     :step(step) => step.apply(edit work.sheet)
   }
 }
@@ -110,6 +139,7 @@ pub fn Hint.is_done(self, work: Work) -> Bool {
   match self {
     :wrong_strike(at, way) => not work.is_struck(at, way)
     :mistake(cell, mark) => sheet.mark_at(cell) != mark
+    :missing_way(at, way) => work.has_found(at, way)
     :step(:last_valve(cell)) | :step(:last_handle(cell)) => sheet.mark_at(cell) == :tick
     :step(:rule_out(_, cells)) => cells.all(cell => not sheet.is_possible(cell))
   }
@@ -128,6 +158,7 @@ pub fn hints_finish(puzzle: Puzzle, take work: Work) -> Bool {
     decreases (
       work.sheet.cells().sum(cell => changes_left(cell, work.sheet, puzzle.wiring)),
       work.strike_count(),
+      range_list(0, puzzle.notes.size).sum(at => work.ways_left(puzzle, at)),
     )
 
     spec before = work.sheet
@@ -163,10 +194,14 @@ spec fn Hint.blames(self, note: Int, valves: [Valve]) -> Bool {
   self is :wrong_strike(at, way) and at == note and way == valves
 }
 
+spec fn Hint.shows(self, note: Int, valves: [Valve]) -> Bool {
+  self is :missing_way(at, way) and at == note and way == valves
+}
+
 // What it says of the grid is true of this wiring.
 spec fn Hint.is_right_for(self, wiring: [Valve]) -> Bool {
   match self {
-    :wrong_strike(_, _) => true
+    :wrong_strike(_, _) | :missing_way(_, _) => true
     :mistake(cell, mark) => is_wrong(cell, mark, wiring)
     :step(step) => step.is_right_for(wiring)
   }
@@ -175,7 +210,7 @@ spec fn Hint.is_right_for(self, wiring: [Valve]) -> Bool {
 // What following the hint leaves in a square that held `was`.
 spec fn Hint.mark_after(self, cell: Cell, was: Mark) -> Mark {
   match self {
-    :wrong_strike(_, _) => was
+    :wrong_strike(_, _) | :missing_way(_, _) => was
     :mistake(blamed, mark) => if cell == blamed and was == mark { :blank } else { was }
     :step(step) => step.mark_after(cell, was)
   }
