@@ -1,5 +1,5 @@
 #!/usr/bin/env python3
-"""Wins a puzzle on the built site, in a Chromium that acts as a phone.
+"""Plays the built site in a Chromium that acts as a phone.
 
 A page test can resize its window, but it skips animations, and doesn't lay the page out as a phone
 does. On a phone, anything that's wider than the screen, even for a moment, makes the window larger.
@@ -89,6 +89,7 @@ class Phone:
 
 
 UNDO, CLEAR = ".tools > :nth-child(1)", ".tools > :nth-child(3)"
+FOREMAN = ".foreman .primary"
 
 
 def test_a_win_shows_the_whole_ending_and_so_does_undoing_a_clear(phone):
@@ -123,6 +124,23 @@ def test_nothing_is_ever_wider_than_the_screen(phone):
         assert phone.ask("[widest, scrollY, !!document.querySelector('.ending')]") == [width, 0, True]
 
 
+def test_a_hint_shows_its_note_and_then_the_map(phone):
+    def box(selector):
+        return phone.ask(f"document.querySelector({selector!r}).getBoundingClientRect().toJSON()")
+
+    phone.open("size=city&no=4711", 390, 844)
+    phone.click(".slip:nth-child(5) header button")
+    assert box(".slip:first-child")["right"] < 0, "note 1 hasn't left the screen"
+    phone.click(FOREMAN)
+    note = box(".slip.selected:first-child")
+    assert 0 <= note["left"] and note["right"] <= 390, f"note 1 is at {note}"
+
+    for _ in ["Tell me more", "Show me"]:
+        phone.click(FOREMAN)
+    paper = box("#map-paper")
+    assert 0 <= paper["top"] and paper["bottom"] <= 844, f"the map is at {paper}"
+
+
 class Site(http.server.SimpleHTTPRequestHandler):
     def log_message(self, *_):
         pass
@@ -140,5 +158,6 @@ with tempfile.TemporaryDirectory(ignore_cleanup_errors=True) as profile:
     try:
         test_nothing_is_ever_wider_than_the_screen(phone)
         test_a_win_shows_the_whole_ending_and_so_does_undoing_a_clear(phone)
+        test_a_hint_shows_its_note_and_then_the_map(phone)
     finally:
         phone.close()

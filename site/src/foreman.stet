@@ -1,13 +1,21 @@
 // The card under the grid, where the player asks for hints.
 import icons { Icon }
 import ./game { game }
+import ./map { scroll_to_map }
+import ./notes { scroll_row_to }
 
 // One button takes a hint through all its stages, so the focus stays put.
 pub view Foreman(play: game) {
   fn go_on() {
     if play.advice is none {
       play.ask_for_hint()
+      if play.advice?.hint.note_to_pick() is some(at) { scroll_row_to(at) }
     } else if play.is_spelled_out {
+      if play.advice?.hint is some(:missing_way(at, _)) {
+        scroll_row_to(at)
+        scroll_to_map()
+      }
+
       play.follow_hint()
     } else {
       play.spell_out_hint()

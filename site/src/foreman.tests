@@ -173,3 +173,48 @@ test "being shown a way is no step of Undo, and leaves Redo as it was" {
   take_hint(tab)
   expect ways(tab, 1) == ["1 + 4"] and tab.is_disabled("Undo") and tab.is_enabled("Redo")
 }
+
+fn expect_whole_width(tab: BrowserTab, note: Int, window_width: Int) {
+  expect tab.texts(css(".selected header button")) == ["Note {note}"]
+  slip = tab.bounding_box(css(".slip.selected"))
+  expect 0.0 <= slip.x and slip.x + slip.width <= F64(window_width)
+}
+
+test "a hint scrolls the row to its note and not the page, and Show me brings in the whole map" {
+  set_time_limit(2m)
+  tab = open_tab("/?size=city&no=4711")
+  (width, height) = each((390, 844), (320, 568), (844, 390), (1099, 600), (1100, 600))
+  tab.resize(width, height)
+  tab.click("Note 5")
+  tab.hover("Hint")
+  card = tab.bounding_box(css(".foreman"))
+  tab.click("Hint")
+  expect_whole_width(tab, 1, width)
+  expect tab.bounding_box(css(".foreman")).y == card.y
+
+  for target in ["Tell me more", "Note 5", "Show me"] { tab.click(target) }
+  expect_whole_width(tab, 1, width)
+  map = tab.bounding_box(css(".map"))
+  expect 0.0 <= map.y and map.y + map.height <= F64(height)
+}
+
+test "the row goes to each note in turn, even to one that was picked already" {
+  set_time_limit(2m)
+  tab = open_tab("/?size=village&no=4")
+  tab.resize(390, 844)
+  var picked = Set<Int>()
+  while tab.count(css(".foreman")) == 1 {
+    tab.scroll_by(css(".notes ol"), if picked.size % 2 == 0 { 2000.0 } else { -2000.0 }, 0.0)
+    tab.click("Hint")
+    if foreman(tab).strip_prefix("Note ") is some(rest) {
+      note = rest[..1].to_int() else panic("no note is named")
+      expect_whole_width(tab, note, 390)
+      picked.add(note)
+    }
+
+    tab.click("Tell me more")
+    tab.click(css(".foreman .primary"))
+  }
+
+  expect picked.size == tab.count(css(".slip"))
+}

@@ -1,4 +1,5 @@
 .map { display: block; width: 100%; overflow: visible; user-select: none; -webkit-tap-highlight-color: transparent }
+section, .map { scroll-margin: .75rem }
 section h2 { margin: 0; padding: .5rem 1rem 0; color: var(--faded-ink); font: 700 .8rem var(--font-heading); letter-spacing: .16em; text-align: center; text-transform: uppercase }
 text { text-anchor: middle; font-family: var(--font-heading) }
 path { stroke-linejoin: round; stroke-linecap: round }

@@ -8,7 +8,7 @@ import ./wording { supply_text, trial_text, valve_name }
 pub view MapSheet(play: game) {
   is_explained = play.note is some(note) and note.is_explained_by(play.puzzle.network, play.closed)
 
-  <section class="paper" aria-label="Map">
+  <section id="map-paper" class="paper" aria-label="Map">
     <h2>"The mains of {play.town.name}"</h2>
     <TownMap play={play}/>
     <footer class="trial" class.explained={is_explained}>
@@ -28,10 +28,17 @@ pub view MapSheet(play: game) {
   </section>
 }
 
+// If the window is too short for the whole paper, the drawing comes first.
+pub fn scroll_to_map() {
+  Window.scroll_into_view("map-paper")
+  Window.scroll_into_view("map")
+}
+
 view TownMap(play: game) {
   network = play.puzzle.network
 
   <svg
+    id="map"
     class="map"
     viewBox="0 0 {map_width} {map_height}"
     role="group"

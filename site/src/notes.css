@@ -70,7 +70,8 @@ button.way[aria-current=true] { background: var(--moss); border-color: var(--mos
 .cross-off { position: relative; min-width: 5.6rem; min-height: 0; margin-left: auto; padding: 0 .5rem; font-size: .8rem; line-height: 1.5rem }
 .cross-off:disabled { box-shadow: inset 0 0 0 1px var(--faded-ink) }
 
-/* Without room for a column, the notes are a row that scrolls, just under the map. */
+/* Without room for a column, the notes are a row that scrolls, just under the map.
+   `scroll_row_to` has the same width. */
 @media (max-width: 1099px) {
   ol { grid-auto-flow: column; grid-auto-columns: min(17rem, 78vw); overflow-x: auto; margin: -.5rem -.75rem; padding: .5rem .75rem }
 }

@@ -1,4 +1,5 @@
 // The old notes, each with the ways to explain it that the player has found.
+import browser
 import icons { Icon }
 import ./crossing { cells_to_cross }
 import ./game { game }
@@ -9,7 +10,7 @@ import ./wording { handle_name, houses_text, way_text }
 pub view Notes(play: game) {
   <section class="notes" aria-labelledby="notes-title">
     <h2 id="notes-title">"The old notes"</h2>
-    <ol>
+    <ol id="notes">
       for at in 0..play.puzzle.notes.size { <Slip play={play} at={at}/> }
     </ol>
     <p class="guide">
@@ -17,6 +18,16 @@ pub view Notes(play: game) {
       "that's still to be found."
     </p>
   </section>
+}
+
+// Where the notes are a row, this brings one to its middle. `Window.scroll_into_view` would scroll
+// the page too, and take the foreman's card from under the player's finger.
+pub fn scroll_row_to(at: Int) {
+  if not Window.matches_media("(max-width: 1099px)") { return }
+  row = document.element("ol#notes")
+  slip = row.children[at]
+  (outer, inner) = (row.get_bounding_client_rect(), slip.get_bounding_client_rect())
+  row.scroll_by(left: inner.x + inner.width / 2.0 - (outer.x + outer.width / 2.0))
 }
 
 fn title_id(at: Int) -> HtmlName { "note-title-{at}" }
