@@ -31,19 +31,27 @@ view Instructions() {
     </li>
     <li>
       <b>"Try it on the map. "</b>
-      "Close as many valves as it has handles. Each way that explains it is jotted on the note, "
-      "in place of a question mark. Only one of them really happened."
+      "Close as many valves as it has handles, until every house's tag has a ✓. Each way that does "
+      "it is jotted on the note, in place of a question mark. Only one of them really happened."
     </li>
     <li>
       <b>"Fill in the grid. "</b>
-      "If A and B closed either 1 + 3 or 1 + 4, then neither is 2, and no other handle is 1."
+      "If A and B closed either 1 + 3 or 1 + 4, then neither is 2, and no other handle is 1. "
+      "Once a note has no question mark, its “Cross off” button makes those crosses for you."
+    </li>
+    <li>
+      <b>"Strike a way that can't have happened, "</b>
+      "with the button beside it, which also puts it back. “Cross off” goes by the ways that are left."
     </li>
     <li>
       <b>"Finish with the cobweb. "</b>
       "That handle is in no note, so it works the valve that's left over."
     </li>
   </ol>
-  <p>"Every puzzle has one answer, and you never have to guess."</p>
+  <p>
+    "Every puzzle has one answer, and you never have to guess. "
+    "If you're stuck, the foreman can help you find a way, take the next step or spot a wrong mark."
+  </p>
   <p class="keys">
     "In the grid, a right click matches a square at once. The arrow keys move, "
     <KeyCaps keys="x"/>" rules out, "<KeyCaps keys="m"/>" matches, "
