@@ -1,8 +1,8 @@
 // Copies what a note's ways imply into the grid.
-import ./deduction { is_open, open_cells }
+import ./deduction { are_different, is_open, open_cells }
 import ./network { Valve }
-import ./puzzle { Puzzle }
-import ./sheet { Cell }
+import ./puzzle { Puzzle, real_way_fits_the_wiring }
+import ./sheet { Cell, Handle, Sheet }
 import ./work { Work }
 
 // The squares that "Cross off" would cross, for the note at this index.
@@ -17,7 +17,7 @@ pub fn cells_to_cross(puzzle: Puzzle, work: Work, at: Int) -> List<Cell> {
   }
 
   // The button's count is the size of this list, so no square is in it twice.
-  claim every cell in result { result.count(other => other == cell) == 1 }
+  claim are_different(result)
 
   // It gives nothing away: while a way is missing, neither the strikes nor the grid matter.
   claim every way in puzzle.ways(at) { work.has_found(at, way) or result.is_empty() }
@@ -27,10 +27,29 @@ pub fn cells_to_cross(puzzle: Puzzle, work: Work, at: Int) -> List<Cell> {
     every cell in result { puzzle.wiring[cell.handle] != cell.valve }
   }
 
-  ways = work.ways_found(puzzle, at).filter(way => not work.is_struck(at, way))
-  if work.ways_left(puzzle, at) > 0 or ways.is_empty() { return [] }
+  proof real_way_fits_the_wiring(puzzle, at)
+  if work.ways_left(puzzle, at) > 0 { return [] }
+  prove every way in puzzle.ways(at) { work.has_found(at, way) }
 
-  open_cells(work.sheet).filter(cell => if puzzle.notes[at].handles.has(cell.handle) {
+  ways = work.ways_found(puzzle, at).filter(way => not work.is_struck(at, way))
+  prove every way in puzzle.ways(at) { work.is_struck(at, way) or ways.has(way) }
+  prove every way in ways { puzzle.ways(at).has(way) and not work.is_struck(at, way) }
+  if ways.is_empty() { return [] }
+
+  prove is_ready(puzzle, work, at)
+  cells_ruled_out(puzzle.notes[at].handles, ways, work.sheet)
+}
+
+// The open squares that are wrong if these handles closed any one of these ways.
+fn cells_ruled_out(handles: [Handle], ways: [List<Valve>], sheet: Sheet) -> List<Cell> {
+  claim are_different(result)
+  claim every cell: Cell {
+    result.has(cell)
+      == (is_open(cell, sheet)
+        and every way in ways { way.has(cell.valve) != handles.has(cell.handle) })
+  }
+
+  open_cells(sheet).filter(cell => if handles.has(cell.handle) {
     not ways.any(way => way.has(cell.valve))
   } else {
     ways.all(way => way.has(cell.valve))
@@ -48,6 +67,11 @@ pub fn cross_off(puzzle: Puzzle, edit work: Work, at: Int) {
       work.sheet.mark_at(cell)
         == if cells.has(cell) { :cross } else { (old work).sheet.mark_at(cell) }
     }
+  }
+
+  // A grid that left room for the answer still does, unless what really happened is struck.
+  claim if (old work).sheet.allows(puzzle.wiring) and not work.is_struck(at, puzzle.real_way(at)) {
+    work.sheet.allows(puzzle.wiring)
   }
 
   for cell in cells_to_cross(puzzle, work, at) { work.sheet.mark(cell, :cross) }

@@ -66,10 +66,12 @@ fn Clue.refuted_cells(self, sheet: Sheet, open: [Cell]) -> List<Cell> {
 // The cells that are neither ticked nor ruled out.
 pub fn open_cells(sheet: Sheet) -> List<Cell> {
   claim every cell: Cell { result.has(cell) == is_open(cell, sheet) }
+  claim are_different(result)
 
   var cells = List<Cell>()
   for handle in 0..sheet.size() {
     for valve in 0..sheet.size() {
+      invariant are_different(cells)
       invariant every cell: Cell {
         cells.has(cell) == (is_open(cell, sheet) and (cell.handle, cell.valve) < (handle, valve))
       }
@@ -79,6 +81,12 @@ pub fn open_cells(sheet: Sheet) -> List<Cell> {
   }
 
   cells
+}
+
+pub spec fn are_different(cells: [Cell]) -> Bool {
+  every a in 0..cells.size {
+    every b in 0..a { cells[a] != cells[b] }
+  }
 }
 
 pub fn is_open(cell: Cell, sheet: Sheet) -> Bool {

@@ -3,7 +3,7 @@ import ./deduction { Step, next_step }
 import ./network { Valve }
 import ./puzzle { Puzzle }
 import ./sheet { Cell, Mark, Sheet, is_wiring, sum_falls }
-import ./work { Work }
+import ./work { Work, finding_leaves_fewer }
 
 pub type Written = Mark where it != :blank
 
@@ -45,10 +45,13 @@ pub fn hint_for(puzzle: Puzzle, work: Work) -> Hint? {
     every way in puzzle.ways(at) { work.has_found(at, way) }
   }
 
+  claim if result is some(:missing_way(at, _))
+      and next_step(puzzle.clues, work.sheet) returns step {
+    step is some(:rule_out(from, _)) and from == at
+  }
+
   claim if result is some(:missing_way(at, way)) {
     0 <= at < puzzle.notes.size
-      and next_step(puzzle.clues, work.sheet) is some(:rule_out(from, _))
-      and from == at
       and puzzle.ways(at).first_where(other => not work.has_found(at, other)) == way
   }
 
@@ -158,16 +161,20 @@ pub fn hints_finish(puzzle: Puzzle, take work: Work) -> Bool {
     decreases (
       work.sheet.cells().sum(cell => changes_left(cell, work.sheet, puzzle.wiring)),
       work.strike_count(),
-      range_list(0, puzzle.notes.size).sum(at => work.ways_left(puzzle, at)),
+      work.question_marks(puzzle, puzzle.notes.size),
     )
 
-    spec before = work.sheet
+    spec before = work
     hint.apply(edit work)
+    if hint is :missing_way(at, way) {
+      proof finding_leaves_fewer(before, work, puzzle, puzzle.notes.size, at, way)
+    }
+
     if hint is :mistake(_, _) | :step(_) {
       proof sum_falls(
         work.sheet.cells(),
         cell => changes_left(cell, work.sheet, puzzle.wiring),
-        cell => changes_left(cell, before, puzzle.wiring),
+        cell => changes_left(cell, before.sheet, puzzle.wiring),
         hint.cells()[0],
       )
     }

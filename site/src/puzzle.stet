@@ -172,6 +172,17 @@ pub proof fn the_truth_is_a_way(puzzle: Puzzle, note: Int) {
   any_order_is_a_way(puzzle, note, closed)
 }
 
+// That way has the valves of the note's handles, and no other handle's.
+pub proof fn real_way_fits_the_wiring(puzzle: Puzzle, note: Int) {
+  require 0 <= note < puzzle.notes.size
+  claim puzzle.ways(note).has(puzzle.real_way(note))
+  claim every handle, valve in puzzle.wiring {
+    puzzle.real_way(note).has(valve) == puzzle.notes[note].handles.has(handle)
+  }
+
+  the_truth_is_a_way(puzzle, note)
+}
+
 // Whether the sheet's ticks make this note true. It's none until all of the note's handles have
 // one.
 pub fn Puzzle.bears_out(self, note: Note, sheet: Sheet) -> Bool? {

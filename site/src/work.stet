@@ -94,6 +94,8 @@ pub fn Work.set_struck(edit self, note: Int, valves: [Valve], is_struck: Bool) {
 
   claim identical(self, Work { ..old self, strikes: @strikes })
 
+  claim if not is_struck and old @is_struck(note, valves) { @strikes.size < old @strikes.size }
+
   // Undo compares marks, so those that look no different have to be no different.
   claim if old @is_struck(note, valves) == is_struck { self == old self }
 
@@ -123,3 +125,31 @@ pub spec fn Work.differs_only_in_sheet(self, other: Work) -> Bool {
 }
 
 pub spec fn Work.strike_count(self) -> Int { @strikes.size }
+
+// How many there are on the first `notes` notes.
+pub spec fn Work.question_marks(self, puzzle: Puzzle, notes: Int) -> Int {
+  claim result >= 0
+
+  if not 0 < notes <= puzzle.notes.size { return 0 }
+  @question_marks(puzzle, notes - 1)
+    + puzzle.ways(notes - 1).count(way => not @has_found(notes - 1, way))
+}
+
+pub proof fn finding_leaves_fewer(
+  before: Work,
+  after: Work,
+  puzzle: Puzzle,
+  notes: Int,
+  at: Int,
+  way: [Valve],
+) {
+  require 0 <= notes <= puzzle.notes.size and 0 <= at < puzzle.notes.size
+  require puzzle.ways(at).has(way) and after.has_found(at, way) and not before.has_found(at, way)
+  require every finding in before.findings { after.findings.has(finding) }
+  claim after.question_marks(puzzle, notes) + Int(at < notes)
+    <= before.question_marks(puzzle, notes)
+
+  if notes > 0 {
+    finding_leaves_fewer(before, after, puzzle, notes - 1, at, way)
+  }
+}
