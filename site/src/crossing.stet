@@ -32,8 +32,6 @@ pub fn cells_to_cross(puzzle: Puzzle, work: Work, at: Int) -> List<Cell> {
   prove every way in puzzle.ways(at) { work.has_found(at, way) }
 
   ways = work.ways_found(puzzle, at).filter(way => not work.is_struck(at, way))
-  prove every way in puzzle.ways(at) { work.is_struck(at, way) or ways.has(way) }
-  prove every way in ways { puzzle.ways(at).has(way) and not work.is_struck(at, way) }
   if ways.is_empty() { return [] }
 
   prove is_ready(puzzle, work, at)

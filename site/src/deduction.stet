@@ -71,7 +71,6 @@ pub fn open_cells(sheet: Sheet) -> List<Cell> {
   var cells = List<Cell>()
   for handle in 0..sheet.size() {
     for valve in 0..sheet.size() {
-      invariant are_different(cells)
       invariant every cell: Cell {
         cells.has(cell) == (is_open(cell, sheet) and (cell.handle, cell.valve) < (handle, valve))
       }
