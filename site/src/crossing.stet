@@ -39,7 +39,7 @@ pub fn cells_to_cross(puzzle: Puzzle, work: Work, at: Int) -> List<Cell> {
 }
 
 // The open squares that are wrong if these handles closed any one of these ways.
-fn cells_ruled_out(handles: [Handle], ways: [List<Valve>], sheet: Sheet) -> List<Cell> {
+pub fn cells_ruled_out(handles: [Handle], ways: [List<Valve>], sheet: Sheet) -> List<Cell> {
   claim are_different(result)
   claim every cell: Cell {
     result.has(cell)

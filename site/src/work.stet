@@ -124,6 +124,10 @@ pub spec fn Work.differs_only_in_sheet(self, other: Work) -> Bool {
   identical(self, Work { ..other, sheet: @sheet })
 }
 
+pub spec fn Work.differs_only_in_marks(self, other: Work) -> Bool {
+  identical(self, Work { ..other, sheet: @sheet, strikes: @strikes })
+}
+
 pub spec fn Work.strike_count(self) -> Int { @strikes.size }
 
 // How many there are on the first `notes` notes.
