@@ -7,6 +7,7 @@ import ./crossing
 import ./hint { hint_for }
 import ./level { Level }
 import ./network { Valve }
+import ./settling
 import ./sheet { Cell, Mark }
 import ./town { Town }
 import ./work { Marks, Work, read_work }
@@ -89,6 +90,16 @@ pub helper game(level: Level, number: Int, on.win) {
       it.set_struck(at, valves, is_struck)
     })
 
+    dismiss_hint()
+  }
+
+  pub live can_settle = @selected is some(at) and settling.can_settle(@puzzle, @work, at, @closed)
+
+  // Takes the closed valves to be what really happened on the day of the picked note.
+  pub fn settle() {
+    at = @selected else return
+    (played, way) = (@puzzle, @closed)
+    change_marks(it => settling.settle(played, edit it, at, way))
     dismiss_hint()
   }
 

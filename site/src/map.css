@@ -54,6 +54,7 @@ path { stroke-linejoin: round; stroke-linecap: round }
 }
 .trial.explained { background: #d7e6bd }
 .trial p { flex: 1; margin: 0; line-height: 1.35 }
+.buttons { display: flex; justify-content: end; gap: .4rem; outline: none }
 
 /* A valve's gate lies along the pipe while it's open, and turns across it to close. */
 .valve { cursor: pointer; outline: none; --along: 0deg }

@@ -21,11 +21,34 @@ pub view MapSheet(play: game) {
           {supply_text(play.town, play.closed)}
         }
       </p>
-      <button class="small" disabled={play.closed.is_empty()} on.click={play.try_closing([])}>
-        "Open all"
-      </button>
+      <TrialButtons play={play}/>
     </footer>
   </section>
+}
+
+// The box takes the keyboard if its first button goes unpressed, as at a Redo.
+view TrialButtons(play: game) {
+  <div class="buttons" tabindex="-1">
+    if play.can_settle {
+      <button
+        class="small primary"
+        on.click={
+          play.settle()
+          Window.focus("open-all")
+        }
+      >
+        "That's what happened"
+      </button>
+    }
+    <button
+      id="open-all"
+      class="small"
+      disabled={play.closed.is_empty()}
+      on.click={play.try_closing([])}
+    >
+      "Open all"
+    </button>
+  </div>
 }
 
 // If the window is too short for the whole paper, the drawing comes first.

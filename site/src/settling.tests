@@ -1,6 +1,162 @@
+import test_tabs { BrowserTab, css, open_tab }
+import ./grid { rows, square, tick }
 import ./level { Level }
+import ./map { close_valves, closed_valves }
+import ./notes { find_ways, strike, struck, ways }
 import ./setter { set_puzzle }
 import ./sheet { Mark, cell }
+
+with test_tabs
+
+const button = "That's what happened"
+
+fn crosses(tab: BrowserTab) -> Int { tab.count(css(".square.crossed")) }
+
+// Note 4 of City No. 4711 closed A, D and F.
+test "one press strikes the other ways and crosses off, and one Undo takes it all back" {
+  set_time_limit(2m)
+  tab = open_tab("/?size=city&no=4711")
+  find_ways(tab, 4, ["3 + 4 + 7", "3 + 4 + 9", "3 + 4 + 10"])
+  crossed =
+    List<Text>.filled_by(10, row => if row is 0 | 3 | 5 { "✕✕__✕✕✕✕✕_" } else { "__✕✕_____✕" })
+  others: List<Text> = ["3 + 4 + 7", "3 + 4 + 9"]
+
+  tab.click(button)
+  expect struck(tab, 4) == others and rows(tab) == crossed and crosses(tab) == 42
+  expect closed_valves(tab) == ["3", "4", "10"]
+    and tab.texts(css(".selected header button")) == ["Note 4"]
+  expect not tab.is_visible(button) and tab.is_focused("Open all")
+
+  tab.click("Undo")
+  expect crosses(tab) == 0 and struck(tab, 4).is_empty() and tab.is_visible(button)
+  expect tab.is_disabled("Undo")
+  tab.click("Redo")
+  expect struck(tab, 4) == others and rows(tab) == crossed and not tab.is_visible(button)
+}
+
+// Note 2 of Hamlet No. 1 closed A and B. What really happened, 1 + 3, is left closed.
+fn open_hamlet() -> BrowserTab {
+  tab = open_tab("/")
+  find_ways(tab, 2, ["1 + 4", "1 + 3"])
+  tab
+}
+
+test "it takes a wrong word too, and a second press puts the way back but leaves the crosses" {
+  tab = open_tab("/")
+  find_ways(tab, 2, ["1 + 3", "1 + 4"])
+  tab.click(button)
+  expect struck(tab, 2) == ["1 + 3"] and rows(tab) == ["_✕✕_", "_✕✕_", "✕__✕", "✕__✕"]
+  tab.click("Hint")
+  expect tab.is_visible("One of your marks is wrong.")
+  tab.click("Tell me more")
+  tab.click("Close 1 + 3 for note 2")
+  expect tab.is_visible("Nothing rules out 1 + 3 for note 2.")
+
+  tab.click(button)
+  expect tab.is_visible("Stuck? Ask the foreman.") and struck(tab, 2) == ["1 + 4"]
+  expect rows(tab) == ["_✕✕✕", "_✕✕✕", "✕_✕✕", "✕_✕✕"]
+}
+
+// Note 1 of City No. 4711 closed B, D and J.
+test "it crosses only open squares, keeps a match, and is saved" {
+  set_time_limit(2m)
+  tab = open_tab("/?size=city&no=4711")
+  find_ways(tab, 1, ["1 + 4 + 10", "1 + 4 + 7"])
+  tick(tab, "D4")
+  tab.click(button)
+  marked = List<Text>.filled_by(10, row => match row {
+    3 => "···✓······"
+    1 | 8 => "_✕✕·✕✕_✕✕✕"
+    else => "✕__·__✕___"
+  })
+
+  expect rows(tab) == marked and crosses(tab) == 28
+  tab.reload()
+  expect rows(tab) == marked and struck(tab, 1) == ["1 + 4 + 10"]
+}
+
+test "a note with one way has nothing to strike, and the button needs it picked and explained" {
+  tab = open_tab("/")
+  close_valves(tab, [1])
+  expect not tab.is_visible(button)
+  close_valves(tab, [4])
+  tab.press_in(button, each("enter", "space"))
+  expect struck(tab, 1).is_empty() and rows(tab) == ["✕__✕", "_✕✕_", "✕__✕", "_✕✕_"]
+  expect tab.is_focused("Open all") and closed_valves(tab) == ["1", "4"]
+
+  tab.click("Undo")
+  for toggled in [[4, 3], [3, 4]] {
+    close_valves(tab, toggled)
+    expect tab.is_visible(button) == (closed_valves(tab) == ["1", "4"])
+  }
+
+  tab.click("Note 1")
+  close_valves(tab, [1, 4])
+  expect closed_valves(tab) == ["1", "4"] and not tab.is_visible(button)
+}
+
+test "it isn't counted as a hint, or offered on a solved puzzle" {
+  tab = open_hamlet()
+  tab.click(button)
+  tick(tab, "A3 B1 C2 D4")
+  expect tab.has_text(css(".ending"), "You took no hints.") and struck(tab, 2) == ["1 + 4"]
+  tab.click("Close 1 + 4 for note 2")
+  expect closed_valves(tab) == ["1", "4"] and not tab.is_visible(button)
+}
+
+test "it isn't offered while the note has a question mark, whichever way is missing" {
+  tab = open_tab("/")
+  (first, second) = each(("1 + 3", "1 + 4"), ("1 + 4", "1 + 3"))
+  find_ways(tab, 2, [first])
+  expect ways(tab, 2) == [first, "?"] and not tab.is_visible(button)
+  find_ways(tab, 2, [second])
+  expect tab.is_visible(button)
+}
+
+test "it's offered when there's only a strike to make, or only this way to put back" {
+  tab = open_hamlet()
+  tab.click(button)
+  crossed = rows(tab)
+  strike(tab, 2, each("1 + 3", "1 + 4"))
+  tab.click(button)
+  expect struck(tab, 2) == ["1 + 4"] and rows(tab) == crossed
+}
+
+test "another note's ways stay as they are, even one with the same valves" {
+  tab = open_hamlet()
+  find_ways(tab, 1, ["1 + 4"])
+  if each(false, true) { strike(tab, 1, "1 + 4") }
+  before = struck(tab, 1)
+  tab.click("Close {each("1 + 3", "1 + 4")} for note 2")
+  tab.click(button)
+  expect ways(tab, 1) == ["1 + 4"] and struck(tab, 1) == before and struck(tab, 2).size == 1
+}
+
+// "Cross off" would leave this hint up, since it makes only some of its crosses.
+test "it dismisses any hint" {
+  tab = open_tab("/")
+  find_ways(tab, 1, ["1 + 4"])
+  for target in [square("B4"), "Hint", "Tell me more", button] { tab.click(target) }
+  expect tab.is_visible("Stuck? Ask the foreman.") and rows(tab)[3] == "_✕✕_"
+}
+
+test "if a Redo takes the button away, the keyboard stays under the map" {
+  tab = open_hamlet()
+  for target in [button, "Undo"] { tab.click(target) }
+  tab.press_in(button, "ctrl+shift+z")
+  tab.press("tab")
+  expect not tab.is_visible(button) and tab.is_focused("Open all")
+}
+
+test "a tab that hasn't heard of another's win, or that the ways have gone, marks nothing" {
+  tab = open_hamlet()
+  solved = `{"sheet":{"rows":[{"ticked":2},{"ticked":0},{"ticked":1},{"ticked":3}]},`
+    + `"findings":[{"note":1,"valves":[0,2]},{"note":1,"valves":[0,3]}]}`
+  one_way = `{"sheet":{"rows":[{},{},{},{}]},"findings":[{"note":1,"valves":[0,2]}]}`
+  tab.store(:local, "work/hamlet/1", each(solved, one_way), is_heard: false)
+  tab.click(button)
+  expect crosses(tab) == 0 and struck(tab, 2).is_empty() and tab.is_disabled("Undo")
+}
 
 type Index = Int where 0 <= it < 10
 
@@ -28,11 +184,11 @@ test "settling strikes the other ways and crosses off by this one, at every size
   }
 
   for at, note in puzzle.notes {
-    ways = puzzle.ways(at)
-    closed = ways[chosen % ways.size]
+    all_ways = puzzle.ways(at)
+    closed = all_ways[chosen % all_ways.size]
     var expected = copy work
-    if missing >= ways.size and not puzzle.is_solved_by(work.sheet) {
-      for way in ways { expected.set_struck(at, way, way != closed) }
+    if missing >= all_ways.size and not puzzle.is_solved_by(work.sheet) {
+      for way in all_ways { expected.set_struck(at, way, way != closed) }
       for handle in 0..level.valves {
         for valve in 0..level.valves {
           square = cell(handle, valve)
