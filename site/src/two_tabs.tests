@@ -4,6 +4,8 @@ import test_tabs { BrowserTab, open_tab }
 import ./grid { rows, rub_out, square }
 import ./map { close_valves }
 import ./notes { strike, struck }
+import ./setter { set_puzzle }
+import ./settling { settle }
 import ./sheet { Mark, Sheet, cell }
 import ./work { Marks, Work, read_work }
 
@@ -17,6 +19,7 @@ type Index = Int where 0 <= it < 2
 type Move =
   | mark(Index, Index, Mark)
   | strike(Index)
+  | settle(Index)
   | clear
   | clear_but_keep
   | undo
@@ -27,6 +30,7 @@ type Move =
 // The two ways of note 2, which have been found before the moves begin.
 const ways: List<List<Int>> = [[0, 2], [0, 3]]
 const way_names: List<Text> = ["1 + 3", "1 + 4"]
+const settle_button = "That's what happened"
 
 // The other tab may move first. This one hears of that before its own move, or else after it.
 data Turn { other_move: Move?, is_heard_in_time: Bool, own_move: Move }
@@ -43,6 +47,10 @@ fn play(tab: BrowserTab, move: Move) {
       })
     }
     :strike(way) => strike(tab, 2, way_names[way])
+    :settle(_) => {
+      if tab.is_visible(settle_button) { tab.click(settle_button) }
+      tab.click("Note 1")
+    }
     :clear => if tab.is_enabled("Clear") { rub_out(tab) }
     :clear_but_keep => if tab.is_enabled("Clear") {
       for button in ["Clear", "Keep them"] { tab.click(button) }
@@ -86,6 +94,18 @@ fn Pencil.looks_like(self, other: Pencil) -> Bool {
   drawn(@grid) == drawn(other.grid) and @is_struck == other.is_struck
 }
 
+// Note 2 closed A and B.
+fn Pencil.settle(edit self, way: Index) {
+  @is_struck = [way != 0, way != 1]
+  for handle in 0..4 {
+    for valve in 0..4 {
+      at = cell(handle, valve)
+      is_open = @grid.mark_at(at) == :blank and @grid.is_possible(at)
+      if is_open and (handle < 2) != ways[way].has(valve) { @grid.mark(at, :cross) }
+    }
+  }
+}
+
 // The saved marks, and those that one tab's Undo and Redo would bring back.
 data Model { now: Pencil = Pencil {}, undos: List<Pencil> = [], redos: List<Pencil> = [] }
 
@@ -95,6 +115,7 @@ fn Model.play(edit self, move: Move, shown: [Text]) {
   match move {
     :mark(handle, valve, mark) => next.grid.mark(cell(handle, valve), mark)
     :strike(way) => next.is_struck[way] = not shown.has(way_names[way])
+    :settle(way) => next.settle(way)
     :clear => next = Pencil {}
     :undo => if @undos.pop() is some(earlier) { return @redos.push(replace(edit @now, earlier)) }
     :redo => if @redos.pop() is some(later) { return @undos.push(replace(edit @now, later)) }
@@ -112,6 +133,7 @@ fn saved_elsewhere(saved: Text?, move: Move) -> Work {
   match move {
     :mark(handle, valve, mark) => work.sheet.mark(cell(handle, valve), mark)
     :strike(way) => work.set_struck(1, ways[way], not work.is_struck(1, ways[way]))
+    :settle(way) => settle(set_puzzle(:hamlet, 1), edit work, 1, ways[way])
     :clear => work.set_marks(Marks(4))
     :clear_but_keep | :undo | :redo => {}
     :find_way => work.jot_down(0, [0, 3])
@@ -129,6 +151,9 @@ test "a move changes the newest marks, and Undo takes back only this tab's own" 
   tab.store(:local, key, json.encode(start))
 
   for turn in turns {
+    // The valves are closed first, since that would bring in the other tab's move.
+    if turn.own_move is :settle(way) { tab.click("Close {way_names[way]} for note 2") }
+
     if turn.other_move is some(move) {
       work = saved_elsewhere(tab.stored(:local, key), move)
       tab.store(:local, key, json.encode(work), is_heard: turn.is_heard_in_time)
@@ -136,7 +161,12 @@ test "a move changes the newest marks, and Undo takes back only this tab's own" 
       if not now.looks_like(model.now) { model = Model { now } }
     }
 
-    is_disabled = turn.own_move == :clear and tab.is_disabled("Clear")
+    is_disabled = match turn.own_move {
+      :clear => tab.is_disabled("Clear")
+      :settle(_) => not tab.is_visible(settle_button)
+      else => false
+    }
+
     shown = struck(tab, 2)
     play(tab, turn.own_move)
     if not is_disabled { model.play(turn.own_move, shown) }
