@@ -73,12 +73,15 @@ class Phone:
             self.call("Input.dispatchMouseEvent", type=kind, x=x, y=y, button=button, clickCount=1)
         self.settle()
 
+    def box(self, selector):
+        return self.ask(f"document.querySelector({selector!r}).getBoundingClientRect().toJSON()")
+
     def match(self, names):
         for name in names.split():
             self.click(f"[aria-label^='Handle {name[0]}, valve {name[1:]}:']", "right")
 
     def expect_whole_ending(self):
-        box = self.ask("document.querySelector('.ending').getBoundingClientRect().toJSON()")
+        box = self.box(".ending")
         assert 0 <= box["top"] and box["bottom"] <= self.height, \
             f"the ending runs from {box['top']} to {box['bottom']}, on a screen {self.height} high"
         assert self.ask("document.activeElement.matches('.ending')"), "the ending hasn't the keyboard"
@@ -89,7 +92,7 @@ class Phone:
 
 
 UNDO, CLEAR = ".tools > :nth-child(1)", ".tools > :nth-child(3)"
-FOREMAN = ".foreman .primary"
+FOREMAN, SETTLE = ".foreman .primary", ".trial .primary"
 
 
 def test_a_win_shows_the_whole_ending_and_so_does_undoing_a_clear(phone):
@@ -125,20 +128,31 @@ def test_nothing_is_ever_wider_than_the_screen(phone):
 
 
 def test_a_hint_shows_its_note_and_then_the_map(phone):
-    def box(selector):
-        return phone.ask(f"document.querySelector({selector!r}).getBoundingClientRect().toJSON()")
-
     phone.open("size=city&no=4711", 390, 844)
     phone.click(".slip:nth-child(5) header button")
-    assert box(".slip:first-child")["right"] < 0, "note 1 hasn't left the screen"
+    assert phone.box(".slip:first-child")["right"] < 0, "note 1 hasn't left the screen"
     phone.click(FOREMAN)
-    note = box(".slip.selected:first-child")
+    note = phone.box(".slip.selected:first-child")
     assert 0 <= note["left"] and note["right"] <= 390, f"note 1 is at {note}"
 
     for _ in ["Tell me more", "Show me"]:
         phone.click(FOREMAN)
-    paper = box("#map-paper")
+    paper = phone.box("#map-paper")
     assert 0 <= paper["top"] and paper["bottom"] <= 844, f"the map is at {paper}"
+
+
+def test_the_button_that_settles_a_note_fits_and_leaves_the_map_alone(phone):
+    phone.open("size=hamlet&no=1", 390, 844)
+    before = phone.box(".map")
+    for valve in [1, 4]:
+        phone.click(f"[aria-label='Valve {valve}']")
+    button = phone.box(SETTLE)
+    assert 0 <= button["left"] and button["right"] <= 390, f"the button is at {button}"
+    assert phone.box(".map") == before, "the map moved as the button came"
+
+    phone.click(SETTLE)
+    assert phone.ask("document.querySelectorAll('.crossed').length") == 8
+    assert phone.box(".map") == before, "the map moved as the button went"
 
 
 class Site(http.server.SimpleHTTPRequestHandler):
@@ -159,5 +173,6 @@ with tempfile.TemporaryDirectory(ignore_cleanup_errors=True) as profile:
         test_nothing_is_ever_wider_than_the_screen(phone)
         test_a_win_shows_the_whole_ending_and_so_does_undoing_a_clear(phone)
         test_a_hint_shows_its_note_and_then_the_map(phone)
+        test_the_button_that_settles_a_note_fits_and_leaves_the_map_alone(phone)
     finally:
         phone.close()

@@ -41,11 +41,14 @@ path { stroke-linejoin: round; stroke-linecap: round }
 .house .tag.met path { fill: var(--moss) }
 .house .tag.met text { fill: #fff }
 
+/* It always has room for its longest words and both buttons. If it grew or shrank, the page would
+   too, and that could move the map. */
 .trial {
   display: flex;
+  flex-wrap: wrap;
+  justify-content: end;
   align-items: center;
-  gap: 1rem;
-  min-height: 4rem;
+  gap: .25rem 1rem;
   padding: .5rem 1rem;
   border-top: 1px solid #d9c9a3;
   border-radius: 0 0 4px 4px;
@@ -53,8 +56,8 @@ path { stroke-linejoin: round; stroke-linecap: round }
   transition: background .3s;
 }
 .trial.explained { background: #d7e6bd }
-.trial p { flex: 1; margin: 0; line-height: 1.35 }
-.buttons { display: flex; justify-content: end; gap: .4rem; outline: none }
+.trial p { flex: 1 1 18rem; align-content: center; min-height: 3lh; margin: 0; line-height: 1.35 }
+.buttons { display: flex; justify-content: end; gap: .4rem; min-width: 15.5rem; outline: none }
 
 /* A valve's gate lies along the pipe while it's open, and turns across it to close. */
 .valve { cursor: pointer; outline: none; --along: 0deg }

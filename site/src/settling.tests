@@ -1,4 +1,4 @@
-import test_tabs { BrowserTab, css, open_tab }
+import test_tabs { BoundingBox, BrowserTab, css, open_tab }
 import ./grid { rows, square, tick }
 import ./level { Level }
 import ./map { close_valves, closed_valves }
@@ -156,6 +156,30 @@ test "a tab that hasn't heard of another's win, or that the ways have gone, mark
   tab.store(:local, "work/hamlet/1", each(solved, one_way), is_heard: false)
   tab.click(button)
   expect crosses(tab) == 0 and struck(tab, 2).is_empty() and tab.is_disabled("Undo")
+}
+
+fn map_layout(tab: BrowserTab) -> List<BoundingBox> {
+  [css(".map"), css(".trial"), css("#open-all")].map(target => tab.bounding_box(target))
+}
+
+// The strip under the map is measured too, since a change in the page's height can scroll it.
+test "the button is beside Open all, and the map stays put as it comes and goes" {
+  set_time_limit(2m)
+  is_city = each(false, true)
+  tab = open_tab(if is_city { "/?size=city&no=4711" } else { "/" })
+  (width, height) = each((390, 844), (320, 568), (844, 390), (1100, 640), (1366, 650))
+  tab.resize(width, height)
+  if is_city { find_ways(tab, 1, ["1 + 4 + 7", "1 + 10"]) } else { close_valves(tab, [1]) }
+  tab.hover("Open all")
+  layout = map_layout(tab)
+
+  close_valves(tab, [4])
+  (offer, open_all) = (tab.bounding_box(button), tab.bounding_box("Open all"))
+  expect 0.0 <= offer.x and offer.x + offer.width <= open_all.x and offer.y == open_all.y
+  expect open_all.x + open_all.width <= F64(width) and map_layout(tab) == layout
+
+  tab.click(button)
+  expect not tab.is_visible(button) and map_layout(tab) == layout
 }
 
 type Index = Int where 0 <= it < 10
