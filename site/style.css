@@ -63,8 +63,8 @@ dialog:has(.confirm-buttons) h2 { font: 700 1.3rem var(--font-heading) }
   .desk-map, .desk-grid { position: sticky; top: .75rem }
 
   /* Scrolling the page doesn't move a stuck column, so one that's too tall has to scroll by itself
-     to show the ending. The padding leaves room for the cards' shadows. */
-  .desk-grid:has(.ending) {
+     to show the ending or a hint. The padding leaves room for the cards' shadows. */
+  .desk-grid:has(.ending, .speaking) {
     max-height: calc(100dvh - .75rem);
     overflow-y: auto;
     scrollbar-width: thin;

@@ -155,6 +155,17 @@ def test_the_button_that_settles_a_note_fits_and_leaves_the_map_alone(phone):
     assert phone.box(".map") == before, "the map moved as the button went"
 
 
+def test_the_foreman_stays_on_the_screen_as_he_speaks(phone):
+    phone.open("size=hamlet&no=1", 390, 844)
+    for valve in [1, 4]:
+        phone.click(f"[aria-label='Valve {valve}']")
+    phone.ask("scrollTo(0, document.documentElement.scrollHeight)")
+    for stage in ["Hint", "Tell me more"]:
+        phone.click(FOREMAN)
+        card = phone.box(".foreman")
+        assert 0 <= card["top"] and 842 < card["bottom"] <= 844, f"after {stage}, the card is at {card}"
+
+
 class Site(http.server.SimpleHTTPRequestHandler):
     def log_message(self, *_):
         pass
@@ -174,5 +185,6 @@ with tempfile.TemporaryDirectory(ignore_cleanup_errors=True) as profile:
         test_a_win_shows_the_whole_ending_and_so_does_undoing_a_clear(phone)
         test_a_hint_shows_its_note_and_then_the_map(phone)
         test_the_button_that_settles_a_note_fits_and_leaves_the_map_alone(phone)
+        test_the_foreman_stays_on_the_screen_as_he_speaks(phone)
     finally:
         phone.close()

@@ -10,6 +10,7 @@ pub view Foreman(play: game) {
     if play.advice is none {
       play.ask_for_hint()
       if play.advice?.hint.note_to_pick() is some(at) { scroll_row_to(at) }
+      Window.scroll_into_view("foreman")
     } else if play.is_spelled_out {
       if play.advice?.hint is some(:missing_way(at, _)) {
         scroll_row_to(at)
@@ -19,11 +20,18 @@ pub view Foreman(play: game) {
       play.follow_hint()
     } else {
       play.spell_out_hint()
+      Window.scroll_into_view("foreman")
     }
   }
 
   // The card takes the focus when Thanks goes, so Tab goes on from here.
-  <section class="paper foreman" aria-label="Hints" tabindex="-1">
+  <section
+    id="foreman"
+    class="paper foreman"
+    class.speaking={play.advice is not none}
+    aria-label="Hints"
+    tabindex="-1"
+  >
     <p role="status">
       if play.advice is some(advice) {
         if play.is_spelled_out { {advice.reason} } else { {advice.nudge} }

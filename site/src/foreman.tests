@@ -180,17 +180,49 @@ fn expect_whole_width(tab: BrowserTab, note: Int, window_width: Int) {
   expect 0.0 <= slip.x and slip.x + slip.width <= F64(window_width)
 }
 
-test "a hint scrolls the row to its note and not the page, and Show me brings in the whole map" {
+// Presses his button. The card stays where it is if it still fits, and otherwise ends at the
+// window's foot.
+fn expect_least_scroll(tab: BrowserTab, button: Str, window_height: Int) {
+  tab.hover(button)
+  before = tab.bounding_box(css(".foreman"))
+  tab.click(button)
+  card = tab.bounding_box(css(".foreman"))
+  foot = F64(window_height)
+  expect 0.0 <= card.y and card.y + card.height <= foot
+  if 0.0 <= before.y and before.y + card.height <= foot - 1.0 {
+    expect card.y == before.y
+  } else {
+    expect card.y + card.height > foot - 2.0
+  }
+}
+
+test "at the foot of a phone's page, his whole card stays in view as he speaks" {
+  tab = open_tab("/")
+  tab.resize(390, 844)
+  close_valves(tab, [1, 4])
+  tab.scroll_by(css(".sizes"), 0.0, 3000.0)
+  for button in ["Hint", "Tell me more"] { expect_least_scroll(tab, button, 844) }
+}
+
+// From 1100 by 640 up, the grid's column stays in view while the notes scroll past it.
+test "so it does in every layout, when he has a lot to say" {
+  set_time_limit(2m)
+  tab = open_tab("/?size=city&no=4711")
+  find_ways(tab, 1, ["1 + 4 + 7", "1 + 4 + 10"])
+  (width, height) = each((320, 568), (844, 390), (1100, 640), (1366, 650), (1600, 640), (1440, 900))
+  tab.resize(width, height)
+  tab.scroll_by(css(".sizes"), 0.0, -3000.0)
+  for button in ["Hint", "Tell me more"] { expect_least_scroll(tab, button, height) }
+}
+
+test "a hint scrolls the row to its note, and Show me brings in the whole map" {
   set_time_limit(2m)
   tab = open_tab("/?size=city&no=4711")
   (width, height) = each((390, 844), (320, 568), (844, 390), (1099, 600), (1100, 600))
   tab.resize(width, height)
   tab.click("Note 5")
-  tab.hover("Hint")
-  card = tab.bounding_box(css(".foreman"))
-  tab.click("Hint")
+  expect_least_scroll(tab, "Hint", height)
   expect_whole_width(tab, 1, width)
-  expect tab.bounding_box(css(".foreman")).y == card.y
 
   for target in ["Tell me more", "Note 5", "Show me"] { tab.click(target) }
   expect_whole_width(tab, 1, width)
