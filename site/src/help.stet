@@ -44,6 +44,11 @@ view Instructions() {
       "with the button beside it, which also puts it back. “Cross off” goes by the ways that are left."
     </li>
     <li>
+      <b>"If you know which way it was, "</b>
+      "and the note has no question mark, close that way and press “That's what happened” under the "
+      "map. It takes your word, strikes the other ways and crosses off."
+    </li>
+    <li>
       <b>"Finish with the cobweb. "</b>
       "That handle is in no note, so it works the valve that's left over."
     </li>

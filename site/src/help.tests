@@ -5,7 +5,7 @@ test "the instructions open, and close by their button or by Escape" with test_t
   tab = open_tab("/")
   tab.click("How to play")
   expect tab.has_text(role(:dialog), "Each lettered handle closes one numbered valve")
-  for news in ["Cross off", "Strike a way", "help you find a way"] {
+  for news in ["Cross off", "Strike a way", "That's what happened", "help you find a way"] {
     expect tab.has_text(role(:dialog), news)
   }
 
