@@ -18,8 +18,11 @@ pub fn can_settle(puzzle: Puzzle, work: Work, at: Int, way: [Valve]) -> Bool {
   // with no wrong strike to show for it.
   if work.ways_left(puzzle, at) > 0 { return false }
 
-  puzzle.ways(at).any(other => work.is_struck(at, other) != (other != way))
-    or not cells_ruled_out(puzzle.notes[at].handles, [way], work.sheet).is_empty()
+  cells = cells_ruled_out(puzzle.notes[at].handles, [way], work.sheet)
+  prove every cell: Cell { cells.has(cell) == is_to_cross(cell, puzzle, work, at, way) }
+  prove if not cells.is_empty() { is_to_cross(cells[0], puzzle, work, at, way) }
+
+  not cells.is_empty() or puzzle.ways(at).any(other => work.is_struck(at, other) != (other != way))
 }
 
 pub fn settle(puzzle: Puzzle, edit work: Work, at: Int, way: [Valve]) {
@@ -69,7 +72,23 @@ pub fn settle(puzzle: Puzzle, edit work: Work, at: Int, way: [Valve]) {
   }
 
   if not can_settle(puzzle, work, at, way) { return }
-  for other in puzzle.ways(at) { work.set_struck(at, other, other != way) }
+  ways = puzzle.ways(at)
+  for i, next in ways {
+    invariant work.sheet == before.sheet and work.differs_only_in_marks(before)
+    invariant every note: Int {
+      every other: [Valve] {
+        work.is_struck(note, other)
+          == if note == at and ways[..i].has(other) {
+            other != way
+          } else {
+            before.is_struck(note, other)
+          }
+      }
+    }
+
+    work.set_struck(at, next, next != way)
+  }
+
   cross_off(puzzle, edit work, at)
 }
 
