@@ -41,8 +41,8 @@ path { stroke-linejoin: round; stroke-linecap: round }
 .house .tag.met path { fill: var(--moss) }
 .house .tag.met text { fill: #fff }
 
-/* It always has room for its longest words and both buttons. If it grew or shrank, the page would
-   too, and that could move the map. */
+/* It keeps room for three lines and both buttons. If it grew or shrank, a page that's scrolled to
+   its foot would move the map. */
 .trial {
   display: flex;
   flex-wrap: wrap;
