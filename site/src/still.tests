@@ -1,0 +1,43 @@
+// The page keeps still under the player's finger.
+import test_tabs { BoundingBox, BrowserTab, css, open_tab, wait }
+import ./grid { rows, square }
+import ./notes { find_ways }
+
+with test_tabs
+
+fn open_in_window(address: Str, width: Int, height: Int) -> BrowserTab {
+  tab = open_tab(address)
+  tab.resize(width, height)
+  tab
+}
+
+fn scroll_to_foot(tab: BrowserTab) { tab.scroll_by(css(".sizes"), 0.0, 3000.0) }
+
+// Presses wherever the pointer is, even if the page has moved under it, and checks that the part
+// hasn't moved.
+fn tap_leaves_still(tab: BrowserTab, part: Str) {
+  before = tab.bounding_box(part)
+  tab.pointer_down()
+  tab.pointer_up()
+  wait(600ms)
+  expect_same_place(before, tab.bounding_box(part))
+}
+
+fn expect_same_place(before: BoundingBox, after: BoundingBox) {
+  expect (after.x - before.x).abs() <= 1.0 and (after.y - before.y).abs() <= 1.0
+}
+
+test "two taps match a square, though the first dismisses a hint at the page's foot" {
+  set_time_limit(2m)
+  (width, height) = each((390, 844), (360, 640), (768, 1024))
+  tab = open_in_window("/?size=city&no=4711", width, height)
+  find_ways(tab, 1, ["1 + 4 + 7", "1 + 4 + 10"])
+  scroll_to_foot(tab)
+  tab.click("Hint")
+  if each(true, false) { tab.click("Tell me more") }
+
+  tab.hover(square("E8"))
+  for _ in 0..2 { tap_leaves_still(tab, css("table")) }
+  expect tab.is_visible("Stuck? Ask the foreman.")
+  expect rows(tab)[4] == "·······✓··" and tab.count(css(".crossed")) == 0
+}
