@@ -1,6 +1,6 @@
 // The page keeps still under the player's finger.
 import test_tabs { BoundingBox, BrowserTab, css, open_tab, wait }
-import ./grid { rows, square }
+import ./grid { rows, square, tick }
 import ./notes { find_ways }
 
 with test_tabs
@@ -12,6 +12,13 @@ fn open_in_window(address: Str, width: Int, height: Int) -> BrowserTab {
 }
 
 fn scroll_to_foot(tab: BrowserTab) { tab.scroll_by(css(".sizes"), 0.0, 3000.0) }
+
+// Scrolls the page until the target's top is this far down the window.
+fn scroll_until(tab: BrowserTab, target: Str, top: F64) {
+  tab.hover(target)
+  tab.scroll_by(target, 0.0, tab.bounding_box(target).y - top)
+  expect (tab.bounding_box(target).y - top).abs() <= 1.0
+}
 
 // Presses wherever the pointer is, even if the page has moved under it, and checks that the part
 // hasn't moved.
@@ -40,4 +47,19 @@ test "two taps match a square, though the first dismisses a hint at the page's f
   for _ in 0..2 { tap_leaves_still(tab, css("table")) }
   expect tab.is_visible("Stuck? Ask the foreman.")
   expect rows(tab)[4] == "·······✓··" and tab.count(css(".crossed")) == 0
+}
+
+test "two taps turn a match into a cross, though the first takes a verdict away" {
+  set_time_limit(2m)
+  (width, height) = each((390, 844), (360, 640))
+  tab = open_in_window("/?size=city&no=1", width, height)
+  scroll_until(tab, css(".tools"), F64(height) - tab.bounding_box("Undo").height)
+  before = tab.bounding_box(css("table"))
+  tick(tab, "A1 E2 H3")
+  expect tab.texts(css(".slip:nth-child(5) .verdict")) == ["✗ clashes with grid"]
+  expect_same_place(before, tab.bounding_box(css("table")))
+
+  tab.hover(square("H3"))
+  for _ in 0..2 { tap_leaves_still(tab, css("table")) }
+  expect tab.count(css(".verdict")) == 0 and rows(tab)[7..9] == ["··✕_______", "··________"]
 }
