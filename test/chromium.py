@@ -30,6 +30,7 @@ class Tab:
 
     def ask(self, script):
         reply = self.call("Runtime.evaluate", expression=script, awaitPromise=True, returnByValue=True)
+        assert "exceptionDetails" not in reply, reply["result"]
         return reply.get("result", {}).get("value")
 
     def wait_for(self, selector):
@@ -46,14 +47,17 @@ class Tab:
           await frames()
         })()""")
 
-    def open(self, query, width, height):
-        """Opens a puzzle with nothing saved."""
+    def open(self, query, width, height, font_size=16, is_phone=True):
+        """Opens a puzzle with nothing saved. The font size is the one in the browser's settings."""
         self.call("Page.navigate", url="about:blank")
         self.wait_for("body:empty")
         self.call("Storage.clearDataForOrigin", origin=self.url, storageTypes="local_storage")
-        self.call("Emulation.setDeviceMetricsOverride", width=width, height=height, deviceScaleFactor=1, mobile=True)
+        self.call("Page.setFontSizes", fontSizes={"standard": font_size})
+        self.call("Emulation.setTouchEmulationEnabled", enabled=is_phone)
+        self.call("Emulation.setDeviceMetricsOverride", width=width, height=height, deviceScaleFactor=1, mobile=is_phone)
         self.call("Page.navigate", url=f"{self.url}/?{query}")
         self.wait_for(".square")
+        assert self.ask("getComputedStyle(document.documentElement).fontSize") == f"{font_size}px"
         self.height = height
 
     def click(self, selector, button="left"):

@@ -1,0 +1,110 @@
+#!/usr/bin/env python3
+"""Plays at random, and checks that no change to the marks moves what the player is aiming at.
+
+Each game draws its puzzle, its window, its font size and whether it's on a phone, and each move
+draws a scroll. A page test can't set the last two. To play more games, pass how many.
+"""
+import collections, json, random, sys
+from chromium import open_tab
+
+HELPERS = """
+  const all = selector => [...document.querySelectorAll(selector)]
+  const has = selector => all(selector).length > 0
+  const pick = (selector, draw) => { const found = all(selector); return found[Math.floor(draw * found.length)] }
+  const drawn = () => new Promise(requestAnimationFrame)
+  const boxes = () => all("table, .map, .cross-off").map(part => part.getBoundingClientRect())
+  const state = () => ({
+    "a hint": has(".speaking"),
+    "a verdict": all(".verdict").length,
+    "a full grid": all(".matched").length == all("tbody tr").length,
+  })
+
+  // This leaves the notes' ways found, and the grid empty.
+  async function solveAndClear() {
+    while (!has(".ending")) {
+      all(".foreman .primary")[0].click()
+      await new Promise(done => { const { port1, port2 } = new MessageChannel(); port1.onmessage = done; port2.postMessage(0) })
+    }
+    all(".tools button").at(-1).click()
+    await drawn()
+  }
+
+  function scrollPage(control, place, draw) {
+    control.scrollIntoView({ block: "nearest" })
+    const { top, height } = control.getBoundingClientRect()
+    const wanted = { "anywhere": draw * (innerHeight - height), "cut off above": -height / 2, "cut off below": innerHeight - height / 2 }
+    scrollBy(0, place == "top" ? -1e6 : place == "foot" ? 1e6 : top - wanted[place])
+  }
+
+  async function press(selector, event, place, draws) {
+    const control = pick(selector, draws[0])
+    if (!control) return null
+    for (const animation of document.getAnimations()) animation.cancel()
+    scrollPage(control, place, draws[1])
+    control.focus({ preventScroll: true })
+    const [label, before, was] = [control.ariaLabel ?? control.textContent, boxes(), state()]
+    control.dispatchEvent(new MouseEvent(event, { bubbles: true, cancelable: true }))
+    await drawn()
+    const shifts = boxes().flatMap((box, i) => ["top", "bottom", "left", "right"].map(side => Math.abs(box[side] - before[i][side])))
+    const changed = Object.keys(was).filter(key => state()[key] != was[key])
+    return { label, changed, shift: Math.max(...shifts), isWon: has(".ending") }
+  }
+"""
+
+HINT = (".foreman .primary", "click")
+MATCH = (".square.unmarked", "contextmenu")
+SQUARE = (".square", "click")
+MARKS = [
+    SQUARE, MATCH, (".square.matched", "click"), (".square.hinted", "click"), (".strike", "click"),
+    (".tools :enabled:not(:last-child)", "click"),
+]
+OTHER_MOVES = [HINT, (".slip header button", "click"), ("button.way", "click"), (".valve", "click")]
+PLACES = ["top", "foot", "foot", "anywhere", "cut off above", "cut off below"]
+
+
+def draw_moves(rng, valves):
+    """Some runs are moves that seldom come together by chance: a hint and a mark, or a grid being filled."""
+    moves = []
+    while len(moves) < 30:
+        moves += rng.choice([
+            [rng.choice(MARKS)],
+            [rng.choice(OTHER_MOVES), rng.choice(MARKS)],
+            [HINT] * rng.randint(1, 3) + [rng.choice(MARKS)],
+            [MATCH] * rng.randint(1, valves),
+        ])
+    return moves
+
+
+def play(tab, seed, seen):
+    """Returns what went wrong, if anything did."""
+    rng = random.Random(seed)
+    size, valves = rng.choice([("hamlet", 4), ("village", 6), ("town", 8), ("city", 10), ("city", 10)])
+    query = f"size={size}&no={rng.randint(1, 999_999)}"
+    width = rng.randint(*rng.choice([(320, 430), (430, 1100), (1100, 2000)]))
+    height, font_size = rng.randint(360, 1100), rng.choice([16, rng.randint(16, 24)])
+    is_phone = width < 1100 and rng.random() < 0.7
+    tab.open(query, width, height, font_size, is_phone)
+    tab.ask(HELPERS)
+    if rng.random() < 0.8:
+        tab.ask("solveAndClear()")
+
+    for move in draw_moves(rng, valves):
+        place = rng.choice(PLACES)
+        outcome = tab.ask(f"press(...{json.dumps([*move, place, [rng.random(), rng.random()]])})")
+        if outcome and outcome["isWon"]:
+            break
+        if not outcome or not (move in MARKS or outcome["label"] == "Mark it for me"):
+            continue
+        seen.update(["a mark", *outcome["changed"]])
+        if outcome["shift"] > 1:
+            return (f"game {seed}, {query} at {width} by {height}, font size {font_size}, scrolled to {place!r}: "
+                    f"{outcome['label']!r} changed {outcome['changed']} and moved a part {outcome['shift']:.0f} pixels")
+
+
+games, seen = int(sys.argv[1]) if len(sys.argv) > 1 else 30, collections.Counter()
+with open_tab() as tab:
+    faults = [fault for seed in range(games) if (fault := play(tab, seed, seen))]
+print(dict(seen))
+assert not faults, f"{len(faults)} of {games} games went wrong:\n" + "\n".join(faults)
+for change in ["a hint", "a verdict", "a full grid"]:
+    assert seen[change] >= 10, f"too few marks changed {change}"
