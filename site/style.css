@@ -30,6 +30,13 @@ body {
 .paper button.small:not(.primary, .ghost) { background: #e4d6b2; color: var(--ink) }
 .paper button.small:not(.primary, :disabled):hover { background: #d8c89e }
 
+/* A mark mustn't change the size of anything, or the page would move under the player's finger. So
+   words that a mark can change are overlaid on a blank, which takes the room of their longest form. */
+.overlaid { display: grid; grid-template-columns: minmax(0, 1fr) }
+.overlaid > * { grid-area: 1 / 1 }
+[data-room-for] { visibility: hidden }
+[data-room-for]::after { content: attr(data-room-for) }
+
 /* The question that Clear asks. */
 dialog:has(.confirm-buttons) { background: var(--paper); color: var(--ink) }
 dialog:has(.confirm-buttons) h2 { font: 700 1.3rem var(--font-heading) }
@@ -64,7 +71,7 @@ dialog:has(.confirm-buttons) h2 { font: 700 1.3rem var(--font-heading) }
 
   /* Scrolling the page doesn't move a stuck column, so one that's too tall has to scroll by itself
      to show the ending or a hint. The padding leaves room for the cards' shadows. */
-  .desk-grid:has(.ending, .speaking) {
+  .desk-grid:has(.ending, .has-spoken) {
     max-height: calc(100dvh - .75rem);
     overflow-y: auto;
     scrollbar-width: thin;

@@ -83,14 +83,18 @@ def test_the_button_that_settles_a_note_fits_and_leaves_the_map_alone(phone):
 
 
 def test_the_foreman_stays_on_the_screen_as_he_speaks(phone):
-    phone.open("size=hamlet&no=1", 390, 844)
-    for valve in [1, 4]:
-        phone.click(f"[aria-label='Valve {valve}']")
-    phone.ask("scrollTo(0, document.documentElement.scrollHeight)")
-    for stage in ["Hint", "Tell me more"]:
-        phone.click(FOREMAN)
-        card = phone.box(".foreman")
-        assert 0 <= card["top"] and 842 < card["bottom"] <= 844, f"after {stage}, the card is at {card}"
+    """His card stays where it is if it still fits, and otherwise ends at the screen's foot."""
+    for last_shown in ["body", ".foreman"]:
+        phone.open("size=hamlet&no=1", 390, 844)
+        for valve in [1, 4]:
+            phone.click(f"[aria-label='Valve {valve}']")
+        phone.ask(f"document.querySelector({last_shown!r}).scrollIntoView(false)")
+        for stage in ["Hint", "Tell me more"]:
+            top = phone.box(".foreman")["top"]
+            phone.click(FOREMAN)
+            card = phone.box(".foreman")
+            is_in_place = card["top"] == top if top + card["height"] <= 843 else 842 < card["bottom"] <= 844
+            assert 0 <= card["top"] and is_in_place, f"after {stage}, the card is at {card}"
 
 
 with open_tab() as phone:

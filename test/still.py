@@ -14,7 +14,7 @@ HELPERS = """
   const drawn = () => new Promise(requestAnimationFrame)
   const boxes = () => all("table, .map, .cross-off").map(part => part.getBoundingClientRect())
   const state = () => ({
-    "a hint": has(".speaking"),
+    "a hint": has(".foreman .ghost"),
     "a verdict": all(".verdict").length,
     "a full grid": all(".matched").length == all("tbody tr").length,
   })

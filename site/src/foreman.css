@@ -1,4 +1,6 @@
-.foreman { display: flex; flex-wrap: wrap; align-items: center; gap: .5rem; padding: .7rem .9rem; outline: none }
+.foreman-place { align-items: start }
+.card-room { visibility: hidden }
+.foreman, .card-room { display: flex; flex-wrap: wrap; align-items: center; gap: .5rem; padding: .7rem .9rem; outline: none }
 /* A scroll stops on a whole pixel, which could leave a sliver of the card off the screen. */
 .foreman { scroll-margin: 1px }
 p { margin: 0; font: 1rem/1.35 var(--font-heading) }

@@ -4,11 +4,39 @@ import ./game { game }
 import ./map { scroll_to_map }
 import ./notes { scroll_row_to }
 
-// One button takes a hint through all its stages, so the focus stays put.
+const full_grid_warning = "Every handle is matched, but a note clashes with your grid."
+
+// A mark can dismiss a hint or bring the warning. So that it can't change the page's height, room
+// is kept for the warning and for all that he has said.
 pub view Foreman(play: game) {
+  var said = Set<Text>()
+
+  <div class="overlaid foreman-place" class.has-spoken={@said.size > 0}>
+    <Card play={play} on.say={@said.add(value)}/>
+    <RoomForCard words={full_grid_warning}/>
+    for words in @said { <RoomForCard words={words}/> }
+  </div>
+}
+
+// It's as tall as the card is with these words and its widest buttons.
+view RoomForCard(words: Str) {
+  <div class="card-room" aria-hidden="true">
+    <p data-room-for={words}></p>
+    <div class="buttons">
+      <span class="button small" data-room-for="Thanks"></span>
+      <span class="button small" data-room-for="Mark it for me">
+        <Icon name={icons.lightbulb}/>
+      </span>
+    </div>
+  </div>
+}
+
+// One button takes a hint through all its stages, so the focus stays put.
+view Card(play: game, on.say: Text) {
   fn go_on() {
     if play.advice is none {
       play.ask_for_hint()
+      if play.advice is some(advice) { on.say(advice.nudge) }
       if play.advice?.hint.note_to_pick() is some(at) { scroll_row_to(at) }
       Window.scroll_into_view("foreman")
     } else if play.is_spelled_out {
@@ -20,23 +48,18 @@ pub view Foreman(play: game) {
       play.follow_hint()
     } else {
       play.spell_out_hint()
+      if play.advice is some(advice) { on.say(advice.reason) }
       Window.scroll_into_view("foreman")
     }
   }
 
   // The card takes the focus when Thanks goes, so Tab goes on from here.
-  <section
-    id="foreman"
-    class="paper foreman"
-    class.speaking={play.advice is not none}
-    aria-label="Hints"
-    tabindex="-1"
-  >
+  <section id="foreman" class="paper foreman" aria-label="Hints" tabindex="-1">
     <p role="status">
       if play.advice is some(advice) {
         if play.is_spelled_out { {advice.reason} } else { {advice.nudge} }
       } else if play.sheet.is_full() {
-        "Every handle is matched, but a note clashes with your grid."
+        {full_grid_warning}
       } else {
         <i>"Stuck? Ask the foreman."</i>
       }
