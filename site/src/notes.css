@@ -16,8 +16,22 @@ header { display: flex; flex-wrap: wrap; align-items: baseline; gap: 0 .5rem; fo
 header button { font-weight: 700; letter-spacing: .08em; text-transform: uppercase; cursor: pointer }
 /* The whole slip is the button's target. */
 header button::after { content: ""; position: absolute; inset: 0 }
-.verdict { color: var(--moss); font-weight: 700; white-space: nowrap }
-.verdict.clash { color: var(--iron) }
+/* It's a label on the slip's top edge, and takes no room, since a mark makes it come and go. */
+.verdict {
+  position: absolute;
+  top: -.5rem;
+  left: 50%;
+  translate: -50%;
+  padding: 0 .5rem;
+  border-radius: .5rem;
+  background: var(--moss);
+  color: #fff;
+  font-weight: 700;
+  line-height: 1rem;
+  white-space: nowrap;
+  pointer-events: none;
+}
+.verdict.clash { background: var(--iron) }
 .date { white-space: nowrap; margin-left: auto; font: italic .85rem var(--font-heading) }
 
 p { margin: .15rem 0 .4rem; font: 1rem/1.35 var(--font-heading) }
@@ -67,7 +81,7 @@ button.way[aria-current=true] { background: var(--moss); border-color: var(--mos
 @keyframes jot { from { scale: 1.5; opacity: 0 } }
 
 /* It's as wide without a count as with one, so that pressing it doesn't move it. */
-.cross-off { position: relative; min-width: 5.6rem; min-height: 0; margin-left: auto; padding: 0 .5rem; font-size: .8rem; line-height: 1.5rem }
+.cross-off { position: relative; width: 5.6rem; min-height: 0; margin-left: auto; padding: 0; font-size: .8rem; line-height: 1.5rem }
 .cross-off:disabled { box-shadow: inset 0 0 0 1px var(--faded-ink) }
 
 /* Without room for a column, the notes are a row that scrolls, just under the map.
