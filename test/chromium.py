@@ -48,16 +48,24 @@ class Tab:
         })()""")
 
     def open(self, query, width, height, font_size=16, is_phone=True):
-        """Opens a puzzle with nothing saved. The font size is the one in the browser's settings."""
+        """Opens a puzzle with nothing saved."""
         self.call("Page.navigate", url="about:blank")
         self.wait_for("body:empty")
         self.call("Storage.clearDataForOrigin", origin=self.url, storageTypes="local_storage")
-        self.call("Page.setFontSizes", fontSizes={"standard": font_size})
-        self.call("Emulation.setTouchEmulationEnabled", enabled=is_phone)
-        self.call("Emulation.setDeviceMetricsOverride", width=width, height=height, deviceScaleFactor=1, mobile=is_phone)
+        self.resize(width, height, is_phone)
         self.call("Page.navigate", url=f"{self.url}/?{query}")
         self.wait_for(".square")
-        assert self.ask("getComputedStyle(document.documentElement).fontSize") == f"{font_size}px"
+        self.set_font_size(font_size)
+
+    def set_font_size(self, pixels):
+        """This is the size in the browser's settings."""
+        self.call("Page.setFontSizes", fontSizes={"standard": pixels})
+        self.settle()
+        assert self.ask("getComputedStyle(document.documentElement).fontSize") == f"{pixels}px"
+
+    def resize(self, width, height, is_phone):
+        self.call("Emulation.setTouchEmulationEnabled", enabled=is_phone)
+        self.call("Emulation.setDeviceMetricsOverride", width=width, height=height, deviceScaleFactor=1, mobile=is_phone)
         self.height = height
 
     def click(self, selector, button="left"):

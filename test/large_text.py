@@ -1,5 +1,6 @@
 #!/usr/bin/env python3
 """Opens the built site with the browser's font size turned up, which a page test can't do."""
+import math
 from chromium import open_tab
 
 # Scrolls to each match, and names those that aren't wholly on the screen or have something over them.
@@ -10,6 +11,22 @@ COVERED = """[...document.querySelectorAll(".map, .handle")].filter(part => {
   return box.left < 0 || box.right > innerWidth || box.top < 0 || box.bottom > innerHeight
     || !spots.every(spot => part.contains(document.elementFromPoint(...spot)))
 }).map(part => part.ariaLabel)"""
+
+# At the page's top, middle and foot, names each pair of parts that overlap, and whatever spills out
+# of its part's sides. The row of notes scrolls, so a note answers for what's on it.
+OVERLAPS = """[0, .5, 1].flatMap(depth => {
+  scrollTo(0, depth * (document.documentElement.scrollHeight - innerHeight))
+  const measure = (selector, within = document) => [...within.querySelectorAll(selector)]
+    .map(element => ({ element, name: element.className.baseVal ?? (element.className || element.localName), box: element.getBoundingClientRect() }))
+  const meet = (a, b) => a.left < b.right && b.left < a.right && a.top < b.bottom && b.top < a.bottom
+  const parts = measure(".masthead, .wall, .map, .trial, .notes, .pad, .foreman")
+  return [
+    ...parts.flatMap((a, i) => parts.slice(i + 1).filter(b => meet(a.box, b.box)).map(b => `${a.name} meets ${b.name}`)),
+    ...measure(".masthead, .wall, .paper").flatMap(outer => measure("a, button, p, table, .map, .verdict", outer.element)
+      .filter(({ box }) => box.left < outer.box.left || box.right > outer.box.right)
+      .map(inner => `${inner.name} spills out of ${outer.name}`)),
+  ]
+})"""
 
 SCROLLS_SIDEWAYS = "document.documentElement.scrollWidth > document.documentElement.clientWidth"
 CLOSED = "[...document.querySelectorAll('.valve[aria-pressed=true]')].map(valve => valve.textContent).sort()"
@@ -27,5 +44,30 @@ def test_very_large_text_leaves_the_whole_map_and_wall_to_see_and_click(tab):
         assert tab.ask(CLOSED) == []
 
 
+def test_nothing_overlaps_at_any_width_or_font_size(tab):
+    """The page is at its fullest, with both buttons under the map, and the foreman speaking."""
+    tab.open("size=city&no=4711", 1920, 1200, is_phone=False)
+    for valve in [1, 4, 7, 7, 10]:
+        tab.click(f"[aria-label='Valve {valve}']")
+    for _ in ["Hint", "Tell me more"]:
+        tab.click(".foreman .primary")
+    assert tab.ask("document.querySelectorAll('.trial button, .foreman button').length") == 4
+
+    faults, windows = [], 0
+    for font_size in range(16, 25):
+        tab.set_font_size(font_size)
+
+        # Each size starts the steps at another width. The layout changes at 50 and 68.75 times the size.
+        edges = [math.ceil(ems * font_size) - short for ems in [50, 68.75] for short in [0, 1]]
+        for i, width in enumerate([320, *edges, *range(320 + 6 * (font_size - 15), 2000, 61)]):
+            tab.resize(width, [500, 800, 1100][i % 3], is_phone=False)
+            windows += 1
+            found = set(tab.ask(OVERLAPS)) | ({"it scrolls sideways"} if tab.ask(SCROLLS_SIDEWAYS) else set())
+            if found:
+                faults.append(f"at {width}, font size {font_size}: {', '.join(sorted(found))}")
+    assert not faults, f"{len(faults)} of {windows} windows went wrong:\n" + "\n".join(faults)
+
+
 with open_tab() as tab:
+    test_nothing_overlaps_at_any_width_or_font_size(tab)
     test_very_large_text_leaves_the_whole_map_and_wall_to_see_and_click(tab)
