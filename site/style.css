@@ -53,20 +53,22 @@ dialog:has(.confirm-buttons) h2 { font: 700 1.3rem var(--font-heading) }
   padding: 0 1.25rem 1rem;
 }
 .desk-notes { grid-area: notes; min-width: 0 }
-.desk-grid { grid-area: grid; display: grid; gap: .75rem; outline: none }
-.desk-map { grid-area: map; container-type: inline-size; display: grid; gap: .75rem }
+.desk-grid { grid-area: grid; outline: none }
+.desk-map { grid-area: map; container-type: inline-size }
+.desk-grid, .desk-map { display: grid; grid-template-columns: minmax(0, 1fr); gap: .75rem }
 :is(.desk-notes, .desk-grid) h2 { margin: 0 0 .5rem; color: var(--chalk); font: italic 1.1rem/1.5rem var(--font-heading) }
 
-@media (max-width: 1099px) {
+/* The columns grow with the browser's font size, so the widths that they need are in ems too. */
+@media (width < 68.75em) {
   .desk { grid-template: "map" "notes" "grid" / minmax(0, 1fr); max-width: 48rem; padding-inline: .75rem }
 }
 
-@media (min-width: 800px) and (max-width: 1099px) {
+@media (50em <= width < 68.75em) {
   .desk { grid-template: "map grid" "notes notes" / minmax(0, 1fr) 18rem; max-width: none }
 }
 
 /* A long column of notes scrolls past the map and the grid. */
-@media (min-width: 1100px) and (min-height: 640px) {
+@media (width >= 68.75em) and (height >= 40em) {
   .desk-map, .desk-grid { position: sticky; top: .75rem }
 
   /* Scrolling the page doesn't move a stuck column, so one that's too tall has to scroll by itself

@@ -4,4 +4,4 @@
 /* A scroll stops on a whole pixel, which could leave a sliver of the card off the screen. */
 .foreman { scroll-margin: 1px }
 p { margin: 0; font: 1rem/1.35 var(--font-heading) }
-.buttons { display: flex; gap: .4rem; margin-left: auto }
+.buttons { display: flex; flex-wrap: wrap; justify-content: end; gap: .4rem; margin-left: auto }

@@ -11,6 +11,7 @@ thead th { padding-bottom: .3rem }
 th span {
   display: inline-block;
   width: 1.5rem;
+  max-width: 100%;
   border-radius: 50%;
   color: var(--ink);
   font: 700 .85rem/1.5rem var(--font-sans);

@@ -57,7 +57,7 @@ path { stroke-linejoin: round; stroke-linecap: round }
 }
 .trial.explained { background: #d7e6bd }
 .trial p { flex: 1 1 18rem; align-content: center; min-height: 3lh; margin: 0; line-height: 1.35 }
-.buttons { display: flex; justify-content: end; gap: .4rem; min-width: 15.5rem; outline: none }
+.buttons { display: flex; flex-wrap: wrap; justify-content: end; gap: .4rem; outline: none }
 
 /* A valve's gate lies along the pipe while it's open, and turns across it to close. */
 .valve { cursor: pointer; outline: none; --along: 0deg }
@@ -75,7 +75,7 @@ path { stroke-linejoin: round; stroke-linecap: round }
   .valve:hover .reach { fill: #2b241c1c }
 }
 
-@media (min-width: 1100px) {
+@media (width >= 68.75em) {
   .map { max-height: max(22rem, 100dvh - 21.5rem) }
 }
 

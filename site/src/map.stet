@@ -26,6 +26,8 @@ pub view MapSheet(play: game) {
   </section>
 }
 
+const settle_label = "That's what happened"
+
 // The box takes the keyboard if its first button goes unpressed, as at a Redo.
 view TrialButtons(play: game) {
   <div class="buttons" tabindex="-1">
@@ -37,8 +39,10 @@ view TrialButtons(play: game) {
           Window.focus("open-all")
         }
       >
-        "That's what happened"
+        {settle_label}
       </button>
+    } else {
+      <span class="button small" data-room-for={settle_label}></span>
     }
     <button
       id="open-all"

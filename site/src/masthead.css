@@ -26,12 +26,12 @@ a:focus-visible { outline: 2px solid var(--chalk) }
 .arrow { display: grid; place-items: center; width: 2.4rem; height: 2.65rem }
 .spent { opacity: .3 }
 
-@media (max-width: 600px) {
+@media (width <= 37.5em) {
   .masthead { gap: .5rem; padding: .6rem .75rem }
   hgroup { flex: 1 0 75% }
   h1 { font-size: 1.4rem }
   hgroup p { font-size: .8rem }
-  .sizes { flex: 1 }
+  .sizes { flex: 1; flex-wrap: wrap }
   .sizes a { padding-inline: .3rem; font-size: .8rem }
   .arrow { width: 1.8rem }
 }

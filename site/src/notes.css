@@ -86,7 +86,7 @@ button.way[aria-current=true] { background: var(--moss); border-color: var(--mos
 
 /* Without room for a column, the notes are a row that scrolls, just under the map.
    `scroll_row_to` has the same width. */
-@media (max-width: 1099px) {
+@media (width < 68.75em) {
   ol { grid-auto-flow: column; grid-auto-columns: min(17rem, 78vw); overflow-x: auto; margin: -.5rem -.75rem; padding: .5rem .75rem }
 }
 

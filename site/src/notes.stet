@@ -23,7 +23,7 @@ pub view Notes(play: game) {
 // Where the notes are a row, this brings one to its middle. `Window.scroll_into_view` would scroll
 // the page too, and take the foreman's card from under the player's finger.
 pub fn scroll_row_to(at: Int) {
-  if not Window.matches_media("(max-width: 1099px)") { return }
+  if not Window.matches_media("(width < 68.75em)") { return }
   row = document.element("ol#notes")
   slip = row.children[at]
   (outer, inner) = (row.get_bounding_client_rect(), slip.get_bounding_client_rect())
