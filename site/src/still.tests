@@ -1,7 +1,7 @@
 // The page keeps still under the player's finger.
 import test_tabs { BoundingBox, BrowserTab, css, open_tab, wait }
 import ./grid { rows, square, tick }
-import ./notes { find_ways }
+import ./notes { cross_off_button, find_ways }
 
 with test_tabs
 
@@ -62,4 +62,18 @@ test "two taps turn a match into a cross, though the first takes a verdict away"
   tab.hover(square("H3"))
   for _ in 0..2 { tap_leaves_still(tab, css("table")) }
   expect tab.count(css(".verdict")) == 0 and rows(tab)[7..9] == ["··✕_______", "··________"]
+}
+
+test "Cross off stays where it is, though its note's title is off the screen" {
+  set_time_limit(2m)
+  is_phone = each(true, false)
+  (width, height) = if is_phone { (360, 640) } else { (1366, 768) }
+  tab = open_in_window("/?size=city&no=4711", width, height)
+  find_ways(tab, 1, ["1 + 4 + 7", "1 + 4 + 10"])
+  if is_phone { scroll_until(tab, "Cross off 32", 20.0) } else { scroll_to_foot(tab) }
+
+  tab.hover("Cross off 32")
+  expect tab.bounding_box("Note 1").y < 0.0
+  tap_leaves_still(tab, cross_off_button(1))
+  expect tab.count(css(".crossed")) == 32 and tab.is_focused("Note 1")
 }
