@@ -1,6 +1,7 @@
 // The page keeps still under the player's finger.
 import test_tabs { BoundingBox, BrowserTab, css, open_tab, wait }
 import ./grid { rows, square, tick }
+import ./map { close_valves }
 import ./notes { cross_off_button, find_ways }
 
 with test_tabs
@@ -76,4 +77,20 @@ test "Cross off stays where it is, though its note's title is off the screen" {
   expect tab.bounding_box("Note 1").y < 0.0
   tap_leaves_still(tab, cross_off_button(1))
   expect tab.count(css(".crossed")) == 32 and tab.is_focused("Note 1")
+}
+
+const settle_button = "That's what happened"
+
+test "settling a note leaves the map where it is, though the button is partly off the screen" {
+  set_time_limit(2m)
+  tab = open_in_window("/", 1366, 680)
+  close_valves(tab, [1, 4])
+  offer = tab.bounding_box(settle_button)
+
+  // Pointing comes first, since it would scroll the whole button into view.
+  tab.point_at(settle_button, 20.0, 4.0)
+  tab.resize(1366, (offer.y + offer.height - 8.0).to_int_clamped(0, 680))
+  expect tab.bounding_box(settle_button) == offer
+  tap_leaves_still(tab, css(".map"))
+  expect rows(tab) == ["✕__✕", "_✕✕_", "✕__✕", "_✕✕_"] and tab.is_focused("Open all")
 }
