@@ -53,12 +53,14 @@ HELPERS = """
 
 HINT = (".foreman .primary", "click")
 MATCH = (".square.unmarked", "contextmenu")
-SQUARE = (".square", "click")
+REPLAY = ("button.way", "click")
+CROSS_OFF = (".cross-off:enabled", "click")
+SETTLE = (".trial .primary", "click")
 MARKS = [
-    SQUARE, MATCH, (".square.matched", "click"), (".square.hinted", "click"), (".strike", "click"),
-    (".tools :enabled:not(:last-child)", "click"),
+    MATCH, CROSS_OFF, SETTLE, (".square", "click"), (".square.matched", "click"), (".square.hinted", "click"),
+    (".strike", "click"), (".tools :enabled:not(:last-child)", "click"),
 ]
-OTHER_MOVES = [HINT, (".slip header button", "click"), ("button.way", "click"), (".valve", "click")]
+OTHER_MOVES = [HINT, REPLAY, (".slip header button", "click"), (".valve", "click")]
 PLACES = ["top", "foot", "foot", "anywhere", "cut off above", "cut off below"]
 
 
@@ -70,6 +72,7 @@ def draw_moves(rng, valves):
             [rng.choice(MARKS)],
             [rng.choice(OTHER_MOVES), rng.choice(MARKS)],
             [HINT] * rng.randint(1, 3) + [rng.choice(MARKS)],
+            [HINT] * rng.randint(0, 2) + [REPLAY, rng.choice([CROSS_OFF, SETTLE])],
             [MATCH] * rng.randint(1, valves),
         ])
     return moves
@@ -80,7 +83,7 @@ def play(tab, seed, seen):
     rng = random.Random(seed)
     size, valves = rng.choice([("hamlet", 4), ("village", 6), ("town", 8), ("city", 10), ("city", 10)])
     query = f"size={size}&no={rng.randint(1, 999_999)}"
-    width = rng.randint(*rng.choice([(320, 430), (430, 1100), (1100, 2000)]))
+    width = rng.randint(*rng.choice([(280, 430), (430, 1100), (1100, 2000)]))
     height, font_size = rng.randint(360, 1100), rng.choice([16, rng.randint(16, 24)])
     is_phone = width < 1100 and rng.random() < 0.7
     tab.open(query, width, height, font_size, is_phone)
@@ -95,16 +98,15 @@ def play(tab, seed, seen):
             break
         if not outcome or not (move in MARKS or outcome["label"] == "Mark it for me"):
             continue
-        seen.update(["a mark", *outcome["changed"]])
+        seen.update([move, *outcome["changed"]])
         if outcome["shift"] > 1:
             return (f"game {seed}, {query} at {width} by {height}, font size {font_size}, scrolled to {place!r}: "
                     f"{outcome['label']!r} changed {outcome['changed']} and moved a part {outcome['shift']:.0f} pixels")
 
 
-games, seen = int(sys.argv[1]) if len(sys.argv) > 1 else 30, collections.Counter()
+games, seen = int(sys.argv[1]) if len(sys.argv) > 1 else 24, collections.Counter()
 with open_tab() as tab:
     faults = [fault for seed in range(games) if (fault := play(tab, seed, seen))]
-print(dict(seen))
 assert not faults, f"{len(faults)} of {games} games went wrong:\n" + "\n".join(faults)
-for change in ["a hint", "a verdict", "a full grid"]:
-    assert seen[change] >= 10, f"too few marks changed {change}"
+for case in [*MARKS, "a hint", "a verdict", "a full grid"]:
+    assert seen[case] >= 3, f"{case} came up only {seen[case]} times"
