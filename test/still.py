@@ -19,13 +19,15 @@ HELPERS = """
     "a full grid": all(".matched").length == all("tbody tr").length,
   })
 
-  // This leaves the notes' ways found, and the grid empty.
+  // This leaves the notes' ways found, and the grid empty. It's quicker with nothing to paint.
   async function solveAndClear() {
+    document.body.style.display = "none"
     while (!has(".ending")) {
       all(".foreman .primary")[0].click()
       await new Promise(done => { const { port1, port2 } = new MessageChannel(); port1.onmessage = done; port2.postMessage(0) })
     }
     all(".tools button").at(-1).click()
+    document.body.style.display = ""
     await drawn()
   }
 
