@@ -1,5 +1,6 @@
 // The map, on which the player closes valves and watches the water.
 import ./game { game }
+import ./keyboard { focus_in_place }
 import ./layout { pipes_at }
 import ./network { Junction, Pipe }
 import ./town { Point, map_height, map_width }
@@ -36,7 +37,7 @@ view TrialButtons(play: game) {
         class="small primary"
         on.click={
           play.settle()
-          Window.focus("open-all")
+          focus_in_place("open-all")
         }
       >
         {settle_label}

@@ -4,6 +4,7 @@ import icons { Icon }
 import ./crossing { cells_to_cross }
 import ./game { game }
 import ./hint { Hint }
+import ./keyboard { focus_in_place }
 import ./network { Valve }
 import ./wording { handle_name, houses_text, way_text }
 
@@ -129,7 +130,7 @@ view CrossOff(play: game, at: Int) {
     disabled={count == 0}
     on.click={
       play.cross_off(at)
-      Window.focus(title_id(at))
+      focus_in_place(title_id(at))
     }
   >
     if count == 0 { "Cross off" } else { "Cross off {count}" }
