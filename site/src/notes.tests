@@ -115,3 +115,25 @@ test "the map counts down the valves of a note that has three handles" {
   expect trial(tab) == "Note 5. Closing 2, 4 and 6 would explain it. Find 1 more way."
   expect ways(tab, 5) == ["2 + 4 + 6", "?"]
 }
+
+test "the advice to cross out goes once a note is settled, and comes back with Undo" {
+  set_time_limit(2m)
+  tab = open_tab("/?size=city&no=4711")
+  find_ways(tab, 4, ["3 + 4 + 7", "3 + 4 + 9", "3 + 4 + 10"])
+  words = "Note 4. Closing 3, 4 and 10 would explain it. There's no way left to find"
+  expect trial(tab) == "{words}, so cross out what A, D and F can't be."
+  tab.click("That's what happened")
+  expect trial(tab) == "{words}."
+  tab.click("Undo")
+  expect trial(tab) == "{words}, so cross out what A, D and F can't be."
+}
+
+test "it goes with Cross off, and comes back when a strike gives more to cross" {
+  tab = open_tab("/")
+  find_ways(tab, 2, ["1 + 3", "1 + 4"])
+  tab.click("Cross off 4")
+  expect trial(tab).ends_with("There's no way left to find.")
+  strike(tab, 2, "1 + 4")
+  expect tab.is_visible("Cross off 4")
+    and trial(tab).ends_with("so cross out what A and B can't be.")
+}

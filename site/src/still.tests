@@ -2,7 +2,7 @@
 import test_tabs { BoundingBox, BrowserTab, css, open_tab, wait }
 import ./grid { rows, square, tick }
 import ./map { close_valves }
-import ./notes { cross_off_button, find_ways }
+import ./notes { cross_off_button, find_ways, trial }
 
 with test_tabs
 
@@ -93,4 +93,19 @@ test "settling a note leaves the map where it is, though the button is partly of
   expect tab.bounding_box(settle_button) == offer
   tap_leaves_still(tab, css(".map"))
   expect rows(tab) == ["✕__✕", "_✕✕_", "✕__✕", "_✕✕_"] and tab.is_focused("Open all")
+}
+
+// On the narrower screen, the advice takes a fourth line.
+test "the advice to cross out goes with the last cross, and the grid never moves" {
+  set_time_limit(2m)
+  tab = open_in_window("/", each(390, 280), 844)
+  close_valves(tab, [1, 4])
+  scroll_to_foot(tab)
+  for name in "B2 B3 D2 D3 A1 A4 C1 C4".split(' ') {
+    expect trial(tab).ends_with("There's no way left to find, so cross out what B and D can't be.")
+    tab.hover(square(name))
+    tap_leaves_still(tab, css("table"))
+  }
+
+  expect trial(tab).ends_with("There's no way left to find.")
 }
