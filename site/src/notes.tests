@@ -1,4 +1,5 @@
 import test_tabs { BrowserTab, css, open_tab }
+import ./grid { square }
 import ./map { close_valves, closed_valves, dry_houses }
 import ./reading { way_called }
 
@@ -136,4 +137,37 @@ test "it goes with Cross off, and comes back when a strike gives more to cross" 
   strike(tab, 2, "1 + 4")
   expect tab.is_visible("Cross off 4")
     and trial(tab).ends_with("so cross out what A and B can't be.")
+}
+
+type Place = Int where 1 <= it <= 4
+type Step = square(Place, Place) | close(Place) | strike(Place) | cross_off(Place) | settle | undo
+type Steps = List<Step> where it.size <= 12
+
+fn click_if_offered(tab: BrowserTab, target: Str) {
+  if tab.is_visible(target) and tab.is_enabled(target) { tab.click(target) }
+}
+
+test "the map advises crossing out just while the explained note's button has a count" (
+  steps: Steps,
+) {
+  set_time_limit(2m)
+  tab = open_tab("/")
+  found = [(1, "1 + 4"), (2, "1 + 3"), (2, "1 + 4")]
+  for (note, way) in found { find_ways(tab, note, [way]) }
+
+  for step in steps {
+    match step {
+      :square(row, valve) => tab.click(square("{"ABCD"[row - 1..row]}{valve}"))
+      :close(at) => tab.click("Close {found[at % 3].1} for note {found[at % 3].0}")
+      :strike(at) => click_if_offered(tab, "Strike {found[at % 3].1} for note {found[at % 3].0}")
+      :cross_off(at) => click_if_offered(tab, cross_off_button(at % 2 + 1))
+      :settle => click_if_offered(tab, "That's what happened")
+      :undo => click_if_offered(tab, "Undo")
+    }
+
+    // Only a win leaves no note picked.
+    [button] = tab.texts(css(".selected .cross-off")) else return
+    expect trial(tab).contains("cross out") == (button != "Cross off")
+    expect trial(tab).ends_with("There's no way left to find.") == (button == "Cross off")
+  }
 }
