@@ -34,7 +34,7 @@ body {
    words that a mark can change are overlaid on a blank, which takes the room of their longest form. */
 .overlaid { display: grid; grid-template-columns: minmax(0, 1fr) }
 .overlaid > * { grid-area: 1 / 1 }
-[data-room-for] { visibility: hidden }
+.overlaid > :not(:first-child), [data-room-for] { visibility: hidden }
 [data-room-for]::after { content: attr(data-room-for) }
 
 /* The question that Clear asks. */

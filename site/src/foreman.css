@@ -1,5 +1,4 @@
 .foreman-place { align-items: start }
-.card-room { visibility: hidden }
 .foreman, .card-room { display: flex; flex-wrap: wrap; align-items: center; gap: .5rem; padding: .7rem .9rem; outline: none }
 /* A scroll stops on a whole pixel, which could leave a sliver of the card off the screen. */
 .foreman { scroll-margin: 1px }

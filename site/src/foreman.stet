@@ -20,7 +20,7 @@ pub view Foreman(play: game) {
 
 // It's as tall as the card is with these words and its widest buttons.
 view RoomForCard(words: Str) {
-  <div class="card-room" aria-hidden="true">
+  <div class="card-room">
     <p data-room-for={words}></p>
     <div class="buttons">
       <span class="button small" data-room-for="Thanks"></span>

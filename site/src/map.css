@@ -56,7 +56,8 @@ path { stroke-linejoin: round; stroke-linecap: round }
   transition: background .3s;
 }
 .trial.explained { background: #d7e6bd }
-.trial p { flex: 1 1 18rem; align-content: center; min-height: 3lh; margin: 0; line-height: 1.35 }
+.words { flex: 1 1 18rem; align-items: center; min-height: 3lh; line-height: 1.35 }
+.words > * { margin: 0; text-wrap: pretty }
 .buttons { display: flex; flex-wrap: wrap; justify-content: end; gap: .4rem; outline: none }
 
 /* A valve's gate lies along the pipe while it's open, and turns across it to close. */

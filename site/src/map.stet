@@ -1,4 +1,5 @@
 // The map, on which the player closes valves and watches the water.
+import ./crossing { cells_to_cross }
 import ./game { game }
 import ./keyboard { focus_in_place }
 import ./layout { pipes_at }
@@ -13,18 +14,37 @@ pub view MapSheet(play: game) {
     <h2>"The mains of {play.town.name}"</h2>
     <TownMap play={play}/>
     <footer class="trial" class.explained={is_explained}>
-      <p role="status">
-        if play.selected is some(at) {
-          ways_left = play.work.ways_left(play.puzzle, at)
-          <b>"Note {at + 1}. "</b>
-          {trial_text(play.town, play.puzzle.notes[at], play.closed, ways_left)}
-        } else {
-          {supply_text(play.town, play.closed)}
-        }
-      </p>
+      <TrialWords play={play}/>
       <TrialButtons play={play}/>
     </footer>
   </section>
+}
+
+// A mark can take the advice to cross out away, so room is kept for it.
+view TrialWords(play: game) {
+  fn title(at: Int) -> Text { "Note {at + 1}. " }
+
+  fn words(at: Int, can_cross: Bool) -> Text {
+    ways_left = play.work.ways_left(play.puzzle, at)
+    trial_text(play.town, play.puzzle.notes[at], play.closed, ways_left, can_cross)
+  }
+
+  <div class="overlaid words">
+    <p role="status">
+      if play.selected is some(at) {
+        <b>{title(at)}</b>
+        {words(at, can_cross: not cells_to_cross(play.puzzle, play.work, at).is_empty())}
+      } else {
+        {supply_text(play.town, play.closed)}
+      }
+    </p>
+    if play.selected is some(at) {
+      <div>
+        <b data-room-for={title(at)}></b>
+        <span data-room-for={words(at, can_cross: true)}></span>
+      </div>
+    }
+  </div>
 }
 
 const settle_label = "That's what happened"

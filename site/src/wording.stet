@@ -29,7 +29,7 @@ pub fn houses_text(houses: [Junction], town: Town) -> Text {
 }
 
 // Compares what the closed valves do with what a note says, and says what to do next.
-pub fn trial_text(town: Town, note: Note, closed: [Valve], ways_left: Size) -> Text {
+pub fn trial_text(town: Town, note: Note, closed: [Valve], ways_left: Size, can_cross: Bool) -> Text {
   wanted = note.handles.size
   if closed.size != wanted {
     handles = "This note closed {wanted.with_noun("handle", "handles")}."
@@ -55,6 +55,7 @@ pub fn trial_text(town: Town, note: Note, closed: [Valve], ways_left: Size) -> T
     return "{explains} Find {ways_left.with_noun("more way", "more ways")}."
   }
 
+  if not can_cross { return "{explains} There's no way left to find." }
   "{explains} There's no way left to find, so cross out what {handles_text(note.handles)} can't be."
 }
 
