@@ -68,6 +68,25 @@ def test_nothing_overlaps_at_any_width_or_font_size(tab):
     assert not faults, f"{len(faults)} of {windows} windows went wrong:\n" + "\n".join(faults)
 
 
+def test_a_full_grid_lies_where_an_empty_one_does_on_the_narrowest_phones(tab):
+    """Its matches lengthen the count over the grid, and the labels on the wall."""
+    def grid_tops():
+        tops = {}
+        for width in range(280, 330, 3):
+            tab.resize(width, 650, is_phone=True)
+            tops[width] = round(tab.ask("document.querySelector('table').getBoundingClientRect().top + scrollY"), 1)
+        return tops
+
+    tab.open("size=city&no=4711", 280, 650, font_size=24)
+    empty = grid_tops()
+    for i in range(10):
+        tab.click(f"#square-{i}-{i}", "right")
+    assert tab.ask("document.querySelectorAll('.matched').length") == 10
+    shifts = {width: round(top - empty[width], 1) for width, top in grid_tops().items() if top != empty[width]}
+    assert not shifts, f"at these widths, the grid moved by {shifts}"
+
+
 with open_tab() as tab:
+    test_a_full_grid_lies_where_an_empty_one_does_on_the_narrowest_phones(tab)
     test_nothing_overlaps_at_any_width_or_font_size(tab)
     test_very_large_text_leaves_the_whole_map_and_wall_to_see_and_click(tab)

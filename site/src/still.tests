@@ -109,3 +109,15 @@ test "the advice to cross out goes with the last cross, and the grid never moves
 
   expect trial(tab).ends_with("There's no way left to find.")
 }
+
+// A browser scrolls to keep whatever is at the window's top in place, and these words move down as
+// they lose a line.
+test "nor does it move if the words under the map are at the window's top" {
+  set_time_limit(2m)
+  tab = open_in_window("/", 280, 640)
+  close_valves(tab, [1, 4])
+  scroll_until(tab, css(".trial p"), -5.0)
+  tab.hover("Cross off 8")
+  tap_leaves_still(tab, css("table"))
+  expect trial(tab).ends_with("There's no way left to find.")
+}
