@@ -31,8 +31,9 @@ body {
 .paper button.small:not(.primary, :disabled):hover { background: #d8c89e }
 
 /* A mark mustn't change the size of anything, or the page would move under the player's finger. So
-   words that a mark can change are overlaid on a blank, which takes the room of their longest form. */
-.overlaid { display: grid; grid-template-columns: minmax(0, 1fr) }
+   words that a mark can change are overlaid on a blank, which takes the room of their longest form.
+   They may shift within that room, and the browser mustn't scroll to follow them. */
+.overlaid { display: grid; grid-template-columns: minmax(0, 1fr); overflow-anchor: none }
 .overlaid > * { grid-area: 1 / 1 }
 .overlaid > :not(:first-child), [data-room-for] { visibility: hidden }
 [data-room-for]::after { content: attr(data-room-for) }

@@ -1,4 +1,4 @@
-h2 { display: flex; justify-content: space-between; align-items: baseline }
+h2 { display: flex; justify-content: space-between; align-items: baseline; white-space: nowrap }
 h2 small { color: #b9c9c0; font: .8rem var(--font-sans) }
 .pad { display: grid; gap: .6rem; padding: .6rem .9rem .9rem .6rem }
 

@@ -12,6 +12,7 @@
 
 .handle {
   display: grid;
+  grid-template-columns: minmax(0, 1fr);
   flex: 0 1 4rem;
   justify-items: center;
   min-width: 0;
