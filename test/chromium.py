@@ -1,6 +1,8 @@
 """Serves the built site and drives a Chromium, for the scripts beside this."""
 import contextlib, functools, http.server, json, os, shutil, signal, subprocess, sys, tempfile, threading, time
 
+PATIENCE = 300  # A script that spends this many seconds on one puzzle has hung.
+
 
 class Tab:
     """One tab, driven by the DevTools protocol, which Chromium reads from fd 3 and writes to fd 4."""
@@ -49,6 +51,7 @@ class Tab:
 
     def open(self, query, width, height, font_size=16, is_phone=True):
         """Opens a puzzle with nothing saved."""
+        signal.alarm(PATIENCE)
         self.call("Page.navigate", url="about:blank")
         self.wait_for("body:empty")
         self.call("Storage.clearDataForOrigin", origin=self.url, storageTypes="local_storage")
@@ -97,7 +100,7 @@ class Site(http.server.SimpleHTTPRequestHandler):
 def open_tab():
     names = [os.environ.get("CHROME"), os.environ.get("CHROME_PATH"), "chromium", "chromium-browser", "google-chrome"]
     chromium = next(filter(None, (shutil.which(name) for name in names if name)), None) or sys.exit("no Chromium")
-    signal.alarm(300)
+    signal.alarm(PATIENCE)
 
     server = http.server.ThreadingHTTPServer(("127.0.0.1", 0), functools.partial(Site, directory=os.environ["SITE"]))
     threading.Thread(target=server.serve_forever, daemon=True).start()
