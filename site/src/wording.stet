@@ -29,7 +29,13 @@ pub fn houses_text(houses: [Junction], town: Town) -> Text {
 }
 
 // Compares what the closed valves do with what a note says, and says what to do next.
-pub fn trial_text(town: Town, note: Note, closed: [Valve], ways_left: Size, can_cross: Bool) -> Text {
+pub fn trial_text(
+  town: Town,
+  note: Note,
+  closed: [Valve],
+  ways_left: Size,
+  can_cross: Bool,
+) -> Text {
   wanted = note.handles.size
   if closed.size != wanted {
     handles = "This note closed {wanted.with_noun("handle", "handles")}."
