@@ -1,8 +1,10 @@
-import ./hint { Scribbles, hint_for }
+import ./helpers/reading { blanks, handle_called, items_in, note_called, valve_called, way_called }
+import ./helpers/scribbles { Scribbles }
+import ./helpers/slow_model { explains_slowly }
+import ./hint { hint_for }
 import ./level { Level }
 import ./puzzle { ring_puzzle }
-import ./reading { blanks, handle_called, items_in, note_called, valve_called, way_called }
-import ./setter { explains_slowly, set_puzzle }
+import ./setter { set_puzzle }
 import ./sheet { cell }
 import ./work { Work }
 

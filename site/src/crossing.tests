@@ -1,5 +1,6 @@
 import test_tabs { BrowserTab, css, open_tab }
 import ./grid { rows, square, tick }
+import ./helpers/scribbles { GridMarks, Index, work_with }
 import ./level { Level }
 import ./map { closed_valves }
 import ./notes { cross_off_button, find_ways, strike, struck }
@@ -115,23 +116,17 @@ test "so a spelled-out hint stays if only some of its crosses are made" {
   expect tab.is_visible("Mark it for me") and rows(tab)[3] == "_✕✕_"
 }
 
-type Index = Int where 0 <= it < 10
-
 // The model asks, of each square, whether matching it would leave room for any unstruck way.
 test "it crosses the open squares that no unstruck way leaves room for, at every size" (
   level: Level,
   number: Index,
-  marks: List<(Index, Index, Mark)>,
+  marks: GridMarks,
   strikes: u8,
   missing: Index,
 ) {
   set_time_limit(2m)
   puzzle = set_puzzle(level, number + 1)
-  var work = Work(level.valves)
-  for (handle, valve, mark) in marks {
-    work.sheet.mark(cell(handle % level.valves, valve % level.valves), mark)
-  }
-
+  var work = work_with(marks, puzzle)
   for at, note in puzzle.notes {
     var unstruck = List<List<Int>>()
     for i, way in puzzle.ways(at) {

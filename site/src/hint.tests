@@ -1,29 +1,8 @@
+import ./helpers/scribbles { Index, Scribbles }
 import ./level { Level }
 import ./puzzle { ring_puzzle }
 import ./setter { set_puzzle }
 import ./sheet { cell }
-
-type Index = Int where 0 <= it < 10
-
-// Some marks in the grid, and some ways that were found. Each is a note, a way and whether it's
-// struck.
-pub data Scribbles { marks: List<(Index, Index, Mark)>, ways: List<(Index, Index, Bool)> }
-
-pub fn Scribbles.on(self, puzzle: Puzzle) -> Work {
-  var work = Work(puzzle.size())
-  for (handle, valve, mark) in @marks {
-    work.sheet.mark(cell(handle % puzzle.size(), valve % puzzle.size()), mark)
-  }
-
-  for (note, place, is_struck) in @ways {
-    at = note % puzzle.notes.size
-    way = puzzle.ways(at)[place % puzzle.ways(at).size]
-    work.jot_down(at, way)
-    work.set_struck(at, way, is_struck)
-  }
-
-  work
-}
 
 test "hints finish any puzzle, whatever has been marked or struck" (
   level: Level,

@@ -1,6 +1,5 @@
 import test_tabs { BoundingBox, BrowserTab, css, open_tab, role }
-
-import ./setter { reaches_reservoir }
+import ./helpers/slow_model { reaches_reservoir }
 import ./town { Town }
 
 with test_tabs

@@ -1,7 +1,7 @@
 import test_tabs { BrowserTab, css, open_tab }
 import ./grid { square }
-import ./map { close_valves, closed_valves, dry_houses }
-import ./reading { way_called }
+import ./helpers/reading { way_called }
+import ./map { close_valves, closed_valves }
 
 with test_tabs
 

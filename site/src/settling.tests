@@ -1,10 +1,11 @@
 import test_tabs { BoundingBox, BrowserTab, css, open_tab }
 import ./grid { rows, square, tick }
+import ./helpers/scribbles { GridMarks, Index, work_with }
 import ./level { Level }
 import ./map { close_valves, closed_valves }
 import ./notes { find_ways, strike, struck, ways }
 import ./setter { set_puzzle }
-import ./sheet { Mark, cell }
+import ./sheet { cell }
 
 with test_tabs
 
@@ -182,24 +183,18 @@ test "the button is beside Open all, and the map stays put as it comes and goes"
   expect not tab.is_visible(button) and map_layout(tab) == layout
 }
 
-type Index = Int where 0 <= it < 10
-
 // The model follows the ticket's words, a way and a square at a time.
 test "settling strikes the other ways and crosses off by this one, at every size" (
   level: Level,
   number: Index,
-  marks: List<(Index, Index, Mark)>,
+  marks: GridMarks,
   strikes: u8,
   missing: Index,
   chosen: Index,
 ) {
   set_time_limit(2m)
   puzzle = set_puzzle(level, number + 1)
-  var work = Work(level.valves)
-  for (handle, valve, mark) in marks {
-    work.sheet.mark(cell(handle % level.valves, valve % level.valves), mark)
-  }
-
+  var work = work_with(marks, puzzle)
   for at in 0..puzzle.notes.size {
     for i, way in puzzle.ways(at) {
       if i != missing { work.jot_down(at, way) }

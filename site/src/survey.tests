@@ -1,7 +1,7 @@
+import ./helpers/slow_model { reaches_reservoir }
 import ./layout { some_network }
 import ./level { Level }
 import ./network { ring }
-import ./setter { reaches_reservoir }
 
 test "a note's ways are sets of valves" {
   closures = survey(ring(), 3)

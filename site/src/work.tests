@@ -2,7 +2,7 @@ import test_tabs { css, open_tab }
 import ./foreman { take_hint }
 import ./grid { square }
 import ./map { close_valves }
-import ./sheet { Mark, cell }
+import ./sheet { cell }
 
 type Index = Int where 0 <= it < 4
 

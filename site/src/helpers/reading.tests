@@ -1,6 +1,6 @@
 // How the tests read the page's sentences. None of this uses the code that wrote them.
-import ./network { Valve }
-import ./sheet { Handle }
+import ../network { Valve }
+import ../sheet { Handle }
 
 // The items of a list such as "a, b and c" or "a or b".
 pub fn items_in(text: Str) -> List<Text> {
