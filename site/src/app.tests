@@ -1,7 +1,5 @@
 import test_tabs { css, open_tab }
-import ./foreman { take_hint }
-import ./grid { rows, square, tick }
-import ./map { close_valves, closed_valves }
+import ./helpers/page { close_valves, closed_valves, rows, square, take_hint, tick }
 
 with test_tabs
 

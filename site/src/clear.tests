@@ -1,7 +1,7 @@
 // The question that Clear asks.
 import test_tabs { BrowserTab, css, open_tab }
 import ./foreman { open_with_first_way_found }
-import ./grid { rows, rub_out, square, tick }
+import ./helpers/page { rows, rub_out, square, tick }
 
 with test_tabs
 

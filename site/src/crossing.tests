@@ -1,9 +1,9 @@
 import test_tabs { BrowserTab, css, open_tab }
-import ./grid { rows, square, tick }
+import ./helpers/page {
+  closed_valves, cross_off_button, find_ways, picked_note, rows, square, strike, struck, tick,
+}
 import ./helpers/scribbles { GridMarks, Index, work_with }
 import ./level { Level }
-import ./map { closed_valves }
-import ./notes { cross_off_button, find_ways, strike, struck }
 import ./setter { set_puzzle }
 import ./sheet { Mark, cell }
 
@@ -83,7 +83,7 @@ test "the keyboard stays on the note, and no hint is counted" {
   how = each("click", "enter", "space")
   if how == "click" { tab.click("Cross off 4") } else { tab.press_in("Cross off 4", how) }
   expect rows(tab) == ["_✕__", "_✕__", "✕___", "✕___"] and tab.is_focused("Note 2")
-  expect tab.texts(css(".selected header button")) == ["Note 1"]
+  expect picked_note(tab) == "Note 1"
 
   tick(tab, "A3 B1 C2 D4")
   expect tab.has_text(css(".ending"), "You took no hints.")

@@ -1,7 +1,7 @@
 // When the ending takes the keyboard and scrolls the page, and when it doesn't.
 import test_tabs { BrowserTab, css, open_tab, wait }
-import ./foreman { take_hint }
-import ./grid { square, tick }
+import ./helpers/page { square, take_hint, tick }
+import ./helpers/window { open_in_window, page_scroll, scroll_page, scroll_to_top }
 import ./level { Level }
 import ./setter { set_puzzle }
 
@@ -13,21 +13,17 @@ fn answer(level: Level, number: Int) -> List<Text> {
   List.filled_by(wiring.size, handle => "{handle_name(handle)}{valve_name(wiring[handle])}")
 }
 
-// How far down the page the window is.
-fn scroll(tab: BrowserTab) -> F64 { -tab.bounding_box(css(".masthead")).y }
-
 // The scroll, and the label of whatever has the keyboard.
 fn place(tab: BrowserTab) -> (F64, Text?) {
   wait(1s)
   focused = css(":focus")
-  if tab.count(focused) == 0 { return (scroll(tab), none) }
-  (scroll(tab), tab.attribute(focused, "aria-label") else "unlabeled")
+  if tab.count(focused) == 0 { return (page_scroll(tab), none) }
+  (page_scroll(tab), tab.attribute(focused, "aria-label") else "unlabeled")
 }
 
 test "the back arrow steps through solved puzzles, and the page stays at its top" {
   set_time_limit(2m)
-  tab = open_tab("/")
-  tab.resize(390, 844)
+  tab = open_in_window("/", 390, 844)
   for number in 1..=3 {
     tick(tab, answer(:hamlet, number).join(" "))
     tab.click("Next puzzle")
@@ -37,12 +33,12 @@ test "the back arrow steps through solved puzzles, and the page stays at its top
   for number in reverse 1..=3 {
     tab.press("enter")
     expect tab.is_visible("No. {number} ✓") and tab.is_visible("All labeled")
-    expect scroll(tab) == 0.0
+    expect page_scroll(tab) == 0.0
     if number > 1 { expect tab.is_focused("Previous number") }
   }
 
   tab.visit("/?size=hamlet&no=2")
-  expect tab.is_visible("All labeled") and scroll(tab) == 0.0
+  expect tab.is_visible("All labeled") and page_scroll(tab) == 0.0
 }
 
 type Route =
@@ -79,7 +75,7 @@ fn tour(is_solved: Bool) -> List<(F64, Text?)> {
 
     expect tab.is_visible("All labeled") == is_solved
     places.push(place(tab))
-    tab.scroll_by(css(".sizes"), 0.0, 30.0)
+    scroll_page(tab, 30.0)
   }
 
   places
@@ -103,7 +99,7 @@ test "a win in another tab shows the ending here, and scrolls nothing" {
   // The foreman's button goes with his card, and so can't keep the keyboard.
   (target, keeps_keyboard) = each(("Next number", true), (square("A1"), true), ("Hint", false))
   here.focus(target)
-  here.scroll_by(css(".sizes"), 0.0, -2000.0)
+  scroll_to_top(here)
   expect place(here).0 == 0.0
 
   tick(there, "D3")
@@ -145,8 +141,7 @@ fn expect_whole_ending(tab: BrowserTab, window_height: Int) {
 
 test "any move that wins gives the ending the keyboard, and brings all of it into view" {
   set_time_limit(2m)
-  tab = open_tab("/?size=hamlet&no=3")
-  tab.resize(390, 844)
+  tab = open_in_window("/?size=hamlet&no=3", 390, 844)
   win_by(each(WinningMove.all), tab, answer(:hamlet, 3))
   expect_whole_ending(tab, 844)
 }
@@ -161,15 +156,14 @@ test "so it does in every layout, wherever the page was scrolled to" {
 
   for distance in [0.0, 60.0, 700.0, 3000.0] {
     tab.press_in("Next number", "ctrl+z")
-    tab.scroll_by(css(".sizes"), 0.0, distance)
+    scroll_page(tab, distance)
     tab.press("ctrl+shift+z")
     expect_whole_ending(tab, height)
   }
 }
 
 test "a win scrolls nothing if the whole ending is in view already" {
-  tab = open_tab("/?size=city&no=4711")
-  tab.resize(1440, 800)
+  tab = open_in_window("/?size=city&no=4711", 1440, 800)
   tick(tab, answer(:city, 4711).join(" "))
   expect place(tab) == (0.0, some("Solved"))
 }

@@ -1,16 +1,11 @@
 import test_tabs { BrowserTab, css, open_tab }
-import ./grid { rows, square, tick }
-import ./map { close_valves, closed_valves }
-import ./notes { find_ways, strike, struck, ways }
+import ./helpers/page {
+  close_valves, closed_valves, find_ways, foreman_says, picked_note, rows, square, strike, struck,
+  take_hint, tick, ways,
+}
+import ./helpers/window { open_in_window, scroll_to_foot, scroll_to_top }
 
 with test_tabs
-
-fn foreman(tab: BrowserTab) -> Text { tab.texts(css(".foreman p")).join("") }
-
-pub fn take_hint(tab: BrowserTab) {
-  for button in ["Hint", "Tell me more"] { tab.click(button) }
-  tab.click(if tab.is_visible("Show me") { "Show me" } else { "Mark it for me" })
-}
 
 // With the one way of note 1 found, the first hint is about the grid.
 pub fn open_with_first_way_found() -> BrowserTab {
@@ -23,12 +18,11 @@ test "a hint nudges, then explains, and then makes its marks as one step" {
   tab = open_with_first_way_found()
   tab.click("Note 2")
   tab.click("Hint")
-  expect foreman(tab) == "Note 1 rules out something that's still open in your grid."
-  expect tab.texts(css(".slip.selected header button")) == ["Note 1"]
-    and tab.count(css(".hinted")) == 0
+  expect foreman_says(tab) == "Note 1 rules out something that's still open in your grid."
+  expect picked_note(tab) == "Note 1" and tab.count(css(".hinted")) == 0
 
   tab.click("Tell me more")
-  expect foreman(tab).starts_with("Only 1 + 4 can explain note 1.")
+  expect foreman_says(tab).starts_with("Only 1 + 4 can explain note 1.")
     and tab.count(css(".hinted")) == 8
 
   tab.click("Mark it for me")
@@ -44,7 +38,7 @@ test "a hint stays while its marks are made by hand, and goes with the last" {
   for name in "A1 A4 B2 B3 C1 C4 D2".split(' ') { tab.click(square(name)) }
   expect tab.is_visible("Mark it for me")
   tab.click(square("D3"))
-  expect foreman(tab) == "Stuck? Ask the foreman."
+  expect foreman_says(tab) == "Stuck? Ask the foreman."
 }
 
 test "a hint goes when the grid changes in any other way" {
@@ -56,14 +50,14 @@ test "a hint goes when the grid changes in any other way" {
     expect tab.count(css(".hinted")) > 0
     tab.click(change)
     if change == "Clear" { tab.click("Rub them out") }
-    expect foreman(tab) == "Stuck? Ask the foreman." and tab.count(css(".hinted")) == 0
+    expect foreman_says(tab) == "Stuck? Ask the foreman." and tab.count(css(".hinted")) == 0
   }
 }
 
 test "a full grid that's wrong is called out, and a hint takes back a wrong match" {
   tab = open_tab("/")
   tick(tab, "A2 B1 C3 D4")
-  expect foreman(tab) == "Every handle is matched, but a note clashes with your grid."
+  expect foreman_says(tab) == "Every handle is matched, but a note clashes with your grid."
   expect tab.texts(css(".verdict")) == ["✓ fits grid", "✗ clashes with grid"]
   take_hint(tab)
   expect rows(tab) == ["·_··", "✓···", "··✓·", "···✓"]
@@ -80,7 +74,7 @@ test "a hint about a mistake goes when the player marks that square rightly" {
   tab.press_in(square(name), wrong_key)
   expect tab.is_visible("Mark it for me")
   tab.press_in(square(name), right_key)
-  expect foreman(tab) == "Stuck? Ask the foreman."
+  expect foreman_says(tab) == "Stuck? Ask the foreman."
 }
 
 test "thanking the foreman leaves the keyboard by his card" {
@@ -99,15 +93,15 @@ test "striking what really happened is a mistake, and putting it back leaves its
   crossed: List<Text> = ["_✕✕_", "_✕✕_", "✕__✕", "✕__✕"]
 
   tab.click("Hint")
-  expect foreman(tab) == "One of your marks is wrong." and tab.count(css(".hinted")) == 0
+  expect foreman_says(tab) == "One of your marks is wrong." and tab.count(css(".hinted")) == 0
   tab.click("Tell me more")
-  expect foreman(tab) == "Nothing rules out 1 + 3 for note 2."
+  expect foreman_says(tab) == "Nothing rules out 1 + 3 for note 2."
   expect tab.texts(css(".hinted")) == ["1 + 3"]
   if each(true, false) { tab.click("Mark it for me") } else { strike(tab, 2, "1 + 3") }
   expect struck(tab, 2).is_empty() and rows(tab) == crossed
 
   for button in ["Hint", "Tell me more"] { tab.click(button) }
-  expect foreman(tab) == "Nothing rules out valve 3 for handle A."
+  expect foreman_says(tab) == "Nothing rules out valve 3 for handle A."
   tab.click("Undo")
   expect struck(tab, 2) == ["1 + 3"] and rows(tab) == crossed
 }
@@ -118,23 +112,23 @@ test "he helps to find a note's ways before he reasons from it" {
   set_time_limit(2m)
   tab = open_tab("/?size=city&no=4711")
   tab.click("Hint")
-  expect foreman(tab) == first_note_nudge
+  expect foreman_says(tab) == first_note_nudge
   tab.click("Tell me more")
-  expect foreman(tab) == "Try it with valve 1 closed." and tab.count(css(".hinted")) == 0
+  expect foreman_says(tab) == "Try it with valve 1 closed." and tab.count(css(".hinted")) == 0
   tab.click("Show me")
   expect closed_valves(tab) == ["1", "4", "7"] and ways(tab, 1) == ["1 + 4 + 7", "?"]
   expect rows(tab) == List<Text>.filled(10, "__________") and tab.is_disabled("Undo")
 
   tab.click("Hint")
-  expect foreman(tab) == first_note_nudge
+  expect foreman_says(tab) == first_note_nudge
   tab.click("Tell me more")
   close_valves(tab, [7])
-  expect foreman(tab) == "Try it with valve 10 closed."
+  expect foreman_says(tab) == "Try it with valve 10 closed."
   close_valves(tab, [10])
-  expect foreman(tab) == "Stuck? Ask the foreman."
+  expect foreman_says(tab) == "Stuck? Ask the foreman."
 
   tab.click("Hint")
-  expect foreman(tab) == "Note 1 rules out something that's still open in your grid."
+  expect foreman_says(tab) == "Note 1 rules out something that's still open in your grid."
   tick(tab, "A3 B7 C5 D4 E8 F10 G2 H6 J1 K9")
   expect tab.has_text(css(".ending"), "You took 3 hints.")
 }
@@ -144,12 +138,12 @@ test "finding another way leaves the hint up, and he names a valve that's new by
   tab = open_tab("/?size=city&no=4711")
   tab.click("Hint")
   find_ways(tab, 1, ["1 + 4 + 10"])
-  expect foreman(tab) == first_note_nudge
+  expect foreman_says(tab) == first_note_nudge
   tab.click("Tell me more")
 
   // The way that he has in mind is one of note 3's too.
   find_ways(tab, 3, ["1 + 4 + 7"])
-  expect foreman(tab) == "Try it with valve 7 closed."
+  expect foreman_says(tab) == "Try it with valve 7 closed."
   tab.click("Show me")
   expect tab.texts(css(".selected .way")) == ["1 + 4 + 7", "1 + 4 + 10"]
 }
@@ -158,13 +152,13 @@ test "a hint about a way goes at any mark, or when either tab finds that way" {
   (here, there) = (open_tab("/"), open_tab("/"))
   here.click("Note 2")
   here.click("Hint")
-  expect foreman(here) == first_note_nudge
-  expect here.texts(css(".selected header button")) == ["Note 1"]
+  expect foreman_says(here) == first_note_nudge
+  expect picked_note(here) == "Note 1"
   if each(false, true) { here.click("Tell me more") }
 
   tab = each(here, there)
   if each(false, true) { tab.click(square("A1")) } else { close_valves(tab, [1, 4]) }
-  expect foreman(here) == "Stuck? Ask the foreman."
+  expect foreman_says(here) == "Stuck? Ask the foreman."
 }
 
 test "being shown a way is no step of Undo, and leaves Redo as it was" {
@@ -175,7 +169,7 @@ test "being shown a way is no step of Undo, and leaves Redo as it was" {
 }
 
 fn expect_whole_width(tab: BrowserTab, note: Int, window_width: Int) {
-  expect tab.texts(css(".selected header button")) == ["Note {note}"]
+  expect picked_note(tab) == "Note {note}"
   slip = tab.bounding_box(css(".slip.selected"))
   expect 0.0 <= slip.x and slip.x + slip.width <= F64(window_width)
 }
@@ -197,10 +191,9 @@ fn expect_least_scroll(tab: BrowserTab, button: Str, window_height: Int) {
 }
 
 test "at the foot of a phone's page, his whole card stays in view as he speaks" {
-  tab = open_tab("/")
-  tab.resize(390, 844)
+  tab = open_in_window("/", 390, 844)
   close_valves(tab, [1, 4])
-  tab.scroll_by(css(".sizes"), 0.0, 3000.0)
+  scroll_to_foot(tab)
   for button in ["Hint", "Tell me more"] { expect_least_scroll(tab, button, 844) }
 }
 
@@ -211,7 +204,7 @@ test "so it does in every layout, when he has a lot to say" {
   find_ways(tab, 1, ["1 + 4 + 7", "1 + 4 + 10"])
   (width, height) = each((320, 568), (844, 390), (1100, 640), (1366, 650), (1600, 640), (1440, 900))
   tab.resize(width, height)
-  tab.scroll_by(css(".sizes"), 0.0, -3000.0)
+  scroll_to_top(tab)
   for button in ["Hint", "Tell me more"] { expect_least_scroll(tab, button, height) }
 }
 
@@ -232,13 +225,12 @@ test "a hint scrolls the row to its note, and Show me brings in the whole map" {
 
 test "the row goes to each note in turn, even to one that was picked already" {
   set_time_limit(2m)
-  tab = open_tab("/?size=village&no=4")
-  tab.resize(390, 844)
+  tab = open_in_window("/?size=village&no=4", 390, 844)
   var picked = Set<Int>()
   while tab.count(css(".foreman")) == 1 {
     tab.scroll_by(css(".notes ol"), if picked.size % 2 == 0 { 2000.0 } else { -2000.0 }, 0.0)
     tab.click("Hint")
-    if foreman(tab).strip_prefix("Note ") is some(rest) {
+    if foreman_says(tab).strip_prefix("Note ") is some(rest) {
       note = rest[..1].to_int() else panic("no note is named")
       expect_whole_width(tab, note, 390)
       picked.add(note)

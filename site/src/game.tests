@@ -1,7 +1,5 @@
 import test_tabs { css, open_tab }
-import ./grid { rows, rub_out, square, tick }
-import ./map { close_valves }
-import ./notes { find_ways, ways }
+import ./helpers/page { close_valves, find_ways, rows, rub_out, square, tick, ways }
 
 with test_tabs
 

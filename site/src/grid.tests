@@ -1,28 +1,7 @@
-import test_tabs { BrowserTab, css, open_tab }
-import ./map { close_valves, closed_valves }
+import test_tabs { css, open_tab }
+import ./helpers/page { close_valves, closed_valves, rows, rub_out, square, tick }
 
 with test_tabs
-
-// A square by its name, such as "A3".
-pub fn square(name: Str) -> Text {
-  css("[aria-label^='Handle {name[..1]}, valve {name[1..]}:']")
-}
-
-pub fn tick(tab: BrowserTab, names: Str) {
-  for name in names.split(' ') { tab.right_click(square(name)) }
-}
-
-// Presses Clear on an unsolved grid, and says yes.
-pub fn rub_out(tab: BrowserTab) {
-  for button in ["Clear", "Rub them out"] { tab.click(button) }
-}
-
-// The grid's rows, with "_" for an open square.
-pub fn rows(tab: BrowserTab) -> List<Text> {
-  symbols = tab.texts(css(".square")).map(symbol => if symbol == "" { "_" } else { symbol })
-  size = tab.count(css("tbody tr"))
-  List.filled_by(size, row => symbols[row * size..(row + 1) * size].join(""))
-}
 
 test "clicks cross a square out, match it, and rub it out" {
   tab = open_tab("/")

@@ -1,11 +1,11 @@
 import test_tabs { open_tab, role }
-import ./grid { rows, square }
+import ./helpers/page { rows, settle_button, square }
 
 test "the instructions open, and close by their button or by Escape" with test_tabs {
   tab = open_tab("/")
   tab.click("How to play")
   expect tab.has_text(role(:dialog), "Each lettered handle closes one numbered valve")
-  for news in ["Cross off", "Strike a way", "That's what happened", "help you find a way"] {
+  for news in ["Cross off", "Strike a way", settle_button, "help you find a way"] {
     expect tab.has_text(role(:dialog), news)
   }
 

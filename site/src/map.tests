@@ -1,5 +1,7 @@
 import test_tabs { BoundingBox, BrowserTab, css, open_tab, role }
+import ./helpers/page { close_valves, closed_valves, dry_houses }
 import ./helpers/slow_model { reaches_reservoir }
+import ./helpers/window { open_in_window }
 import ./town { Town }
 
 with test_tabs
@@ -11,13 +13,6 @@ with test_tabs
 //       +---------------(1)-Chapel
 //      (2)                   (3)
 //     Reservoir -(4)- Brewery-+
-pub fn close_valves(tab: BrowserTab, valves: [Int]) {
-  for valve in valves { tab.click("Valve {valve}") }
-}
-
-pub fn dry_houses(tab: BrowserTab) -> List<Text> { tab.texts(css(".house.dry > text")) }
-
-pub fn closed_valves(tab: BrowserTab) -> List<Text> { tab.texts(css(".valve[aria-pressed=true]")) }
 
 test "closing valves dries the houses between them, and opening one brings the water back" {
   tab = open_tab("/")
@@ -111,8 +106,7 @@ fn lies_within(inner: BoundingBox, outer: BoundingBox) -> Bool {
 const map_paper = "section[aria-label=Map]"
 
 test "on a phone, the Manor's tag says to make it dry, and lies on the paper" {
-  tab = open_tab("/?size=city&no=4")
-  tab.resize(390, 844)
+  tab = open_in_window("/?size=city&no=4", 390, 844)
   expect tab.texts(css(".manor .tag")) == ["make dry"]
   expect lies_within(tab.bounding_box(css(".manor .tag")), tab.bounding_box(css(map_paper)))
 }

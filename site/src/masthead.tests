@@ -1,5 +1,5 @@
 import test_tabs { BrowserTab, css, open_blank_tab, open_tab }
-import ./grid { tick }
+import ./helpers/page { tick }
 
 with test_tabs
 

@@ -1,33 +1,10 @@
 import test_tabs { BrowserTab, css, open_tab }
-import ./grid { square }
-import ./helpers/reading { way_called }
-import ./map { close_valves, closed_valves }
+import ./helpers/page {
+  close_valves, closed_valves, cross_off_button, find_ways, settle_button, square, strike, ways,
+  words_under_map,
+}
 
 with test_tabs
-
-pub fn trial(tab: BrowserTab) -> Text { tab.texts(css(".trial p")).join("") }
-
-pub fn ways(tab: BrowserTab, note: Int) -> List<Text> {
-  tab.texts(css(".slip:nth-child({note}) .way"))
-}
-
-pub fn struck(tab: BrowserTab, note: Int) -> List<Text> {
-  tab.texts(css(".slip:nth-child({note}) .struck .way"))
-}
-
-pub fn cross_off_button(note: Int) -> Text { css(".slip:nth-child({note}) .cross-off") }
-
-// Strikes a way through, or puts it back.
-pub fn strike(tab: BrowserTab, note: Int, way: Str) { tab.click("Strike {way} for note {note}") }
-
-// Picks the note, and closes the valves of each of these ways in turn.
-pub fn find_ways(tab: BrowserTab, note: Int, found: [Text]) {
-  if tab.attribute("Note {note}", "aria-pressed") != "true" { tab.click("Note {note}") }
-  for way in found {
-    if tab.is_enabled("Open all") { tab.click("Open all") }
-    close_valves(tab, way_called(way).map(valve => valve + 1))
-  }
-}
 
 test "the notes say which handles were closed, and what happened" {
   tab = open_tab("/")
@@ -57,19 +34,20 @@ test "the selected note's houses are tagged, and a tag is ticked while the map a
 
 test "the map says what's wrong with a closure, and none of those is jotted down" {
   tab = open_tab("/")
-  expect trial(tab)
+  expect words_under_map(tab)
     == "Note 1. This note closed 2 handles. Close 2 valves on the map to match the tags on the houses."
   close_valves(tab, [3])
-  expect trial(tab) == "Note 1. This note closed 2 handles. Close 1 more."
+  expect words_under_map(tab) == "Note 1. This note closed 2 handles. Close 1 more."
   close_valves(tab, [1])
-  expect trial(tab) == "Note 1. Not that way: the Brewery still has water."
+  expect words_under_map(tab) == "Note 1. Not that way: the Brewery still has water."
 
   // This dries the right houses, but with one valve too many.
   close_valves(tab, [4])
-  expect trial(tab) == "Note 1. This note closed 2 handles. You have 3 valves closed, so open some."
+  expect words_under_map(tab)
+    == "Note 1. This note closed 2 handles. You have 3 valves closed, so open some."
   tab.click("Open all")
   close_valves(tab, [2, 4])
-  expect trial(tab) == "Note 1. Not that way: the Bakery has gone dry."
+  expect words_under_map(tab) == "Note 1. Not that way: the Bakery has gone dry."
   expect ways(tab, 1) == ["?"] and tab.count(css(".explained")) == 0
 }
 
@@ -77,27 +55,29 @@ test "each way to explain a note is jotted down once, and can be replayed" {
   tab = open_tab("/")
   tab.click("Note 2")
   close_valves(tab, [4, 1, 1, 1])
-  expect trial(tab) == "Note 2. Closing 1 and 4 would explain it. Find 1 more way."
+  expect words_under_map(tab) == "Note 2. Closing 1 and 4 would explain it. Find 1 more way."
   expect ways(tab, 2) == ["1 + 4", "?"] and ways(tab, 1) == ["?"]
   expect tab.count(css(".explained")) == 1
 
   close_valves(tab, [4, 3])
   expect ways(tab, 2) == ["1 + 3", "1 + 4"]
-  expect trial(tab).ends_with("There's no way left to find, so cross out what A and B can't be.")
+  expect words_under_map(tab)
+    .ends_with("There's no way left to find, so cross out what A and B can't be.")
 
   tab.click("Note 1")
   tab.click("Close 1 + 4 for note 2")
-  expect closed_valves(tab) == ["1", "4"] and trial(tab).starts_with("Note 2. Closing 1 and 4")
+  expect closed_valves(tab) == ["1", "4"]
+    and words_under_map(tab).starts_with("Note 2. Closing 1 and 4")
 }
 
 test "with no note selected, the map just says who's dry" {
   tab = open_tab("/")
   tab.click("Note 1")
-  expect trial(tab) == "Every house has water." and tab.count(css(".tag")) == 0
+  expect words_under_map(tab) == "Every house has water." and tab.count(css(".tag")) == 0
   close_valves(tab, [3, 4])
-  expect trial(tab) == "The Brewery is dry."
+  expect words_under_map(tab) == "The Brewery is dry."
   close_valves(tab, [1])
-  expect trial(tab) == "The School, Chapel and Brewery are dry."
+  expect words_under_map(tab) == "The School, Chapel and Brewery are dry."
 }
 
 // In City No. 2, note 5 closed three handles. The Manor went dry, and the Forge and the Dairy
@@ -107,13 +87,13 @@ test "the map counts down the valves of a note that has three handles" {
   tab = open_tab("/?size=city&no=2")
   tab.click("Note 5")
   close_valves(tab, [6])
-  expect trial(tab) == "Note 5. This note closed 3 handles. Close 2 more."
+  expect words_under_map(tab) == "Note 5. This note closed 3 handles. Close 2 more."
   close_valves(tab, [2, 8])
-  expect trial(tab) == "Note 5. Not that way: the Forge has gone dry."
+  expect words_under_map(tab) == "Note 5. Not that way: the Forge has gone dry."
   close_valves(tab, [8, 1])
-  expect trial(tab) == "Note 5. Not that way: the Manor still has water."
+  expect words_under_map(tab) == "Note 5. Not that way: the Manor still has water."
   close_valves(tab, [1, 4])
-  expect trial(tab) == "Note 5. Closing 2, 4 and 6 would explain it. Find 1 more way."
+  expect words_under_map(tab) == "Note 5. Closing 2, 4 and 6 would explain it. Find 1 more way."
   expect ways(tab, 5) == ["2 + 4 + 6", "?"]
 }
 
@@ -122,21 +102,21 @@ test "the advice to cross out goes once a note is settled, and comes back with U
   tab = open_tab("/?size=city&no=4711")
   find_ways(tab, 4, ["3 + 4 + 7", "3 + 4 + 9", "3 + 4 + 10"])
   words = "Note 4. Closing 3, 4 and 10 would explain it. There's no way left to find"
-  expect trial(tab) == "{words}, so cross out what A, D and F can't be."
-  tab.click("That's what happened")
-  expect trial(tab) == "{words}."
+  expect words_under_map(tab) == "{words}, so cross out what A, D and F can't be."
+  tab.click(settle_button)
+  expect words_under_map(tab) == "{words}."
   tab.click("Undo")
-  expect trial(tab) == "{words}, so cross out what A, D and F can't be."
+  expect words_under_map(tab) == "{words}, so cross out what A, D and F can't be."
 }
 
 test "it goes with Cross off, and comes back when a strike gives more to cross" {
   tab = open_tab("/")
   find_ways(tab, 2, ["1 + 3", "1 + 4"])
   tab.click("Cross off 4")
-  expect trial(tab).ends_with("There's no way left to find.")
+  expect words_under_map(tab).ends_with("There's no way left to find.")
   strike(tab, 2, "1 + 4")
   expect tab.is_visible("Cross off 4")
-    and trial(tab).ends_with("so cross out what A and B can't be.")
+    and words_under_map(tab).ends_with("so cross out what A and B can't be.")
 }
 
 type Place = Int where 1 <= it <= 4
@@ -161,13 +141,13 @@ test "the map advises crossing out just while the explained note's button has a 
       :close(at) => tab.click("Close {found[at % 3].1} for note {found[at % 3].0}")
       :strike(at) => click_if_offered(tab, "Strike {found[at % 3].1} for note {found[at % 3].0}")
       :cross_off(at) => click_if_offered(tab, cross_off_button(at % 2 + 1))
-      :settle => click_if_offered(tab, "That's what happened")
+      :settle => click_if_offered(tab, settle_button)
       :undo => click_if_offered(tab, "Undo")
     }
 
     // Only a win leaves no note picked.
     [button] = tab.texts(css(".selected .cross-off")) else return
-    expect trial(tab).contains("cross out") == (button != "Cross off")
-    expect trial(tab).ends_with("There's no way left to find.") == (button == "Cross off")
+    expect words_under_map(tab).contains("cross out") == (button != "Cross off")
+    expect words_under_map(tab).ends_with("There's no way left to find.") == (button == "Cross off")
   }
 }

@@ -1,13 +1,11 @@
 // Plays from what a player has: the map as Chromium draws it, and the words of the notes.
 import test_tabs { BoundingBox, BrowserTab, css, open_tab }
-import ./grid { tick }
+import ./helpers/page { close_valves, dry_houses, tick, ways }
 import ./helpers/reading { handle_called, items_in, valve_called }
 import ./helpers/slow_model { answers, explains_slowly, reaches_reservoir }
 import ./level { Level }
-import ./map { close_valves, dry_houses }
 import ./network { Junction, Network, Pipe, Valve }
 import ./note { Note }
-import ./notes { ways }
 import ./town { Town }
 
 with test_tabs

@@ -1,15 +1,14 @@
 import test_tabs { BoundingBox, BrowserTab, css, open_tab }
-import ./grid { rows, square, tick }
+import ./helpers/page {
+  close_valves, closed_valves, find_ways, picked_note, rows, settle_button, square, strike, struck,
+  tick, ways,
+}
 import ./helpers/scribbles { GridMarks, Index, work_with }
 import ./level { Level }
-import ./map { close_valves, closed_valves }
-import ./notes { find_ways, strike, struck, ways }
 import ./setter { set_puzzle }
 import ./sheet { cell }
 
 with test_tabs
-
-const button = "That's what happened"
 
 fn crosses(tab: BrowserTab) -> Int { tab.count(css(".square.crossed")) }
 
@@ -22,17 +21,16 @@ test "one press strikes the other ways and crosses off, and one Undo takes it al
     List<Text>.filled_by(10, row => if row is 0 | 3 | 5 { "✕✕__✕✕✕✕✕_" } else { "__✕✕_____✕" })
   others: List<Text> = ["3 + 4 + 7", "3 + 4 + 9"]
 
-  tab.click(button)
+  tab.click(settle_button)
   expect struck(tab, 4) == others and rows(tab) == crossed and crosses(tab) == 42
-  expect closed_valves(tab) == ["3", "4", "10"]
-    and tab.texts(css(".selected header button")) == ["Note 4"]
-  expect not tab.is_visible(button) and tab.is_focused("Open all")
+  expect closed_valves(tab) == ["3", "4", "10"] and picked_note(tab) == "Note 4"
+  expect not tab.is_visible(settle_button) and tab.is_focused("Open all")
 
   tab.click("Undo")
-  expect crosses(tab) == 0 and struck(tab, 4).is_empty() and tab.is_visible(button)
+  expect crosses(tab) == 0 and struck(tab, 4).is_empty() and tab.is_visible(settle_button)
   expect tab.is_disabled("Undo")
   tab.click("Redo")
-  expect struck(tab, 4) == others and rows(tab) == crossed and not tab.is_visible(button)
+  expect struck(tab, 4) == others and rows(tab) == crossed and not tab.is_visible(settle_button)
 }
 
 // Note 2 of Hamlet No. 1 closed A and B. What really happened, 1 + 3, is left closed.
@@ -45,7 +43,7 @@ fn open_hamlet() -> BrowserTab {
 test "it takes a wrong word too, and a second press puts the way back but leaves the crosses" {
   tab = open_tab("/")
   find_ways(tab, 2, ["1 + 3", "1 + 4"])
-  tab.click(button)
+  tab.click(settle_button)
   expect struck(tab, 2) == ["1 + 3"] and rows(tab) == ["_✕✕_", "_✕✕_", "✕__✕", "✕__✕"]
   tab.click("Hint")
   expect tab.is_visible("One of your marks is wrong.")
@@ -53,7 +51,7 @@ test "it takes a wrong word too, and a second press puts the way back but leaves
   tab.click("Close 1 + 3 for note 2")
   expect tab.is_visible("Nothing rules out 1 + 3 for note 2.")
 
-  tab.click(button)
+  tab.click(settle_button)
   expect tab.is_visible("Stuck? Ask the foreman.") and struck(tab, 2) == ["1 + 4"]
   expect rows(tab) == ["_✕✕✕", "_✕✕✕", "✕_✕✕", "✕_✕✕"]
 }
@@ -64,7 +62,7 @@ test "it crosses only open squares, keeps a match, and is saved" {
   tab = open_tab("/?size=city&no=4711")
   find_ways(tab, 1, ["1 + 4 + 10", "1 + 4 + 7"])
   tick(tab, "D4")
-  tab.click(button)
+  tab.click(settle_button)
   marked = List<Text>.filled_by(10, row => match row {
     3 => "···✓······"
     1 | 8 => "_✕✕·✕✕_✕✕✕"
@@ -79,47 +77,47 @@ test "it crosses only open squares, keeps a match, and is saved" {
 test "a note with one way has nothing to strike, and the button needs it picked and explained" {
   tab = open_tab("/")
   close_valves(tab, [1])
-  expect not tab.is_visible(button)
+  expect not tab.is_visible(settle_button)
   close_valves(tab, [4])
-  tab.press_in(button, each("enter", "space"))
+  tab.press_in(settle_button, each("enter", "space"))
   expect struck(tab, 1).is_empty() and rows(tab) == ["✕__✕", "_✕✕_", "✕__✕", "_✕✕_"]
   expect tab.is_focused("Open all") and closed_valves(tab) == ["1", "4"]
 
   tab.click("Undo")
   for toggled in [[4, 3], [3, 4]] {
     close_valves(tab, toggled)
-    expect tab.is_visible(button) == (closed_valves(tab) == ["1", "4"])
+    expect tab.is_visible(settle_button) == (closed_valves(tab) == ["1", "4"])
   }
 
   tab.click("Note 1")
   close_valves(tab, [1, 4])
-  expect closed_valves(tab) == ["1", "4"] and not tab.is_visible(button)
+  expect closed_valves(tab) == ["1", "4"] and not tab.is_visible(settle_button)
 }
 
 test "it isn't counted as a hint, or offered on a solved puzzle" {
   tab = open_hamlet()
-  tab.click(button)
+  tab.click(settle_button)
   tick(tab, "A3 B1 C2 D4")
   expect tab.has_text(css(".ending"), "You took no hints.") and struck(tab, 2) == ["1 + 4"]
   tab.click("Close 1 + 4 for note 2")
-  expect closed_valves(tab) == ["1", "4"] and not tab.is_visible(button)
+  expect closed_valves(tab) == ["1", "4"] and not tab.is_visible(settle_button)
 }
 
 test "it isn't offered while the note has a question mark, whichever way is missing" {
   tab = open_tab("/")
   (first, second) = each(("1 + 3", "1 + 4"), ("1 + 4", "1 + 3"))
   find_ways(tab, 2, [first])
-  expect ways(tab, 2) == [first, "?"] and not tab.is_visible(button)
+  expect ways(tab, 2) == [first, "?"] and not tab.is_visible(settle_button)
   find_ways(tab, 2, [second])
-  expect tab.is_visible(button)
+  expect tab.is_visible(settle_button)
 }
 
 test "it's offered when there's only a strike to make, or only this way to put back" {
   tab = open_hamlet()
-  tab.click(button)
+  tab.click(settle_button)
   crossed = rows(tab)
   strike(tab, 2, each("1 + 3", "1 + 4"))
-  tab.click(button)
+  tab.click(settle_button)
   expect struck(tab, 2) == ["1 + 4"] and rows(tab) == crossed
 }
 
@@ -129,7 +127,7 @@ test "another note's ways stay as they are, even one with the same valves" {
   if each(false, true) { strike(tab, 1, "1 + 4") }
   before = struck(tab, 1)
   tab.click("Close {each("1 + 3", "1 + 4")} for note 2")
-  tab.click(button)
+  tab.click(settle_button)
   expect ways(tab, 1) == ["1 + 4"] and struck(tab, 1) == before and struck(tab, 2).size == 1
 }
 
@@ -137,16 +135,16 @@ test "another note's ways stay as they are, even one with the same valves" {
 test "it dismisses any hint" {
   tab = open_tab("/")
   find_ways(tab, 1, ["1 + 4"])
-  for target in [square("B4"), "Hint", "Tell me more", button] { tab.click(target) }
+  for target in [square("B4"), "Hint", "Tell me more", settle_button] { tab.click(target) }
   expect tab.is_visible("Stuck? Ask the foreman.") and rows(tab)[3] == "_✕✕_"
 }
 
 test "if a Redo takes the button away, the keyboard stays under the map" {
   tab = open_hamlet()
-  for target in [button, "Undo"] { tab.click(target) }
-  tab.press_in(button, "ctrl+shift+z")
+  for target in [settle_button, "Undo"] { tab.click(target) }
+  tab.press_in(settle_button, "ctrl+shift+z")
   tab.press("tab")
-  expect not tab.is_visible(button) and tab.is_focused("Open all")
+  expect not tab.is_visible(settle_button) and tab.is_focused("Open all")
 }
 
 test "a tab that hasn't heard of another's win, or that the ways have gone, marks nothing" {
@@ -155,7 +153,7 @@ test "a tab that hasn't heard of another's win, or that the ways have gone, mark
     + `"findings":[{"note":1,"valves":[0,2]},{"note":1,"valves":[0,3]}]}`
   one_way = `{"sheet":{"rows":[{},{},{},{}]},"findings":[{"note":1,"valves":[0,2]}]}`
   tab.store(:local, "work/hamlet/1", each(solved, one_way), is_heard: false)
-  tab.click(button)
+  tab.click(settle_button)
   expect crosses(tab) == 0 and struck(tab, 2).is_empty() and tab.is_disabled("Undo")
 }
 
@@ -175,12 +173,12 @@ test "the button is beside Open all, and the map stays put as it comes and goes"
   layout = map_layout(tab)
 
   close_valves(tab, [4])
-  (offer, open_all) = (tab.bounding_box(button), tab.bounding_box("Open all"))
+  (offer, open_all) = (tab.bounding_box(settle_button), tab.bounding_box("Open all"))
   expect 0.0 <= offer.x and offer.x + offer.width <= open_all.x and offer.y == open_all.y
   expect open_all.x + open_all.width <= F64(width) and map_layout(tab) == layout
 
-  tab.click(button)
-  expect not tab.is_visible(button) and map_layout(tab) == layout
+  tab.click(settle_button)
+  expect not tab.is_visible(settle_button) and map_layout(tab) == layout
 }
 
 // The model follows the ticket's words, a way and a square at a time.

@@ -1,25 +1,11 @@
 // The page keeps still under the player's finger.
-import test_tabs { BoundingBox, BrowserTab, css, open_tab, wait }
-import ./grid { rows, square, tick }
-import ./map { close_valves }
-import ./notes { cross_off_button, find_ways, trial }
+import test_tabs { BoundingBox, BrowserTab, css, wait }
+import ./helpers/page {
+  close_valves, cross_off_button, find_ways, rows, settle_button, square, tick, words_under_map,
+}
+import ./helpers/window { open_in_window, scroll_to_foot, scroll_until }
 
 with test_tabs
-
-fn open_in_window(address: Str, width: Int, height: Int) -> BrowserTab {
-  tab = open_tab(address)
-  tab.resize(width, height)
-  tab
-}
-
-fn scroll_to_foot(tab: BrowserTab) { tab.scroll_by(css(".sizes"), 0.0, 3000.0) }
-
-// Scrolls the page until the target's top is this far down the window.
-fn scroll_until(tab: BrowserTab, target: Str, top: F64) {
-  tab.hover(target)
-  tab.scroll_by(target, 0.0, tab.bounding_box(target).y - top)
-  expect (tab.bounding_box(target).y - top).abs() <= 1.0
-}
 
 // Presses wherever the pointer is, even if the page has moved under it, and checks that the part
 // hasn't moved.
@@ -79,8 +65,6 @@ test "Cross off stays where it is, though its note's title is off the screen" {
   expect tab.count(css(".crossed")) == 32 and tab.is_focused("Note 1")
 }
 
-const settle_button = "That's what happened"
-
 test "settling a note leaves the map where it is, though the button is partly off the screen" {
   set_time_limit(2m)
   tab = open_in_window("/", 1366, 680)
@@ -102,12 +86,13 @@ test "the advice to cross out goes with the last cross, and the grid never moves
   close_valves(tab, [1, 4])
   scroll_to_foot(tab)
   for name in "B2 B3 D2 D3 A1 A4 C1 C4".split(' ') {
-    expect trial(tab).ends_with("There's no way left to find, so cross out what B and D can't be.")
+    expect words_under_map(tab)
+      .ends_with("There's no way left to find, so cross out what B and D can't be.")
     tab.hover(square(name))
     tap_leaves_still(tab, css("table"))
   }
 
-  expect trial(tab).ends_with("There's no way left to find.")
+  expect words_under_map(tab).ends_with("There's no way left to find.")
 }
 
 // A browser scrolls to keep whatever is at the window's top in place, and these words move down as
@@ -119,5 +104,5 @@ test "nor does it move if the words under the map are at the window's top" {
   scroll_until(tab, css(".trial p"), -5.0)
   tab.hover("Cross off 8")
   tap_leaves_still(tab, css("table"))
-  expect trial(tab).ends_with("There's no way left to find.")
+  expect words_under_map(tab).ends_with("There's no way left to find.")
 }

@@ -1,9 +1,10 @@
 // Striking a way. In Hamlet No. 1, note 1 has the way 1 + 4. Note 2 has 1 + 3, which is what really
 // happened, and 1 + 4.
 import test_tabs { BrowserTab, css, open_blank_tab, open_tab }
-import ./grid { rows, rub_out, square, tick }
-import ./map { closed_valves }
-import ./notes { cross_off_button, find_ways, strike, struck, ways }
+import ./helpers/page {
+  closed_valves, cross_off_button, find_ways, picked_note, rows, rub_out, square, strike, struck,
+  tick, ways,
+}
 
 with test_tabs
 
@@ -35,8 +36,7 @@ test "a way is struck and put back by mouse, touch or keyboard, on its own note 
 
     expect struck(tab, 2).has("1 + 4") == is_struck and struck(tab, 1).is_empty()
     expect tab.attribute(button, "aria-pressed") == "{is_struck}" and tab.is_focused(button)
-    expect ways(tab, 2) == ["1 + 4", "?"]
-      and tab.texts(css(".selected header button")) == ["Note 1"]
+    expect ways(tab, 2) == ["1 + 4", "?"] and picked_note(tab) == "Note 1"
   }
 }
 

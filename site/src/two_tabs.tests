@@ -1,9 +1,7 @@
 // Plays a puzzle that another tab is saving too, against a plain model of its marks and Undo.
 import json
 import test_tabs { BrowserTab, open_tab }
-import ./grid { rows, rub_out, square }
-import ./map { close_valves }
-import ./notes { strike, struck }
+import ./helpers/page { close_valves, rows, rub_out, settle_button, square, strike, struck }
 import ./setter { set_puzzle }
 import ./settling { settle }
 import ./sheet { Mark, Sheet, cell }
@@ -30,7 +28,6 @@ type Move =
 // The two ways of note 2, which have been found before the moves begin.
 const ways: List<List<Int>> = [[0, 2], [0, 3]]
 const way_names: List<Text> = ["1 + 3", "1 + 4"]
-const settle_button = "That's what happened"
 
 // The other tab may move first. This one hears of that before its own move, or else after it.
 data Turn { other_move: Move?, is_heard_in_time: Bool, own_move: Move }

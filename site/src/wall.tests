@@ -1,6 +1,5 @@
 import test_tabs { css, open_tab }
-import ./grid { rows, square, tick }
-import ./map { close_valves, closed_valves, dry_houses }
+import ./helpers/page { close_valves, closed_valves, dry_houses, rows, square, tick }
 
 with test_tabs
 

@@ -1,7 +1,5 @@
 import test_tabs { css, open_tab }
-import ./foreman { take_hint }
-import ./grid { square }
-import ./map { close_valves }
+import ./helpers/page { close_valves, square, take_hint }
 import ./sheet { cell }
 
 type Index = Int where 0 <= it < 4
