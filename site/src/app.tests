@@ -1,11 +1,12 @@
 import test_tabs { css, open_tab }
+import ./helpers/hamlet { hamlet_answer }
 import ./helpers/page { close_valves, closed_valves, rows, square, take_hint, tick }
 
 with test_tabs
 
 test "solving a puzzle says so, is counted once, and leads to the next" {
   tab = open_tab("/")
-  tick(tab, "A3 B1 C2 D4")
+  tick(tab, hamlet_answer)
   expect tab.has_text(
     css(".ending"),
     "Nobody ever touched C, but it has to work valve 2, so go on and give it a turn. You took no hints.",
@@ -23,7 +24,7 @@ test "solving a puzzle says so, is counted once, and leads to the next" {
 test "a win turns the water back on, and the untouched handle can be turned at last" {
   tab = open_tab("/")
   close_valves(tab, [2, 4])
-  tick(tab, "A3 B1 C2 D4")
+  tick(tab, hamlet_answer)
   expect closed_valves(tab).is_empty() and tab.count(css(".tag")) == 0
   tab.click("Handle C, never touched")
   expect closed_valves(tab) == ["2"] and tab.count(css(".cobweb")) == 0
@@ -33,7 +34,7 @@ test "the ending counts the hints that were taken" {
   tab = open_tab("/")
   take_hint(tab)
   tab.click("Hint")
-  tick(tab, "A3 B1 C2 D4")
+  tick(tab, hamlet_answer)
   expect tab.has_text(css(".ending"), "You took 2 hints.")
 }
 
@@ -54,14 +55,14 @@ test "the next puzzle skips those that are solved" {
   tab = open_tab("/?size=hamlet&no=2")
   while tab.count(css(".foreman")) == 1 { take_hint(tab) }
   tab.click("Previous number")
-  tick(tab, "A3 B1 C2 D4")
+  tick(tab, hamlet_answer)
   tab.click("Next puzzle")
   expect tab.is_visible("No. 3") and tab.is_visible("2 solved")
 }
 
 test "after the last number, the next puzzle is the first that's unsolved" {
   tab = open_tab("/")
-  tick(tab, "A3 B1 C2 D4")
+  tick(tab, hamlet_answer)
   tab.visit("/?size=hamlet&no=999999")
   while tab.count(css(".foreman")) == 1 { take_hint(tab) }
   tab.click("Next puzzle")
@@ -70,7 +71,7 @@ test "after the last number, the next puzzle is the first that's unsolved" {
 
 test "a size whose last puzzle was solved leads to its first unsolved one" {
   tab = open_tab("/")
-  tick(tab, "A3 B1 C2 D4")
+  tick(tab, hamlet_answer)
   tab.click(css(".sizes a:nth-child(2)"))
   tab.click(css(".sizes a:nth-child(1)"))
   expect tab.address().ends_with("?size=hamlet&no=2")
@@ -110,7 +111,7 @@ test "it says so, unless it has neither a size nor a number" {
 test "two tabs can each have a puzzle of their own" {
   first = open_tab("/")
   second = open_tab("/?size=village&no=2")
-  tick(first, "A3 B1 C2 D4")
+  tick(first, hamlet_answer)
   expect first.is_visible("No. 1 ✓") and second.is_visible("No. 2")
   expect second.texts(css(".sizes small"))[0] == "1 solved" and rows(second)[0] == "______"
 }

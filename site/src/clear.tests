@@ -1,12 +1,11 @@
 // The question that Clear asks.
 import test_tabs { BrowserTab, css, open_tab }
-import ./foreman { open_with_first_way_found }
+import ./helpers/hamlet { hamlet_answer, hamlet_key, open_hamlet, save_unheard }
 import ./helpers/page { rows, rub_out, square, tick }
 
 with test_tabs
 
 const question = "Rub out all your marks?"
-const key = "work/hamlet/1"
 
 fn is_matched(tab: BrowserTab, name: Str) -> Bool { tab.texts(square(name)) == ["✓"] }
 
@@ -33,19 +32,21 @@ test "Clear asks first, Escape keeps the marks, and rubbing them out is one step
 
 // Leaves a grid that has something to undo and to redo, and a hint that's spelled out.
 fn open_busy_tab() -> BrowserTab {
-  tab = open_with_first_way_found()
+  tab = open_hamlet(note_1: ["1 + 4"])
   for target in [square("A1"), square("A4"), "Undo", "Hint", "Tell me more"] { tab.click(target) }
   tab
 }
 
 test "keeping the marks changes nothing, and the keyboard goes back to Clear" {
   tab = open_busy_tab()
-  (screen, saved) = (tab.screen(), tab.stored(:local, key))
+  (screen, saved) = (tab.screen(), tab.stored(:local, hamlet_key))
   tab.press_in("Clear", "enter")
   answer = each("click", "enter", "escape")
   if answer == "click" { tab.click("Keep them") } else { tab.press(answer) }
 
-  expect tab.screen() == screen and tab.stored(:local, key) == saved and tab.is_focused("Clear")
+  expect tab.screen() == screen
+    and tab.stored(:local, hamlet_key) == saved
+    and tab.is_focused("Clear")
   tab.click("Redo")
   expect rows(tab)[0] == "✕__✕"
   for _ in 0..2 { tab.click("Undo") }
@@ -53,17 +54,17 @@ test "keeping the marks changes nothing, and the keyboard goes back to Clear" {
 }
 
 fn press_every_key(tab: BrowserTab) {
-  saved = tab.stored(:local, key)
+  saved = tab.stored(:local, hamlet_key)
   for name in ["ctrl+z", "ctrl+shift+z", "x", "m", "backspace"] {
     tab.press(name)
-    expect tab.stored(:local, key) == saved
+    expect tab.stored(:local, hamlet_key) == saved
   }
 }
 
 test "while the question is up, no key or click changes the grid, wherever the keyboard is" {
   set_time_limit(2m)
   tab = open_busy_tab()
-  saved = tab.stored(:local, key)
+  saved = tab.stored(:local, hamlet_key)
   behind = [square("D4"), "Undo", "Redo", "Mark it for me"].map(it => tab.bounding_box(it))
   tab.click("Clear")
 
@@ -82,7 +83,7 @@ test "while the question is up, no key or click changes the grid, wherever the k
     press_every_key(tab)
   }
 
-  expect tab.is_visible(question) and tab.stored(:local, key) == saved
+  expect tab.is_visible(question) and tab.stored(:local, hamlet_key) == saved
 }
 
 test "leaving the puzzle is no answer" {
@@ -99,7 +100,7 @@ test "leaving the puzzle is no answer" {
 
 test "a solved grid clears at once, but one that's full and wrong is asked about" {
   tab = open_tab("/")
-  (matches, is_solved) = each(("A3 B1 C2 D4", true), ("A2 B1 C3 D4", false))
+  (matches, is_solved) = each((hamlet_answer, true), ("A2 B1 C3 D4", false))
   tick(tab, matches)
   tab.click("Clear")
   expect tab.is_visible(question) != is_solved
@@ -108,7 +109,7 @@ test "a solved grid clears at once, but one that's full and wrong is asked about
 
 test "so is one that has been solved before, and started again" {
   tab = open_tab("/")
-  tick(tab, "A3 B1 C2 D4")
+  tick(tab, hamlet_answer)
   tab.click("Clear")
   tab.click(square("A1"))
   tab.click("Clear")
@@ -117,8 +118,8 @@ test "so is one that has been solved before, and started again" {
 
 test "a grid that only looks solved, since another tab has started it again, is asked about" {
   tab = open_tab("/")
-  tick(tab, "A3 B1 C2 D4")
-  tab.store(:local, key, `{"sheet":{"rows":[{"crossed":[0]},{},{},{}]}}`, is_heard: false)
+  tick(tab, hamlet_answer)
+  save_unheard(tab, `{"sheet":{"rows":[{"crossed":[0]},{},{},{}]}}`)
   tab.click("Clear")
   expect tab.is_visible(question)
 

@@ -1,4 +1,5 @@
 import test_tabs { BrowserTab, css, open_tab }
+import ./helpers/hamlet { hamlet_answer, open_hamlet, save_unheard }
 import ./helpers/page {
   closed_valves, cross_off_button, find_ways, picked_note, rows, square, strike, struck, tick,
 }
@@ -70,36 +71,29 @@ test "it crosses neither a match nor a square that a match rules out" {
   expect offer(tab, 1) == "Cross off 8"
 }
 
-// Note 2 of Hamlet No. 1 closed A and B.
-fn open_hamlet() -> BrowserTab {
-  tab = open_tab("/")
-  find_ways(tab, 2, ["1 + 3", "1 + 4"])
-  tab
-}
-
 test "the keyboard stays on the note, and no hint is counted" {
-  tab = open_hamlet()
+  tab = open_hamlet(note_2: ["1 + 3", "1 + 4"])
   tab.click("Note 1")
   how = each("click", "enter", "space")
   if how == "click" { tab.click("Cross off 4") } else { tab.press_in("Cross off 4", how) }
   expect rows(tab) == ["_✕__", "_✕__", "✕___", "✕___"] and tab.is_focused("Note 2")
   expect picked_note(tab) == "Note 1"
 
-  tick(tab, "A3 B1 C2 D4")
+  tick(tab, hamlet_answer)
   expect tab.has_text(css(".ending"), "You took no hints.")
 }
 
 test "a tab that hasn't heard of another's marks crosses off by the newest" {
-  tab = open_hamlet()
+  tab = open_hamlet(note_2: ["1 + 3", "1 + 4"])
   newer = `{"sheet":{"rows":[{},{},{"ticked":0},{}]},"strikes":[{"note":1,"valves":[0,3]}],`
     + `"findings":[{"note":1,"valves":[0,2]},{"note":1,"valves":[0,3]}]}`
-  tab.store(:local, "work/hamlet/1", newer, is_heard: false)
+  save_unheard(tab, newer)
   tab.click("Cross off 4")
   expect rows(tab) == ["·✕_✕", "·✕_✕", "✓···", "·_✕_"]
 }
 
 test "it dismisses a hint, as making its crosses by hand would" {
-  tab = open_hamlet()
+  tab = open_hamlet(note_2: ["1 + 3", "1 + 4"])
   find_ways(tab, 1, ["1 + 4"])
   tab.click("Hint")
   if each(false, true) { tab.click("Tell me more") }
@@ -109,8 +103,7 @@ test "it dismisses a hint, as making its crosses by hand would" {
 
 // With B4 crossed, the foreman sees that D can only be 4, and the button doesn't.
 test "so a spelled-out hint stays if only some of its crosses are made" {
-  tab = open_tab("/")
-  find_ways(tab, 1, ["1 + 4"])
+  tab = open_hamlet(note_1: ["1 + 4"])
   tab.click(square("B4"))
   for button in ["Hint", "Tell me more", "Cross off 8"] { tab.click(button) }
   expect tab.is_visible("Mark it for me") and rows(tab)[3] == "_✕✕_"

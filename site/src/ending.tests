@@ -1,5 +1,6 @@
 // When the ending takes the keyboard and scrolls the page, and when it doesn't.
 import test_tabs { BrowserTab, css, open_tab, wait }
+import ./helpers/hamlet { save_unheard, solved_save }
 import ./helpers/page { square, take_hint, tick }
 import ./helpers/window { open_in_window, page_scroll, scroll_page, scroll_to_top }
 import ./level { Level }
@@ -171,8 +172,7 @@ test "a win scrolls nothing if the whole ending is in view already" {
 test "a move that only brings news of another tab's win leaves the keyboard alone" {
   tab = open_tab("/")
   tab.click(square("A1"))
-  solved = `{"sheet":{"rows":[{"ticked":2},{"ticked":0},{"ticked":1},{"ticked":3}]}}`
-  tab.store(:local, "work/hamlet/1", solved, is_heard: false)
+  save_unheard(tab, solved_save())
   tab.press_in(square("B2"), each("x", "ctrl+z"))
   expect tab.is_visible("All labeled") and tab.is_focused(square("B2"))
 }

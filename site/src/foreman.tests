@@ -1,4 +1,5 @@
 import test_tabs { BrowserTab, css, open_tab }
+import ./helpers/hamlet { open_hamlet }
 import ./helpers/page {
   close_valves, closed_valves, find_ways, foreman_says, picked_note, rows, square, strike, struck,
   take_hint, tick, ways,
@@ -8,14 +9,8 @@ import ./helpers/window { open_in_window, scroll_to_foot, scroll_to_top }
 with test_tabs
 
 // With the one way of note 1 found, the first hint is about the grid.
-pub fn open_with_first_way_found() -> BrowserTab {
-  tab = open_tab("/")
-  find_ways(tab, 1, ["1 + 4"])
-  tab
-}
-
 test "a hint nudges, then explains, and then makes its marks as one step" {
-  tab = open_with_first_way_found()
+  tab = open_hamlet(note_1: ["1 + 4"])
   tab.click("Note 2")
   tab.click("Hint")
   expect foreman_says(tab) == "Note 1 rules out something that's still open in your grid."
@@ -32,7 +27,7 @@ test "a hint nudges, then explains, and then makes its marks as one step" {
 }
 
 test "a hint stays while its marks are made by hand, and goes with the last" {
-  tab = open_with_first_way_found()
+  tab = open_hamlet(note_1: ["1 + 4"])
   tab.click("Hint")
   tab.click("Tell me more")
   for name in "A1 A4 B2 B3 C1 C4 D2".split(' ') { tab.click(square(name)) }
@@ -42,7 +37,7 @@ test "a hint stays while its marks are made by hand, and goes with the last" {
 }
 
 test "a hint goes when the grid changes in any other way" {
-  tab = open_with_first_way_found()
+  tab = open_hamlet(note_1: ["1 + 4"])
   for name in ["A1", "A4"] { tab.click(square(name)) }
   for change in ["Thanks", square("B1"), "Undo", "Redo", "Clear"] {
     tab.click("Hint")
@@ -86,8 +81,7 @@ test "thanking the foreman leaves the keyboard by his card" {
 }
 
 test "striking what really happened is a mistake, and putting it back leaves its crosses" {
-  tab = open_tab("/")
-  find_ways(tab, 2, ["1 + 3", "1 + 4"])
+  tab = open_hamlet(note_2: ["1 + 3", "1 + 4"])
   strike(tab, 2, "1 + 3")
   tab.click("Cross off 8")
   crossed: List<Text> = ["_✕✕_", "_✕✕_", "✕__✕", "✕__✕"]

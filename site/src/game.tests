@@ -1,4 +1,5 @@
 import test_tabs { css, open_tab }
+import ./helpers/hamlet { hamlet_answer, hamlet_key, save_unheard, solved_save }
 import ./helpers/page { close_valves, find_ways, rows, rub_out, square, tick, ways }
 
 with test_tabs
@@ -22,9 +23,9 @@ test "each puzzle has a sheet of its own" {
 test "finding a way again saves nothing more" {
   tab = open_tab("/")
   close_valves(tab, [1, 4])
-  saved = tab.stored(:local, "work/hamlet/1")
+  saved = tab.stored(:local, hamlet_key)
   close_valves(tab, [4, 4])
-  expect saved is not none and tab.stored(:local, "work/hamlet/1") == saved
+  expect saved is not none and tab.stored(:local, hamlet_key) == saved
 }
 
 test "two tabs share a sheet, and neither undoes the other's marks" {
@@ -50,7 +51,7 @@ test "saved work that doesn't fit the puzzle is set aside" {
     `{"sheet":{"rows":[{"crossed":[0]},{},{},{}]},"strikes":[{"note":0,"valves":[0,3]}]}`,
   )
 
-  tab.store(:local, "work/hamlet/1", saved)
+  tab.store(:local, hamlet_key, saved)
   tab.reload()
   expect rows(tab) == ["____", "____", "____", "____"] and ways(tab, 1) == ["?"]
   tick(tab, "A3")
@@ -60,7 +61,7 @@ test "saved work that doesn't fit the puzzle is set aside" {
 test "a hint is given even if the saved count of hints can go no higher" {
   tab = open_tab("/")
   saved = `{"sheet":{"rows":[{},{},{},{}]},"hints_taken":72057594037927936}`
-  tab.store(:local, "work/hamlet/1", saved)
+  tab.store(:local, hamlet_key, saved)
   tab.click("Hint")
   expect tab.is_visible("Tell me more")
 }
@@ -68,16 +69,15 @@ test "a hint is given even if the saved count of hints can go no higher" {
 test "a puzzle can be played when nothing can be saved" {
   tab = open_tab("/")
   tab.set_storage_full(true)
-  tick(tab, "A3 B1 C2 D4")
+  tick(tab, hamlet_answer)
   expect tab.count(css(".wall.solved")) == 1
 }
 
-// A tab hears of another's save a little late, and not at all while it's frozen.
 test "a tab that hasn't heard of another's marks doesn't rub them out" {
   tab = open_tab("/")
   tab.click(square("A1"))
   newer = `{"sheet":{"rows":[{"crossed":[0,1]},{"ticked":0},{},{}]}}`
-  tab.store(:local, "work/hamlet/1", newer, is_heard: false)
+  save_unheard(tab, newer)
 
   (target, last_row) = each((square("D2"), "·✕__"), ("Undo", "·___"))
   tab.click(target)
@@ -86,8 +86,7 @@ test "a tab that hasn't heard of another's marks doesn't rub them out" {
 
 test "nor does it spoil a grid that the other has solved" {
   tab = open_tab("/")
-  solved = `{"sheet":{"rows":[{"ticked":2},{"ticked":0},{"ticked":1},{"ticked":3}]}}`
-  tab.store(:local, "work/hamlet/1", solved, is_heard: false)
+  save_unheard(tab, solved_save())
   tab.click(square("A3"))
   expect rows(tab)[0] == "··✓·" and tab.is_visible("All labeled")
 }
@@ -95,7 +94,7 @@ test "nor does it spoil a grid that the other has solved" {
 test "and the hint that it asks for is about the other's marks" {
   tab = open_tab("/")
   wrong = `{"sheet":{"rows":[{"ticked":0},{},{},{}]}}`
-  tab.store(:local, "work/hamlet/1", wrong, is_heard: false)
+  save_unheard(tab, wrong)
   tab.click("Hint")
   expect tab.is_visible("One of your marks is wrong.")
 }

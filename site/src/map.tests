@@ -6,14 +6,6 @@ import ./town { Town }
 
 with test_tabs
 
-// The page tests mostly play Hamlet No. 1, whose handles A, B, C and D work valves 3, 1, 2 and 4.
-//
-//     Bakery     School ------+
-//       |                     |
-//       +---------------(1)-Chapel
-//      (2)                   (3)
-//     Reservoir -(4)- Brewery-+
-
 test "closing valves dries the houses between them, and opening one brings the water back" {
   tab = open_tab("/")
   expect tab.texts(css(".house > text")) == ["Bakery", "School", "Chapel", "Brewery"]

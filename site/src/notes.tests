@@ -1,4 +1,5 @@
 import test_tabs { BrowserTab, css, open_tab }
+import ./helpers/hamlet { open_hamlet }
 import ./helpers/page {
   close_valves, closed_valves, cross_off_button, find_ways, settle_button, square, strike, ways,
   words_under_map,
@@ -110,8 +111,7 @@ test "the advice to cross out goes once a note is settled, and comes back with U
 }
 
 test "it goes with Cross off, and comes back when a strike gives more to cross" {
-  tab = open_tab("/")
-  find_ways(tab, 2, ["1 + 3", "1 + 4"])
+  tab = open_hamlet(note_2: ["1 + 3", "1 + 4"])
   tab.click("Cross off 4")
   expect words_under_map(tab).ends_with("There's no way left to find.")
   strike(tab, 2, "1 + 4")

@@ -1,4 +1,5 @@
 import test_tabs { BoundingBox, BrowserTab, css, open_tab }
+import ./helpers/hamlet { hamlet_answer, open_hamlet, save_unheard, solved_save }
 import ./helpers/page {
   close_valves, closed_valves, find_ways, picked_note, rows, settle_button, square, strike, struck,
   tick, ways,
@@ -33,16 +34,8 @@ test "one press strikes the other ways and crosses off, and one Undo takes it al
   expect struck(tab, 4) == others and rows(tab) == crossed and not tab.is_visible(settle_button)
 }
 
-// Note 2 of Hamlet No. 1 closed A and B. What really happened, 1 + 3, is left closed.
-fn open_hamlet() -> BrowserTab {
-  tab = open_tab("/")
-  find_ways(tab, 2, ["1 + 4", "1 + 3"])
-  tab
-}
-
 test "it takes a wrong word too, and a second press puts the way back but leaves the crosses" {
-  tab = open_tab("/")
-  find_ways(tab, 2, ["1 + 3", "1 + 4"])
+  tab = open_hamlet(note_2: ["1 + 3", "1 + 4"])
   tab.click(settle_button)
   expect struck(tab, 2) == ["1 + 3"] and rows(tab) == ["_✕✕_", "_✕✕_", "✕__✕", "✕__✕"]
   tab.click("Hint")
@@ -95,9 +88,9 @@ test "a note with one way has nothing to strike, and the button needs it picked 
 }
 
 test "it isn't counted as a hint, or offered on a solved puzzle" {
-  tab = open_hamlet()
+  tab = open_hamlet(note_2: ["1 + 4", "1 + 3"])
   tab.click(settle_button)
-  tick(tab, "A3 B1 C2 D4")
+  tick(tab, hamlet_answer)
   expect tab.has_text(css(".ending"), "You took no hints.") and struck(tab, 2) == ["1 + 4"]
   tab.click("Close 1 + 4 for note 2")
   expect closed_valves(tab) == ["1", "4"] and not tab.is_visible(settle_button)
@@ -113,7 +106,7 @@ test "it isn't offered while the note has a question mark, whichever way is miss
 }
 
 test "it's offered when there's only a strike to make, or only this way to put back" {
-  tab = open_hamlet()
+  tab = open_hamlet(note_2: ["1 + 4", "1 + 3"])
   tab.click(settle_button)
   crossed = rows(tab)
   strike(tab, 2, each("1 + 3", "1 + 4"))
@@ -122,7 +115,7 @@ test "it's offered when there's only a strike to make, or only this way to put b
 }
 
 test "another note's ways stay as they are, even one with the same valves" {
-  tab = open_hamlet()
+  tab = open_hamlet(note_2: ["1 + 4", "1 + 3"])
   find_ways(tab, 1, ["1 + 4"])
   if each(false, true) { strike(tab, 1, "1 + 4") }
   before = struck(tab, 1)
@@ -133,14 +126,13 @@ test "another note's ways stay as they are, even one with the same valves" {
 
 // "Cross off" would leave this hint up, since it makes only some of its crosses.
 test "it dismisses any hint" {
-  tab = open_tab("/")
-  find_ways(tab, 1, ["1 + 4"])
+  tab = open_hamlet(note_1: ["1 + 4"])
   for target in [square("B4"), "Hint", "Tell me more", settle_button] { tab.click(target) }
   expect tab.is_visible("Stuck? Ask the foreman.") and rows(tab)[3] == "_✕✕_"
 }
 
 test "if a Redo takes the button away, the keyboard stays under the map" {
-  tab = open_hamlet()
+  tab = open_hamlet(note_2: ["1 + 4", "1 + 3"])
   for target in [settle_button, "Undo"] { tab.click(target) }
   tab.press_in(settle_button, "ctrl+shift+z")
   tab.press("tab")
@@ -148,11 +140,10 @@ test "if a Redo takes the button away, the keyboard stays under the map" {
 }
 
 test "a tab that hasn't heard of another's win, or that the ways have gone, marks nothing" {
-  tab = open_hamlet()
-  solved = `{"sheet":{"rows":[{"ticked":2},{"ticked":0},{"ticked":1},{"ticked":3}]},`
-    + `"findings":[{"note":1,"valves":[0,2]},{"note":1,"valves":[0,3]}]}`
+  tab = open_hamlet(note_2: ["1 + 4", "1 + 3"])
+  solved = solved_save(note_2: ["1 + 3", "1 + 4"])
   one_way = `{"sheet":{"rows":[{},{},{},{}]},"findings":[{"note":1,"valves":[0,2]}]}`
-  tab.store(:local, "work/hamlet/1", each(solved, one_way), is_heard: false)
+  save_unheard(tab, each(solved, one_way))
   tab.click(settle_button)
   expect crosses(tab) == 0 and struck(tab, 2).is_empty() and tab.is_disabled("Undo")
 }

@@ -1,6 +1,6 @@
-// Striking a way. In Hamlet No. 1, note 1 has the way 1 + 4. Note 2 has 1 + 3, which is what really
-// happened, and 1 + 4.
-import test_tabs { BrowserTab, css, open_blank_tab, open_tab }
+// Striking a way, and putting it back.
+import test_tabs { css, open_blank_tab, open_tab }
+import ./helpers/hamlet { hamlet_answer, hamlet_key, open_hamlet, save_unheard, solved_save }
 import ./helpers/page {
   closed_valves, cross_off_button, find_ways, picked_note, rows, rub_out, square, strike, struck,
   tick, ways,
@@ -8,16 +8,8 @@ import ./helpers/page {
 
 with test_tabs
 
-const key = "work/hamlet/1"
 const both: List<Text> = ["1 + 3", "1 + 4"]
 const empty_grid = List<Text>.filled(4, "____")
-
-fn open_with_ways_found() -> BrowserTab {
-  tab = open_tab("/")
-  find_ways(tab, 1, ["1 + 4"])
-  find_ways(tab, 2, both)
-  tab
-}
 
 test "a way is struck and put back by mouse, touch or keyboard, on its own note only" {
   tab = open_blank_tab()
@@ -41,7 +33,7 @@ test "a way is struck and put back by mouse, touch or keyboard, on its own note 
 }
 
 test "a struck way can be tried and found again, and stays struck, even after a reload" {
-  tab = open_with_ways_found()
+  tab = open_hamlet(note_1: ["1 + 4"], note_2: both)
   strike(tab, 2, "1 + 3")
   tab.reload()
   tab.click("Close 1 + 3 for note 2")
@@ -51,8 +43,7 @@ test "a struck way can be tried and found again, and stays struck, even after a 
 }
 
 test "strikes and squares are undone in turn, and Undo loses no way that was found since" {
-  tab = open_tab("/")
-  find_ways(tab, 2, ["1 + 3"])
+  tab = open_hamlet(note_2: ["1 + 3"])
   strike(tab, 2, "1 + 3")
   tab.click(square("A1"))
   find_ways(tab, 2, ["1 + 4"])
@@ -69,7 +60,7 @@ test "an older save opens unstruck, Clear asks about strikes, and a win fixes th
   tab = open_blank_tab()
   saved = `{"sheet":{"rows":[{"crossed":[]},{"crossed":[]},{"crossed":[]},{"crossed":[]}]},`
     + `"hints_taken":0,"findings":[{"note":1,"valves":[0,2]},{"note":1,"valves":[0,3]}]}`
-  tab.store(:local, key, saved)
+  tab.store(:local, hamlet_key, saved)
   tab.visit("/")
   expect ways(tab, 2) == both and struck(tab, 2).is_empty() and tab.is_enabled("Cross off 4")
 
@@ -81,7 +72,7 @@ test "an older save opens unstruck, Clear asks about strikes, and a win fixes th
   tab.click("Undo")
   expect struck(tab, 2) == both
 
-  tick(tab, "A3 B1 C2 D4")
+  tick(tab, hamlet_answer)
   expect tab.is_visible("All labeled")
     and tab.texts(css(".verdict")) == ["✓ fits grid", "✓ fits grid"]
   for way in both {
@@ -95,17 +86,15 @@ test "an older save opens unstruck, Clear asks about strikes, and a win fixes th
 }
 
 test "a tab that hasn't heard of another's win strikes nothing" {
-  tab = open_with_ways_found()
-  solved = `{"sheet":{"rows":[{"ticked":2},{"ticked":0},{"ticked":1},{"ticked":3}]},`
-    + `"findings":[{"note":1,"valves":[0,2]}]}`
-  tab.store(:local, key, solved, is_heard: false)
+  tab = open_hamlet(note_1: ["1 + 4"], note_2: both)
+  save_unheard(tab, solved_save(note_2: ["1 + 3"]))
   strike(tab, 2, "1 + 3")
   expect tab.is_visible("All labeled") and struck(tab, 2).is_empty()
   expect tab.is_focused("Strike 1 + 3 for note 2")
 }
 
 test "a strike dismisses a hint, in this tab and in another" {
-  (here, there) = (open_with_ways_found(), open_tab("/"))
+  (here, there) = (open_hamlet(note_1: ["1 + 4"], note_2: both), open_tab("/"))
   here.click("Hint")
   if each(false, true) { here.click("Tell me more") }
   strike(each(here, there), 2, "1 + 4")
@@ -113,10 +102,10 @@ test "a strike dismisses a hint, in this tab and in another" {
 }
 
 test "Undo strikes no way that has gone with the browser's storage" {
-  tab = open_with_ways_found()
+  tab = open_hamlet(note_1: ["1 + 4"], note_2: both)
   strike(tab, 2, "1 + 3")
   rub_out(tab)
-  tab.store(:local, key, none)
+  tab.store(:local, hamlet_key, none)
   tab.click("Undo")
   find_ways(tab, 2, ["1 + 3"])
   expect ways(tab, 2) == ["1 + 3", "?"] and struck(tab, 2).is_empty()

@@ -1,6 +1,7 @@
 // Plays a puzzle that another tab is saving too, against a plain model of its marks and Undo.
 import json
 import test_tabs { BrowserTab, open_tab }
+import ./helpers/hamlet { hamlet_key }
 import ./helpers/page { close_valves, rows, rub_out, settle_button, square, strike, struck }
 import ./setter { set_puzzle }
 import ./settling { settle }
@@ -8,8 +9,6 @@ import ./sheet { Mark, Sheet, cell }
 import ./work { Marks, Work, read_work }
 
 with test_tabs
-
-const key = "work/hamlet/1"
 
 // With so few squares, moves often meet, and the puzzle is never solved.
 type Index = Int where 0 <= it < 2
@@ -67,9 +66,9 @@ fn play(tab: BrowserTab, move: Move) {
 
 // A browser tells a page only of a write that changes something.
 fn hear_at_last(tab: BrowserTab) {
-  saved = tab.stored(:local, key)
-  tab.store(:local, key, none, is_heard: false)
-  tab.store(:local, key, saved)
+  saved = tab.stored(:local, hamlet_key)
+  tab.store(:local, hamlet_key, none, is_heard: false)
+  tab.store(:local, hamlet_key, saved)
 }
 
 // The grid as `rows` reads it from the page.
@@ -145,15 +144,15 @@ test "a move changes the newest marks, and Undo takes back only this tab's own" 
   tab = open_tab("/")
   var start = Work(4), model = Model {}
   for way in ways { start.jot_down(1, way) }
-  tab.store(:local, key, json.encode(start))
+  tab.store(:local, hamlet_key, json.encode(start))
 
   for turn in turns {
     // The valves are closed first, since that would bring in the other tab's move.
     if turn.own_move is :settle(way) { tab.click("Close {way_names[way]} for note 2") }
 
     if turn.other_move is some(move) {
-      work = saved_elsewhere(tab.stored(:local, key), move)
-      tab.store(:local, key, json.encode(work), is_heard: turn.is_heard_in_time)
+      work = saved_elsewhere(tab.stored(:local, hamlet_key), move)
+      tab.store(:local, hamlet_key, json.encode(work), is_heard: turn.is_heard_in_time)
       now = Pencil { grid: work.sheet, is_struck: ways.map(way => work.is_struck(1, way)) }
       if not now.looks_like(model.now) { model = Model { now } }
     }

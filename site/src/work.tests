@@ -1,4 +1,5 @@
 import test_tabs { css, open_tab }
+import ./helpers/hamlet { hamlet_key }
 import ./helpers/page { close_valves, square, take_hint }
 import ./sheet { cell }
 
@@ -19,7 +20,7 @@ test "whatever saved work is read, the puzzle can be played to its end" (
   expect read_work(json.encode(work), 4) == work
 
   tab = open_tab("/")
-  tab.store(:local, "work/hamlet/1", json.encode(work))
+  tab.store(:local, hamlet_key, json.encode(work))
   close_valves(tab, [1, 4])
   if tab.count(css(".foreman")) == 1 { take_hint(tab) }
   for name in ["A3", "B1", "C2", "D4"] { tab.press_in(square(name), "m") }
