@@ -212,7 +212,7 @@ test "every word of every hint is true, in puzzles of each size" {
   expect (about_three >= 25) == (level.valves >= 8)
 }
 
-test "so it is, whatever the player has marked, found or struck" (
+test "every word of every hint is true, whatever the player has marked, found or struck" (
   level: Level,
   number: u16,
   scribbles: Scribbles,

@@ -87,7 +87,7 @@ test "an address that names no puzzle opens the last one" {
 
 const bad_link = "That link names no puzzle."
 
-test "it says so, unless it has neither a size nor a number" {
+test "an address that names no puzzle gets a notice, unless it has neither a size nor a number" {
   tab = open_tab("/?size=city&no=4")
   expect not tab.is_visible(bad_link)
   (address, has_notice) = each(

@@ -37,7 +37,7 @@ fn open_busy_tab() -> BrowserTab {
   tab
 }
 
-test "keeping the marks changes nothing, and the keyboard goes back to Clear" {
+test "Keep them changes nothing, and the keyboard goes back to Clear" {
   tab = open_busy_tab()
   (screen, saved) = (tab.screen(), tab.stored(:local, hamlet_key))
   tab.press_in("Clear", "enter")
@@ -61,7 +61,7 @@ fn press_every_key(tab: BrowserTab) {
   }
 }
 
-test "while the question is up, no key or click changes the grid, wherever the keyboard is" {
+test "while Clear is asking, no key or click changes the grid, wherever the keyboard is" {
   set_time_limit(2m)
   tab = open_busy_tab()
   saved = tab.stored(:local, hamlet_key)
@@ -86,7 +86,7 @@ test "while the question is up, no key or click changes the grid, wherever the k
   expect tab.is_visible(question) and tab.stored(:local, hamlet_key) == saved
 }
 
-test "leaving the puzzle is no answer" {
+test "leaving the puzzle while Clear is asking keeps the marks" {
   tab = open_tab("/?size=hamlet&no=2")
   tick(tab, "A1")
   tab.click("Previous number")
@@ -107,7 +107,7 @@ test "a solved grid clears at once, but one that's full and wrong is asked about
   expect tab.is_visible(if is_solved { "0 of 4 matched" } else { "4 of 4 matched" })
 }
 
-test "so is one that has been solved before, and started again" {
+test "Clear asks about a grid that has been solved before, and started again" {
   tab = open_tab("/")
   tick(tab, hamlet_answer)
   tab.click("Clear")
@@ -116,7 +116,7 @@ test "so is one that has been solved before, and started again" {
   expect tab.is_visible("No. 1 ✓") and tab.is_visible(question) and rows(tab)[0] == "✕___"
 }
 
-test "a grid that only looks solved, since another tab has started it again, is asked about" {
+test "Clear asks about a grid that only looks solved, since another tab has started it again" {
   tab = open_tab("/")
   tick(tab, hamlet_answer)
   save_unheard(tab, `{"sheet":{"rows":[{"crossed":[0]},{},{},{}]}}`)
@@ -128,7 +128,7 @@ test "a grid that only looks solved, since another tab has started it again, is 
   expect rows(tab)[0] == first_row
 }
 
-test "the answer is about the newest grid, if another tab marks or solves it meanwhile" {
+test "Rub them out empties the newest grid, if another tab marks or solves it meanwhile" {
   (here, there) = (open_tab("/"), open_tab("/"))
   tick(here, "A3")
   here.click("Clear")

@@ -28,7 +28,7 @@ fn open_city() -> BrowserTab {
   tab
 }
 
-test "once a note's ways are all found, its button crosses off what they imply, in one step" {
+test "once a note's ways are all found, Cross off crosses what they imply, in one step" {
   set_time_limit(2m)
   tab = open_tab("/?size=city&no=4711")
   find_ways(tab, 1, ["1 + 4 + 7"])
@@ -61,7 +61,7 @@ test "a strike gives more to cross off, and putting the way back leaves the cros
   expect struck(tab, 1).is_empty() and rows(tab) == crossed and offer(tab, 1) == "Cross off"
 }
 
-test "it crosses neither a match nor a square that a match rules out" {
+test "Cross off crosses neither a match nor a square that a match rules out" {
   set_time_limit(2m)
   tab = open_city()
   tick(tab, "A4")
@@ -71,7 +71,7 @@ test "it crosses neither a match nor a square that a match rules out" {
   expect offer(tab, 1) == "Cross off 8"
 }
 
-test "the keyboard stays on the note, and no hint is counted" {
+test "Cross off leaves the keyboard on its note, and counts no hint" {
   tab = open_hamlet(note_2: ["1 + 3", "1 + 4"])
   tab.click("Note 1")
   how = each("click", "enter", "space")
@@ -92,7 +92,7 @@ test "a tab that hasn't heard of another's marks crosses off by the newest" {
   expect rows(tab) == ["·✕_✕", "·✕_✕", "✓···", "·_✕_"]
 }
 
-test "it dismisses a hint, as making its crosses by hand would" {
+test "Cross off dismisses a hint, as making its crosses by hand would" {
   tab = open_hamlet(note_2: ["1 + 3", "1 + 4"])
   find_ways(tab, 1, ["1 + 4"])
   tab.click("Hint")
@@ -102,7 +102,7 @@ test "it dismisses a hint, as making its crosses by hand would" {
 }
 
 // With B4 crossed, the foreman sees that D can only be 4, and the button doesn't.
-test "so a spelled-out hint stays if only some of its crosses are made" {
+test "a spelled-out hint stays if Cross off makes only some of its crosses" {
   tab = open_hamlet(note_1: ["1 + 4"])
   tab.click(square("B4"))
   for button in ["Hint", "Tell me more", "Cross off 8"] { tab.click(button) }
@@ -110,7 +110,7 @@ test "so a spelled-out hint stays if only some of its crosses are made" {
 }
 
 // The model asks, of each square, whether matching it would leave room for any unstruck way.
-test "it crosses the open squares that no unstruck way leaves room for, at every size" (
+test "Cross off crosses the open squares that no unstruck way leaves room for, at every size" (
   level: Level,
   number: Index,
   marks: GridMarks,

@@ -148,7 +148,7 @@ test "any move that wins gives the ending the keyboard, and brings all of it int
 }
 
 // From 1100 by 640 up, the grid's column stays in view while the notes scroll past it.
-test "so it does in every layout, wherever the page was scrolled to" {
+test "a win shows the whole ending in every layout, wherever the page was scrolled to" {
   set_time_limit(2m)
   tab = open_tab("/?size=city&no=4711")
   tick(tab, answer(:city, 4711).join(" "))

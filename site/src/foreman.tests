@@ -36,7 +36,7 @@ test "a hint stays while its marks are made by hand, and goes with the last" {
   expect foreman_says(tab) == "Stuck? Ask the foreman."
 }
 
-test "a hint goes when the grid changes in any other way" {
+test "a spelled-out hint goes at Thanks, a mark on another square, Undo, Redo or Clear" {
   tab = open_hamlet(note_1: ["1 + 4"])
   for name in ["A1", "A4"] { tab.click(square(name)) }
   for change in ["Thanks", square("B1"), "Undo", "Redo", "Clear"] {
@@ -102,7 +102,7 @@ test "striking what really happened is a mistake, and putting it back leaves its
 
 const first_note_nudge = "Note 1 has a way that you haven't found."
 
-test "he helps to find a note's ways before he reasons from it" {
+test "the foreman helps to find a note's ways before he reasons from it" {
   set_time_limit(2m)
   tab = open_tab("/?size=city&no=4711")
   tab.click("Hint")
@@ -127,7 +127,7 @@ test "he helps to find a note's ways before he reasons from it" {
   expect tab.has_text(css(".ending"), "You took 3 hints.")
 }
 
-test "finding another way leaves the hint up, and he names a valve that's new by then" {
+test "a hint about a way stays up as another is found, and names a valve that's new by then" {
   set_time_limit(2m)
   tab = open_tab("/?size=city&no=4711")
   tab.click("Hint")
@@ -184,7 +184,7 @@ fn expect_least_scroll(tab: BrowserTab, button: Str, window_height: Int) {
   }
 }
 
-test "at the foot of a phone's page, his whole card stays in view as he speaks" {
+test "at the foot of a phone's page, the foreman's whole card stays in view as he speaks" {
   tab = open_in_window("/", 390, 844)
   close_valves(tab, [1, 4])
   scroll_to_foot(tab)
@@ -192,7 +192,7 @@ test "at the foot of a phone's page, his whole card stays in view as he speaks" 
 }
 
 // From 1100 by 640 up, the grid's column stays in view while the notes scroll past it.
-test "so it does in every layout, when he has a lot to say" {
+test "the foreman's whole card stays in view in every layout, when he has a lot to say" {
   set_time_limit(2m)
   tab = open_tab("/?size=city&no=4711")
   find_ways(tab, 1, ["1 + 4 + 7", "1 + 4 + 10"])
@@ -217,7 +217,7 @@ test "a hint scrolls the row to its note, and Show me brings in the whole map" {
   expect 0.0 <= map.y and map.y + map.height <= F64(height)
 }
 
-test "the row goes to each note in turn, even to one that was picked already" {
+test "hints scroll the row to each note in turn, even to one that was picked already" {
   set_time_limit(2m)
   tab = open_in_window("/?size=village&no=4", 390, 844)
   var picked = Set<Int>()

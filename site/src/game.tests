@@ -84,14 +84,14 @@ test "a tab that hasn't heard of another's marks doesn't rub them out" {
   expect rows(tab) == ["✕✕__", "✓···", "·___", last_row]
 }
 
-test "nor does it spoil a grid that the other has solved" {
+test "a tab that hasn't heard of another's win doesn't spoil the solved grid" {
   tab = open_tab("/")
   save_unheard(tab, solved_save())
   tab.click(square("A3"))
   expect rows(tab)[0] == "··✓·" and tab.is_visible("All labeled")
 }
 
-test "and the hint that it asks for is about the other's marks" {
+test "a tab that hasn't heard of another's marks gets a hint about those marks" {
   tab = open_tab("/")
   wrong = `{"sheet":{"rows":[{"ticked":0},{},{},{}]}}`
   save_unheard(tab, wrong)

@@ -65,7 +65,7 @@ test "selecting a note closes the valves that its handles are matched to" {
   expect closed_valves(tab) == ["3"]
 }
 
-test "the keyboard undoes and redoes too" {
+test "Ctrl+Z undoes a mark, and Ctrl+Shift+Z redoes it" {
   tab = open_tab("/")
   tab.click(square("A1"))
   tab.press("ctrl+z")

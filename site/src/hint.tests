@@ -21,7 +21,7 @@ test "hints finish any puzzle, whatever has been marked or struck" (
   expect puzzle.is_solved_by(work.sheet)
 }
 
-test "a wrong tick or a wrong cross is pointed out first" {
+test "a wrong tick or a wrong cross is pointed out before any step" {
   var work = Work(4)
   work.sheet.mark(cell(3, 3), :cross)
   expect hint_for(ring_puzzle(), work) == :mistake(cell(3, 3), :cross)
@@ -29,7 +29,7 @@ test "a wrong tick or a wrong cross is pointed out first" {
   expect hint_for(ring_puzzle(), work) == :mistake(cell(2, 1), :tick)
 }
 
-test "a wrong strike comes before that, lowest note first, and other strikes are ignored" {
+test "wrong strikes are pointed out before wrong marks, lowest note first, and others are ignored" {
   puzzle = set_puzzle(:hamlet, 1)
   var work = Work(4), hints = List<Hint>()
   work.sheet.mark(cell(0, 0), :tick)

@@ -111,7 +111,7 @@ fn expect_tidy_tags(tab: BrowserTab) {
 }
 
 // City No. 25 has houses as near to the right edge as any can be.
-test "so does every tag, met or not, and none covers another" {
+test "every tag lies on the map's paper, met or not, and none covers another" {
   set_time_limit(2m)
   number = each(25, 4711)
   puzzle = Town(:city, number).puzzle

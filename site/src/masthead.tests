@@ -27,7 +27,7 @@ test "a size leads back to the puzzle that was opened last, even after a reload"
   expect tab.title().starts_with("City No. 4711 ")
 }
 
-test "unless that one has its ✓, even if its grid has been cleared since" {
+test "a size doesn't lead back to a puzzle that has its ✓, even if its grid has been cleared since" {
   tab = open_tab("/?size=hamlet&no=3")
   tick(tab, "A4 B2 C1 D3")
   if each(false, true) { tab.click("Clear") }

@@ -110,7 +110,7 @@ test "the advice to cross out goes once a note is settled, and comes back with U
   expect words_under_map(tab) == "{words}, so cross out what A, D and F can't be."
 }
 
-test "it goes with Cross off, and comes back when a strike gives more to cross" {
+test "the advice to cross out goes with Cross off, and comes back when a strike gives more to cross" {
   tab = open_hamlet(note_2: ["1 + 3", "1 + 4"])
   tab.click("Cross off 4")
   expect words_under_map(tab).ends_with("There's no way left to find.")

@@ -50,7 +50,7 @@ test "a valve that's on no pipe, or on two, is refused" {
   expect Puzzle.checked(network, ring_puzzle().notes, ring_wiring, 3) is none
 }
 
-test "so is a valve that has no handle" {
+test "a valve that has no handle is refused" {
   var network = ring()
   network.pipes[0].valve = each(-1, 4)
   expect Puzzle.checked(network, ring_puzzle().notes, ring_wiring, 3) is none

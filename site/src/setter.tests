@@ -39,7 +39,9 @@ test "a network with twin valves is rejected before any note is drawn" {
   expect is_rejected_at_once(:hamlet, twinned)
 }
 
-test "so is a city that's laid with twins" { expect is_rejected_at_once(:city, city_with_twins()) }
+test "a city that's laid with twin valves is rejected before any note is drawn" {
+  expect is_rejected_at_once(:city, city_with_twins())
+}
 
 test "the ring makes a puzzle while it has all its houses" {
   var rng = random.new(1)
@@ -122,7 +124,7 @@ pub fn digest_of(texts: [Text]) -> Text { codec.hex(sha256(texts.join("\n\n")))[
 
 // A change to the setter may alter only a rare puzzle. To see which, compare `written_out` before
 // and after it. Don't just write the new digest here, since that breaks people's links.
-test "so do the first 200 numbers, and 100 more that are spread up to the last" {
+test "the first 200 numbers, and 100 more up to the last, give the puzzles that they always did" {
   set_time_limit(3m)
   (level, digest) = each(
     (Level.hamlet, "c0d708a970c52e99"),

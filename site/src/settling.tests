@@ -1,3 +1,4 @@
+// Settling a note, which is what "That's what happened" does.
 import test_tabs { BoundingBox, BrowserTab, css, open_tab }
 import ./helpers/hamlet { hamlet_answer, open_hamlet, save_unheard, solved_save }
 import ./helpers/page {
@@ -14,7 +15,7 @@ with test_tabs
 fn crosses(tab: BrowserTab) -> Int { tab.count(css(".square.crossed")) }
 
 // Note 4 of City No. 4711 closed A, D and F.
-test "one press strikes the other ways and crosses off, and one Undo takes it all back" {
+test "settling a note strikes its other ways and crosses off, and one Undo takes it all back" {
   set_time_limit(2m)
   tab = open_tab("/?size=city&no=4711")
   find_ways(tab, 4, ["3 + 4 + 7", "3 + 4 + 9", "3 + 4 + 10"])
@@ -34,7 +35,7 @@ test "one press strikes the other ways and crosses off, and one Undo takes it al
   expect struck(tab, 4) == others and rows(tab) == crossed and not tab.is_visible(settle_button)
 }
 
-test "it takes a wrong word too, and a second press puts the way back but leaves the crosses" {
+test "a note can be settled wrongly, and settling it again puts the way back but leaves the crosses" {
   tab = open_hamlet(note_2: ["1 + 3", "1 + 4"])
   tab.click(settle_button)
   expect struck(tab, 2) == ["1 + 3"] and rows(tab) == ["_✕✕_", "_✕✕_", "✕__✕", "✕__✕"]
@@ -50,7 +51,7 @@ test "it takes a wrong word too, and a second press puts the way back but leaves
 }
 
 // Note 1 of City No. 4711 closed B, D and J.
-test "it crosses only open squares, keeps a match, and is saved" {
+test "settling a note crosses only open squares, keeps a match, and is saved" {
   set_time_limit(2m)
   tab = open_tab("/?size=city&no=4711")
   find_ways(tab, 1, ["1 + 4 + 10", "1 + 4 + 7"])
@@ -67,7 +68,7 @@ test "it crosses only open squares, keeps a match, and is saved" {
   expect rows(tab) == marked and struck(tab, 1) == ["1 + 4 + 10"]
 }
 
-test "a note with one way has nothing to strike, and the button needs it picked and explained" {
+test "a note with one way is settled with no strike, and only while it's picked and explained" {
   tab = open_tab("/")
   close_valves(tab, [1])
   expect not tab.is_visible(settle_button)
@@ -87,7 +88,7 @@ test "a note with one way has nothing to strike, and the button needs it picked 
   expect closed_valves(tab) == ["1", "4"] and not tab.is_visible(settle_button)
 }
 
-test "it isn't counted as a hint, or offered on a solved puzzle" {
+test "settling a note isn't counted as a hint, or offered on a solved puzzle" {
   tab = open_hamlet(note_2: ["1 + 4", "1 + 3"])
   tab.click(settle_button)
   tick(tab, hamlet_answer)
@@ -96,7 +97,7 @@ test "it isn't counted as a hint, or offered on a solved puzzle" {
   expect closed_valves(tab) == ["1", "4"] and not tab.is_visible(settle_button)
 }
 
-test "it isn't offered while the note has a question mark, whichever way is missing" {
+test "settling isn't offered while the note has a question mark, whichever way is missing" {
   tab = open_tab("/")
   (first, second) = each(("1 + 3", "1 + 4"), ("1 + 4", "1 + 3"))
   find_ways(tab, 2, [first])
@@ -105,7 +106,7 @@ test "it isn't offered while the note has a question mark, whichever way is miss
   expect tab.is_visible(settle_button)
 }
 
-test "it's offered when there's only a strike to make, or only this way to put back" {
+test "settling is offered when there's only a strike to make, or only the closed way to put back" {
   tab = open_hamlet(note_2: ["1 + 4", "1 + 3"])
   tab.click(settle_button)
   crossed = rows(tab)
@@ -114,7 +115,7 @@ test "it's offered when there's only a strike to make, or only this way to put b
   expect struck(tab, 2) == ["1 + 4"] and rows(tab) == crossed
 }
 
-test "another note's ways stay as they are, even one with the same valves" {
+test "settling a note leaves another note's ways alone, even one with the same valves" {
   tab = open_hamlet(note_2: ["1 + 4", "1 + 3"])
   find_ways(tab, 1, ["1 + 4"])
   if each(false, true) { strike(tab, 1, "1 + 4") }
@@ -125,13 +126,13 @@ test "another note's ways stay as they are, even one with the same valves" {
 }
 
 // "Cross off" would leave this hint up, since it makes only some of its crosses.
-test "it dismisses any hint" {
+test "settling a note dismisses any hint" {
   tab = open_hamlet(note_1: ["1 + 4"])
   for target in [square("B4"), "Hint", "Tell me more", settle_button] { tab.click(target) }
   expect tab.is_visible("Stuck? Ask the foreman.") and rows(tab)[3] == "_✕✕_"
 }
 
-test "if a Redo takes the button away, the keyboard stays under the map" {
+test "if a Redo takes the settling button away, the keyboard stays under the map" {
   tab = open_hamlet(note_2: ["1 + 4", "1 + 3"])
   for target in [settle_button, "Undo"] { tab.click(target) }
   tab.press_in(settle_button, "ctrl+shift+z")
@@ -139,7 +140,7 @@ test "if a Redo takes the button away, the keyboard stays under the map" {
   expect not tab.is_visible(settle_button) and tab.is_focused("Open all")
 }
 
-test "a tab that hasn't heard of another's win, or that the ways have gone, marks nothing" {
+test "a tab that hasn't heard of another's win, or that the ways have gone, settles nothing" {
   tab = open_hamlet(note_2: ["1 + 4", "1 + 3"])
   solved = solved_save(note_2: ["1 + 3", "1 + 4"])
   one_way = `{"sheet":{"rows":[{},{},{},{}]},"findings":[{"note":1,"valves":[0,2]}]}`
@@ -153,7 +154,7 @@ fn map_layout(tab: BrowserTab) -> List<BoundingBox> {
 }
 
 // The strip under the map is measured too, since a change in the page's height can scroll it.
-test "the button is beside Open all, and the map stays put as it comes and goes" {
+test "the settling button is beside Open all, and the map stays put as it comes and goes" {
   set_time_limit(2m)
   is_city = each(false, true)
   tab = open_tab(if is_city { "/?size=city&no=4711" } else { "/" })
@@ -172,7 +173,7 @@ test "the button is beside Open all, and the map stays put as it comes and goes"
   expect not tab.is_visible(settle_button) and map_layout(tab) == layout
 }
 
-// The model follows the ticket's words, a way and a square at a time.
+// The model follows README.md's rule, a way and a square at a time.
 test "settling strikes the other ways and crosses off by this one, at every size" (
   level: Level,
   number: Index,

@@ -43,7 +43,7 @@ test "a saved sheet that gives a valve two handles isn't read" {
   expect json.try_decode<Sheet>(`{"rows":[{"ticked":1},{"ticked":1}]}`) is none
 }
 
-test "nor is one that has a cross under a tick" {
+test "a saved sheet that has a cross under a tick isn't read" {
   expect json.try_decode<Sheet>(`{"rows":[{"ticked":1,"crossed":[0]},{}]}`) is not none
   expect json.try_decode<Sheet>(`{"rows":[{"ticked":1,"crossed":[0,1]},{}]}`) is none
 }

@@ -97,7 +97,7 @@ test "the advice to cross out goes with the last cross, and the grid never moves
 
 // A browser scrolls to keep whatever is at the window's top in place, and these words move down as
 // they lose a line.
-test "nor does it move if the words under the map are at the window's top" {
+test "the grid stays put as the advice to cross out goes, with those words at the window's top" {
   set_time_limit(2m)
   tab = open_in_window("/", 280, 640)
   close_valves(tab, [1, 4])

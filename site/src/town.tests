@@ -17,7 +17,7 @@ test "the houses of City No. 4711 have the names that they always had" {
 
 // To see which were renamed, compare `houses_written_out` before and after the change. Don't just
 // write the new digest here.
-test "so do those of every pinned puzzle" {
+test "the houses of every pinned puzzle have the names that they always had" {
   set_time_limit(3m)
   (level, digest) = each(
     (Level.hamlet, "f10a9fd33fd0374c"),
@@ -29,7 +29,7 @@ test "so do those of every pinned puzzle" {
   expect digest_of(pinned_numbers().map(number => houses_written_out(level, number))) == digest
 }
 
-test "the map and the first note of City No. 4711 use those names" with test_tabs {
+test "the map and the first note of City No. 4711 show the houses' pinned names" with test_tabs {
   tab = open_tab("/?size=city&no=4711")
   note = tab.texts(css(".slip p"))[0]
   expect note.starts_with("Closed B, D and J ")
