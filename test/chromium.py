@@ -1,5 +1,6 @@
 """Serves the built site and drives a Chromium, for the scripts beside this."""
 import contextlib, functools, http.server, json, os, shutil, signal, subprocess, sys, tempfile, threading, time
+import page
 
 PATIENCE = 300  # A script that spends this many seconds on one puzzle has hung.
 
@@ -36,7 +37,7 @@ class Tab:
         return reply.get("result", {}).get("value")
 
     def wait_for(self, selector):
-        while not self.ask(f"!!document.querySelector({selector!r})"):
+        while not self.count(selector):
             time.sleep(0.05)
 
     def settle(self):
@@ -57,7 +58,8 @@ class Tab:
         self.call("Storage.clearDataForOrigin", origin=self.url, storageTypes="local_storage")
         self.resize(width, height, is_phone)
         self.call("Page.navigate", url=f"{self.url}/?{query}")
-        self.wait_for(".square")
+        self.wait_for(page.SQUARE)
+        self.ask(f"window.page = {json.dumps(page.SELECTORS)}")
         self.set_font_size(font_size)
 
     def set_font_size(self, pixels):
@@ -85,6 +87,9 @@ class Tab:
 
     def box(self, selector):
         return self.ask(f"document.querySelector({selector!r}).getBoundingClientRect().toJSON()")
+
+    def count(self, selector):
+        return self.ask(f"document.querySelectorAll({selector!r}).length")
 
     def close(self):
         self.process.stdin.close()  # Chromium ends when its pipe does.

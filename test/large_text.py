@@ -1,10 +1,11 @@
 #!/usr/bin/env python3
 """Opens the built site with the browser's font size turned up, which a page test can't do."""
 import math
+import page
 from chromium import open_tab
 
 # Scrolls to each match, and names those that aren't wholly on the screen or have something over them.
-COVERED = """[...document.querySelectorAll(".map, .handle")].filter(part => {
+COVERED = """[...document.querySelectorAll([page.MAP, page.HANDLE].join())].filter(part => {
   part.scrollIntoView({ block: "center" })
   const box = part.getBoundingClientRect()
   const spots = [.1, .5, .9].flatMap(across => [.1, .5, .9].map(down => [box.x + across * box.width, box.y + down * box.height]))
@@ -16,20 +17,21 @@ COVERED = """[...document.querySelectorAll(".map, .handle")].filter(part => {
 # of its part's sides. The row of notes scrolls, so a note answers for what's on it.
 OVERLAPS = """[0, .5, 1].flatMap(depth => {
   scrollTo(0, depth * (document.documentElement.scrollHeight - innerHeight))
-  const measure = (selector, within = document) => [...within.querySelectorAll(selector)]
+  const measure = (selectors, within = document) => [...within.querySelectorAll(selectors.join())]
     .map(element => ({ element, name: element.className.baseVal ?? (element.className || element.localName), box: element.getBoundingClientRect() }))
   const meet = (a, b) => a.left < b.right && b.left < a.right && a.top < b.bottom && b.top < a.bottom
-  const parts = measure(".masthead, .wall, .map, .trial, .notes, .pad, .foreman")
+  const parts = measure([page.MASTHEAD, page.WALL, page.MAP, page.STRIP, page.NOTES, page.GRID_PAPER, page.FOREMAN])
+  const contents = ["a", "button", "p", page.GRID, page.MAP, page.VERDICT]
   return [
     ...parts.flatMap((a, i) => parts.slice(i + 1).filter(b => meet(a.box, b.box)).map(b => `${a.name} meets ${b.name}`)),
-    ...measure(".masthead, .wall, .paper").flatMap(outer => measure("a, button, p, table, .map, .verdict", outer.element)
+    ...measure([page.MASTHEAD, page.WALL, page.PAPER]).flatMap(outer => measure(contents, outer.element)
       .filter(({ box }) => box.left < outer.box.left || box.right > outer.box.right)
       .map(inner => `${inner.name} spills out of ${outer.name}`)),
   ]
 })"""
 
 SCROLLS_SIDEWAYS = "document.documentElement.scrollWidth > document.documentElement.clientWidth"
-CLOSED = "[...document.querySelectorAll('.valve[aria-pressed=true]')].map(valve => valve.textContent).sort()"
+CLOSED = "[...document.querySelectorAll(page.CLOSED_VALVE)].map(valve => valve.textContent).sort()"
 
 
 def test_very_large_text_leaves_the_whole_map_and_wall_to_see_and_click(tab):
@@ -37,21 +39,19 @@ def test_very_large_text_leaves_the_whole_map_and_wall_to_see_and_click(tab):
         tab.open("size=city&no=4711", width, 800, font_size=24, is_phone=False)
         assert not (covered := tab.ask(COVERED)), f"at {width}, these are covered: {covered}"
         assert not tab.ask(SCROLLS_SIDEWAYS), f"at {width}, the page scrolls sideways"
-        for valve in [2, 6]:
-            tab.click(f"[aria-label='Valve {valve}']")
+        page.close_valves(tab, [2, 6])
         assert tab.ask(CLOSED) == ["2", "6"]
-        tab.click("#open-all")
+        tab.click(page.OPEN_ALL)
         assert tab.ask(CLOSED) == []
 
 
 def test_nothing_overlaps_at_any_width_or_font_size(tab):
     """The page is at its fullest, with both buttons under the map, and the foreman speaking."""
     tab.open("size=city&no=4711", 1920, 1200, is_phone=False)
-    for valve in [1, 4, 7, 7, 10]:
-        tab.click(f"[aria-label='Valve {valve}']")
+    page.close_valves(tab, [1, 4, 7, 7, 10])
     for _ in ["Hint", "Tell me more"]:
-        tab.click(".foreman .primary")
-    assert tab.ask("document.querySelectorAll('.trial button, .foreman button').length") == 4
+        tab.click(page.HINT)
+    assert tab.count(f"{page.STRIP} button, {page.FOREMAN} button") == 4
 
     faults, windows = [], 0
     for font_size in range(16, 25):
@@ -74,14 +74,13 @@ def test_a_full_grid_lies_where_an_empty_one_does_on_the_narrowest_phones(tab):
         tops = {}
         for width in range(280, 330, 3):
             tab.resize(width, 650, is_phone=True)
-            tops[width] = round(tab.ask("document.querySelector('table').getBoundingClientRect().top + scrollY"), 1)
+            tops[width] = round(tab.ask("document.querySelector(page.GRID).getBoundingClientRect().top + scrollY"), 1)
         return tops
 
     tab.open("size=city&no=4711", 280, 650, font_size=24)
     empty = grid_tops()
-    for i in range(10):
-        tab.click(f"#square-{i}-{i}", "right")
-    assert tab.ask("document.querySelectorAll('.matched').length") == 10
+    page.match(tab, "A1 B2 C3 D4 E5 F6 G7 H8 J9 K10")
+    assert tab.count(page.MATCHED_SQUARE) == 10
     shifts = {width: round(top - empty[width], 1) for width, top in grid_tops().items() if top != empty[width]}
     assert not shifts, f"at these widths, the grid moved by {shifts}"
 

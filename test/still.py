@@ -5,6 +5,7 @@ Each game draws its puzzle, its window, its font size and whether it's on a phon
 draws a scroll. A page test can't set the last two. To play more games, pass how many.
 """
 import collections, json, random, sys
+import page
 from chromium import open_tab
 
 HELPERS = """
@@ -12,21 +13,21 @@ HELPERS = """
   const has = selector => all(selector).length > 0
   const pick = (selector, draw) => { const found = all(selector); return found[Math.floor(draw * found.length)] }
   const drawn = () => new Promise(requestAnimationFrame)
-  const boxes = () => all("table, .map, .cross-off").map(part => part.getBoundingClientRect())
+  const boxes = () => all([page.GRID, page.MAP, page.CROSS_OFF].join()).map(part => part.getBoundingClientRect())
   const state = () => ({
-    "a hint": has(".foreman .ghost"),
-    "a verdict": all(".verdict").length,
-    "a full grid": all(".matched").length == all("tbody tr").length,
+    "a hint": has(page.THANKS),
+    "a verdict": all(page.VERDICT).length,
+    "a full grid": all(page.MATCHED_SQUARE).length == all(page.GRID_ROW).length,
   })
 
   // This leaves the notes' ways found, and the grid empty. It's quicker with nothing to paint.
   async function solveAndClear() {
     document.body.style.display = "none"
-    while (!has(".ending")) {
-      all(".foreman .primary")[0].click()
+    while (!has(page.ENDING)) {
+      all(page.HINT)[0].click()
       await new Promise(done => { const { port1, port2 } = new MessageChannel(); port1.onmessage = done; port2.postMessage(0) })
     }
-    all(".tools button").at(-1).click()
+    all(page.CLEAR)[0].click()
     document.body.style.display = ""
     await drawn()
   }
@@ -49,20 +50,20 @@ HELPERS = """
     await drawn()
     const shifts = boxes().flatMap((box, i) => ["top", "bottom", "left", "right"].map(side => Math.abs(box[side] - before[i][side])))
     const changed = Object.keys(was).filter(key => state()[key] != was[key])
-    return { label, changed, shift: Math.max(...shifts), isWon: has(".ending") }
+    return { label, changed, shift: Math.max(...shifts), isWon: has(page.ENDING) }
   }
 """
 
-HINT = (".foreman .primary", "click")
-MATCH = (".square.unmarked", "contextmenu")
-REPLAY = ("button.way", "click")
-CROSS_OFF = (".cross-off:enabled", "click")
-SETTLE = (".trial .primary", "click")
+HINT = (page.HINT, "click")
+MATCH = (page.OPEN_SQUARE, "contextmenu")
+REPLAY = (page.FOUND_WAY, "click")
+CROSS_OFF = (f"{page.CROSS_OFF}:enabled", "click")
+SETTLE = (page.SETTLE, "click")
 MARKS = [
-    MATCH, CROSS_OFF, SETTLE, (".square", "click"), (".square.matched", "click"), (".square.hinted", "click"),
-    (".strike", "click"), (".tools :enabled:not(:last-child)", "click"),
+    MATCH, CROSS_OFF, SETTLE, (page.SQUARE, "click"), (page.MATCHED_SQUARE, "click"), (page.HINTED_SQUARE, "click"),
+    (page.STRIKE, "click"), (f":is({page.UNDO}, {page.REDO}):enabled", "click"),
 ]
-OTHER_MOVES = [HINT, REPLAY, (".slip header button", "click"), (".valve", "click")]
+OTHER_MOVES = [HINT, REPLAY, (page.NOTE_TITLE, "click"), (page.VALVE, "click")]
 PLACES = ["top", "foot", "foot", "anywhere", "cut off above", "cut off below"]
 
 
