@@ -85,7 +85,17 @@ def test_a_full_grid_lies_where_an_empty_one_does_on_the_narrowest_phones(tab):
     assert not shifts, f"at these widths, the grid moved by {shifts}"
 
 
+def test_a_hint_scrolls_the_row_of_notes_where_only_large_text_makes_it_a_row(tab):
+    tab.open("size=city&no=4711", 1400, 900, font_size=24, is_phone=False)
+    page.pick_note(tab, 5)
+    assert tab.box(page.note(1))["left"] < 0, "note 1 hasn't left the screen"
+    tab.click(page.HINT)
+    note = tab.box(page.note(1) + page.PICKED_NOTE)
+    assert 0 <= note["left"] and note["right"] <= 1400, f"note 1 is at {note}"
+
+
 with open_tab() as tab:
+    test_a_hint_scrolls_the_row_of_notes_where_only_large_text_makes_it_a_row(tab)
     test_a_full_grid_lies_where_an_empty_one_does_on_the_narrowest_phones(tab)
     test_nothing_overlaps_at_any_width_or_font_size(tab)
     test_very_large_text_leaves_the_whole_map_and_wall_to_see_and_click(tab)

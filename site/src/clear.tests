@@ -1,7 +1,7 @@
 // The question that Clear asks.
 import test_tabs { BrowserTab, css, open_tab }
 import ./helpers/hamlet { hamlet_answer, hamlet_key, open_hamlet, save_unheard }
-import ./helpers/page { rows, rub_out, square, tick }
+import ./helpers/page { rows, rub_out, square, tick, ways }
 
 with test_tabs
 
@@ -140,4 +140,18 @@ test "Rub them out empties the newest grid, if another tab marks or solves it me
   expect rows(there) == List<Text>.filled(4, "____")
   here.click("Undo")
   expect rows(there) == newest
+}
+
+test "clearing a solved puzzle keeps its ways and its count of hints, and it's counted once" {
+  tab = open_tab("/")
+  for button in ["Hint", "Tell me more", "Show me"] { tab.click(button) }
+  tick(tab, hamlet_answer)
+  expect tab.has_text(css(".ending"), "You took 1 hint.")
+  tab.click("Clear")
+  expect rows(tab) == List<Text>.filled(4, "____") and ways(tab, 1) == ["1 + 4"]
+
+  tab.reload()
+  tick(tab, hamlet_answer)
+  expect tab.has_text(css(".ending"), "You took 1 hint.")
+  expect tab.texts(css(".sizes small"))[0] == "1 solved"
 }

@@ -58,6 +58,18 @@ test "a full grid that's wrong is called out, and a hint takes back a wrong matc
   expect rows(tab) == ["·_··", "✓···", "··✓·", "···✓"]
 }
 
+test "Thanks leaves a wrong match where it is, and the next hint starts again from its nudge" {
+  tab = open_tab("/")
+  tick(tab, "A2 B1 C3 D4")
+  for button in ["Hint", "Tell me more"] { tab.click(button) }
+  expect foreman_says(tab) == "Handle A doesn't work valve 2."
+  tab.click("Thanks")
+  expect rows(tab) == ["·✓··", "✓···", "··✓·", "···✓"]
+  expect foreman_says(tab) == "Every handle is matched, but a note clashes with your grid."
+  tab.click("Hint")
+  expect foreman_says(tab) == "One of your marks is wrong." and tab.is_visible("Tell me more")
+}
+
 // The hint used to stay up, and "Mark it for me" then rubbed out the right mark.
 test "a hint about a mistake goes when the player marks that square rightly" {
   tab = open_tab("/")

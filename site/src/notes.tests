@@ -1,8 +1,8 @@
 import test_tabs { BrowserTab, css, open_tab }
 import ./helpers/hamlet { open_hamlet }
 import ./helpers/page {
-  close_valves, closed_valves, cross_off_button, find_ways, settle_button, square, strike, ways,
-  words_under_map,
+  close_valves, closed_valves, cross_off_button, find_ways, rows, settle_button, square, strike,
+  tick, ways, words_under_map,
 }
 
 with test_tabs
@@ -150,4 +150,25 @@ test "the map advises crossing out just while the explained note's button has a 
     expect words_under_map(tab).contains("cross out") == (button != "Cross off")
     expect words_under_map(tab).ends_with("There's no way left to find.") == (button == "Cross off")
   }
+}
+
+test "picking a note jots down the way that its matches close, and Undo takes back only a match" {
+  tab = open_tab("/")
+  tick(tab, "A3 B1")
+  tab.click("Note 2")
+  expect closed_valves(tab) == ["1", "3"] and ways(tab, 2) == ["1 + 3", "?"]
+  expect words_under_map(tab) == "Note 2. Closing 1 and 3 would explain it. Find 1 more way."
+
+  tab.click("Undo")
+  expect rows(tab) == ["··✓·", "__·_", "__·_", "__·_"]
+  expect closed_valves(tab) == ["1", "3"] and ways(tab, 2) == ["1 + 3", "?"]
+}
+
+test "the map speaks of one handle and one valve for a note that closed just one" {
+  tab = open_tab("/?size=village&no=9")
+  expect words_under_map(tab)
+    == "Note 1. This note closed 1 handle. Close 1 valve on the map to match the tags on the houses."
+  close_valves(tab, [1, 2])
+  expect words_under_map(tab)
+    == "Note 1. This note closed 1 handle. You have 2 valves closed, so open some."
 }

@@ -3,7 +3,7 @@ import test_tabs { BoundingBox, BrowserTab, css, wait }
 import ./helpers/page {
   close_valves, cross_off_button, find_ways, rows, settle_button, square, tick, words_under_map,
 }
-import ./helpers/window { open_in_window, scroll_to_foot, scroll_until }
+import ./helpers/window { open_in_window, page_height, scroll_to_foot, scroll_until }
 
 with test_tabs
 
@@ -105,4 +105,19 @@ test "the grid stays put as the advice to cross out goes, with those words at th
   tab.hover("Cross off 8")
   tap_leaves_still(tab, css("table"))
   expect words_under_map(tab).ends_with("There's no way left to find.")
+}
+
+test "the room that a hint took stays after Thanks, and goes at a reload" {
+  set_time_limit(2m)
+  tab = open_in_window("/?size=city&no=4711", 390, 844)
+  find_ways(tab, 1, ["1 + 4 + 7", "1 + 4 + 10"])
+  at_first = page_height(tab)
+  for button in ["Hint", "Tell me more"] { tab.click(button) }
+  with_hint = page_height(tab)
+  expect with_hint > at_first
+
+  tab.click("Thanks")
+  expect page_height(tab) == with_hint
+  tab.reload()
+  expect page_height(tab) == at_first
 }

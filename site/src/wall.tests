@@ -1,5 +1,8 @@
 import test_tabs { css, open_tab }
-import ./helpers/page { close_valves, closed_valves, dry_houses, rows, square, tick }
+import ./helpers/page {
+  close_valves, closed_valves, cross_off_button, dry_houses, rows, settle_button, square, tick,
+  ways, words_under_map,
+}
 
 with test_tabs
 
@@ -42,4 +45,14 @@ test "the labels turn to brass once the whole grid is right, and then it takes n
   expect tab.count(css(".wall.solved")) == 1
   tab.click(square("A3"))
   expect rows(tab) == ["··✓·", "✓···", "·✓··", "···✓"]
+}
+
+test "handles that are matched the wrong way round find their note's way, with nothing to cross" {
+  tab = open_tab("/")
+  tick(tab, "B4 D1")
+  for handle in ["Handle B", "Handle D"] { tab.click(handle) }
+  expect closed_valves(tab) == ["1", "4"] and ways(tab, 1) == ["1 + 4"]
+  expect tab.texts(css(".slip:nth-child(1) .verdict")) == ["✓ fits grid"]
+  expect tab.texts(cross_off_button(1)) == ["Cross off"] and not tab.is_visible(settle_button)
+  expect words_under_map(tab).ends_with("There's no way left to find.")
 }

@@ -24,3 +24,5 @@ pub fn scroll_until(tab: BrowserTab, target: Str, top: F64) {
 
 // How far down the page the window is.
 pub fn page_scroll(tab: BrowserTab) -> F64 { -tab.bounding_box(css(".masthead")).y }
+
+pub fn page_height(tab: BrowserTab) -> F64 { tab.bounding_box(css("html")).height }
