@@ -3,8 +3,10 @@ import icons { Icon }
 import ./game { game }
 import ./map { scroll_to_map }
 import ./notes { scroll_row_to }
+import ./stage { Press }
 
 const full_grid_warning = "Every handle is matched, but a note clashes with your grid."
+const dismiss_label = "Thanks"
 
 // A mark can dismiss a hint or bring the warning. So that it can't change the page's height, room
 // is kept for the warning and for all that he has said.
@@ -18,14 +20,17 @@ pub view Foreman(play: game) {
   </div>
 }
 
-// It's as tall as the card is with these words and its widest buttons.
+// It's as tall as the card is with these words, and whichever of its button's labels is widest.
 view RoomForCard(words: Str) {
   <div class="card-room">
     <p data-room-for={words}></p>
     <div class="buttons">
-      <span class="button small" data-room-for="Thanks"></span>
-      <span class="button small" data-room-for="Mark it for me">
+      <span class="button small" data-room-for={dismiss_label}></span>
+      <span class="button small">
         <Icon name={icons.lightbulb}/>
+        <span class="overlaid">
+          for press in Press.all { <span data-room-for={press.label}></span> }
+        </span>
       </span>
     </div>
   </div>
@@ -33,31 +38,42 @@ view RoomForCard(words: Str) {
 
 // One button takes a hint through all its stages, so the focus stays put.
 view Card(play: game, on.say: Text) {
-  fn go_on() {
-    if play.advice is none {
-      play.ask_for_hint()
-      if play.advice is some(advice) { on.say(advice.nudge) }
-      if play.advice?.hint.note_to_pick() is some(at) { scroll_row_to(at) }
-      Window.scroll_into_view("foreman")
-    } else if play.is_spelled_out {
-      if play.advice?.hint is some(:missing_way(at, _)) {
-        scroll_row_to(at)
-        scroll_to_map()
-      }
+  live press = play.stage.next_press()
 
-      play.follow_hint()
-    } else {
-      play.spell_out_hint()
-      if play.advice is some(advice) { on.say(advice.reason) }
-      Window.scroll_into_view("foreman")
+  fn go_on() {
+    match @press {
+      :ask => {
+        play.ask_for_hint()
+        scroll_to_note()
+        show_words()
+      }
+      :spell_out => {
+        play.spell_out_hint()
+        show_words()
+      }
+      :show_way => {
+        scroll_to_note()
+        scroll_to_map()
+        play.follow_hint()
+      }
+      :make_marks => play.follow_hint()
     }
+  }
+
+  fn scroll_to_note() {
+    if play.stage.hint()?.note_to_pick() is some(at) { scroll_row_to(at) }
+  }
+
+  fn show_words() {
+    if play.stage.words() is some(words) { on.say(words) }
+    Window.scroll_into_view("foreman")
   }
 
   // The card takes the focus when Thanks goes, so Tab goes on from here.
   <section id="foreman" class="paper foreman" aria-label="Hints" tabindex="-1">
     <p role="status">
-      if play.advice is some(advice) {
-        if play.is_spelled_out { {advice.reason} } else { {advice.nudge} }
+      if play.stage.words() is some(words) {
+        {words}
       } else if play.sheet.is_full() {
         {full_grid_warning}
       } else {
@@ -65,18 +81,11 @@ view Card(play: game, on.say: Text) {
       }
     </p>
     <div class="buttons">
-      if play.advice is not none {
-        <button class="small ghost" on.click={play.dismiss_hint()}>"Thanks"</button>
+      if play.stage.hint() is not none {
+        <button class="small ghost" on.click={play.dismiss_hint()}>{dismiss_label}</button>
       }
       <button class="small primary" on.click={go_on()}>
-        <Icon name={icons.lightbulb}/>
-        if play.advice is none {
-          "Hint"
-        } else if play.is_spelled_out {
-          if play.advice?.hint is some(:missing_way(_, _)) { "Show me" } else { "Mark it for me" }
-        } else {
-          "Tell me more"
-        }
+        <Icon name={icons.lightbulb}/>{@press.label}
       </button>
     </div>
   </section>

@@ -2,13 +2,14 @@
 import storage
 import extra/undo
 import widgets/dialog
-import ./advice { Advice, advise }
+import ./advice { advise }
 import ./crossing
 import ./hint { hint_for }
 import ./level { Level }
 import ./network { Valve }
 import ./settling
 import ./sheet { Cell, Mark }
+import ./stage { Stage }
 import ./town { Town }
 import ./work { Marks, Work, read_work }
 
@@ -59,10 +60,8 @@ pub helper game(level: Level, number: Int, on.win) {
     @closed = []
   }
 
-  // A hint begins as a nudge, and is only spelled out if the player asks again.
-  pub var advice: Advice? = none
-  pub var is_spelled_out = false
-  pub live hinted_cells = if @is_spelled_out { @advice?.hint.cells() else [] } else { [] }
+  pub var stage = Stage.unasked
+  pub live hinted_cells = @stage.outlined_cells()
 
   // A solved puzzle takes no more marks, so that a stray click can't spoil it.
   pub fn mark(cell: Cell, new_mark: Mark) {
@@ -80,7 +79,7 @@ pub helper game(level: Level, number: Int, on.win) {
 
   // A hint goes once it's been carried out, or when a square that it doesn't show is marked.
   fn review_hint(marked: [Cell]) {
-    hint = @advice?.hint else return
+    hint = @stage.hint() else return
     if hint.is_done(@work) or not marked.all(cell => @hinted_cells.has(cell)) { dismiss_hint() }
   }
 
@@ -171,28 +170,24 @@ pub helper game(level: Level, number: Int, on.win) {
     @saved.change(it => if not played.is_solved_by(it.sheet) { it.count_hint() })
 
     hint = hint_for(@puzzle, @work) else return
-    @advice = advise(hint, @puzzle, @work)
+    @stage = :nudged(advise(hint, @puzzle, @work))
     if hint.note_to_pick() is some(at) and @selected != at { toggle_note(at) }
   }
 
   // Its words are chosen again, since other ways may have been found after the nudge.
   pub fn spell_out_hint() {
-    hint = @advice?.hint else return
-    @advice = advise(hint, @puzzle, @work)
-    @is_spelled_out = true
+    hint = @stage.hint() else return
+    @stage = :spelled_out(advise(hint, @puzzle, @work))
   }
 
   pub fn follow_hint() {
-    hint = @advice?.hint else return
+    hint = @stage.hint() else return
     change_marks(it => hint.apply(edit it))
     if hint is :missing_way(at, way) { replay(at, way) }
     dismiss_hint()
   }
 
-  pub fn dismiss_hint() {
-    @advice = none
-    @is_spelled_out = false
-  }
+  pub fn dismiss_hint() { @stage = :unasked }
 
   // A note starts with the valves closed that its handles are matched to so far.
   pub fn toggle_note(at: Int) {

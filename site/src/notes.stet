@@ -3,7 +3,6 @@ import browser
 import icons { Icon }
 import ./crossing { cells_to_cross }
 import ./game { game }
-import ./hint { Hint }
 import ./keyboard { focus_in_place }
 import ./network { Valve }
 import ./wording { handle_name, houses_text, way_text }
@@ -95,7 +94,7 @@ view Ways(play: game, at: Int) {
 // A win leaves the second button focusable, since another tab's win mustn't move the keyboard.
 view FoundWay(play: game, at: Int, valves: [Valve]) {
   is_struck = play.work.is_struck(at, valves)
-  is_hinted = play.is_spelled_out and play.advice?.hint == Hint.wrong_strike(at, valves)
+  is_hinted = play.stage.outlines_way(at, valves)
 
   <span class="found" class.struck={is_struck} class.hinted={is_hinted}>
     <button
