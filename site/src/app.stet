@@ -13,6 +13,7 @@ import ./map { MapSheet }
 import ./masthead { Masthead }
 import ./notes { Notes }
 import ./progress { Progress, PuzzleId }
+import ./saving { Direction }
 import ./wall { Wall }
 
 const config = site.Config { base: "./" }
@@ -40,17 +41,15 @@ task keep_place {
   router.replace(id.address())
 }
 
-type Shortcut = undo | redo
-
 const commands = [
-  Command { id: Shortcut.undo, label: "Undo", keys: "mod+z" },
-  Command { id: Shortcut.redo, label: "Redo", keys: "mod+shift+z" },
+  Command { id: Direction.undo, label: "Undo", keys: "mod+z" },
+  Command { id: Direction.redo, label: "Redo", keys: "mod+shift+z" },
 ]
 
 // Only the outermost element hears every key, so it hands each shortcut on to the desk.
 view Page() {
   var listener = shortcuts.Listener()
-  var pressed: Shortcut? = none
+  var pressed: Direction? = none
 
   <div class="light room" on.keydown={@pressed = @listener.press(event, commands)}>
     <Masthead id={@current} progress={@progress.value}/>
@@ -60,17 +59,13 @@ view Page() {
   </div>
 }
 
-view Desk(id: PuzzleId, edit pressed: Shortcut?) {
+view Desk(id: PuzzleId, edit pressed: Direction?) {
   live play = game(id.level, id.number, on.win: go_to_ending())
 
   task run_shortcut {
-    run while @pressed is some(shortcut)
+    run while @pressed is some(direction)
 
-    match shortcut {
-      :undo => @play.undo_mark()
-      :redo => @play.redo_mark()
-    }
-
+    @play.retrace(direction)
     @pressed = none
   }
 

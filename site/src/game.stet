@@ -1,17 +1,15 @@
 // The state of one puzzle while it's being played.
-import storage
-import extra/undo
 import widgets/dialog
 import ./advice { advise }
 import ./crossing
 import ./hint { hint_for }
 import ./level { Level }
 import ./network { Valve }
+import ./saving { Direction, saved_work }
 import ./settling
 import ./sheet { Cell, Mark }
 import ./stage { Stage }
 import ./town { Town }
-import ./work { Marks, Work, read_work }
 
 // `on.win` runs when a move in this tab solves the puzzle.
 pub helper game(level: Level, number: Int, on.win) {
@@ -26,31 +24,20 @@ pub helper game(level: Level, number: Int, on.win) {
   pub var selected: Int? = 0
   pub live note = @selected.map(at => @puzzle.notes[at])
 
-  live saved = storage.slot(
+  live saved = saved_work(
     "work/{level.name}/{number}",
-    Work(level.valves),
-    from_text: read_work(_, level.valves),
-    on.outside_change: catch_up(),
+    @puzzle,
+    on.win: on.win(),
+    on.outside_marks: dismiss_hint(),
+    on.outside_other: review_hint([]),
   )
 
-  pub live work = @saved.value
+  pub live work = @saved.work
   pub live sheet = @work.sheet
-  live marks = @work.marks()
-  pub live has_marks = @marks != Marks(level.valves)
-  pub var history = undo.History<Marks>.new()
-
-  // The marks that the history leads up to, and that any hint is about.
-  var known_marks = copy @marks
-
-  // If another tab changes the marks, Undo mustn't take that back, and a hint may be out of date.
-  fn catch_up() {
-    if @marks == @known_marks { return review_hint([]) }
-    @known_marks = @marks
-    @history.clear()
-    dismiss_hint()
-  }
-
-  pub live is_solved = @puzzle.is_solved_by(@sheet)
+  pub live is_solved = @saved.is_solved
+  pub live has_marks = @saved.has_marks
+  pub live can_undo = @saved.can_undo
+  pub live can_redo = @saved.can_redo
 
   // The water goes back on all over town, and the wall is free to play with.
   task celebrate {
@@ -63,17 +50,14 @@ pub helper game(level: Level, number: Int, on.win) {
   pub var stage = Stage.unasked
   pub live hinted_cells = @stage.outlined_cells()
 
-  // A solved puzzle takes no more marks, so that a stray click can't spoil it.
   pub fn mark(cell: Cell, new_mark: Mark) {
-    played = @puzzle
-    change_marks(it => if not played.is_solved_by(it.sheet) { it.sheet.mark(cell, new_mark) })
+    @saved.change_if_unsolved((_, it) => it.sheet.mark(cell, new_mark))
     review_hint([cell])
   }
 
   pub fn cross_off(at: Int) {
-    played = @puzzle
-    cells = crossing.cells_to_cross(played, @work, at)
-    change_marks(it => crossing.cross_off(played, edit it, at))
+    cells = crossing.cells_to_cross(@puzzle, @work, at)
+    @saved.change_if_unsolved((played, it) => crossing.cross_off(played, edit it, at))
     review_hint(cells)
   }
 
@@ -84,11 +68,7 @@ pub helper game(level: Level, number: Int, on.win) {
   }
 
   pub fn set_struck(at: Int, valves: [Valve], is_struck: Bool) {
-    played = @puzzle
-    change_marks(it => if not played.is_solved_by(it.sheet) {
-      it.set_struck(at, valves, is_struck)
-    })
-
+    @saved.change_if_unsolved((_, it) => it.set_struck(at, valves, is_struck))
     dismiss_hint()
   }
 
@@ -97,20 +77,13 @@ pub helper game(level: Level, number: Int, on.win) {
   // Takes the closed valves to be what really happened on the day of the picked note.
   pub fn settle() {
     at = @selected else return
-    (played, way) = (@puzzle, @closed)
-    change_marks(it => settling.settle(played, edit it, at, way))
+    way = @closed
+    @saved.change_if_unsolved((played, it) => settling.settle(played, edit it, at, way))
     dismiss_hint()
   }
 
-  pub fn undo_mark() {
-    var earlier = copy @marks
-    if @history.undo(edit earlier) { restore_marks(earlier) }
-    dismiss_hint()
-  }
-
-  pub fn redo_mark() {
-    var later = copy @marks
-    if @history.redo(edit later) { restore_marks(later) }
+  pub fn retrace(direction: Direction) {
+    @saved.retrace(direction)
     dismiss_hint()
   }
 
@@ -119,8 +92,7 @@ pub helper game(level: Level, number: Int, on.win) {
     skip if running
 
     if @is_solved {
-      played = @puzzle
-      change_marks(it => if played.is_solved_by(it.sheet) { it.set_marks(Marks(it.sheet.size())) })
+      @saved.change_marks((played, it) => if played.is_solved_by(it.sheet) { it.rub_out() })
       if not @has_marks { return }
     }
 
@@ -135,39 +107,13 @@ pub helper game(level: Level, number: Int, on.win) {
   }
 
   fn rub_out_marks() {
-    change_marks(it => it.set_marks(Marks(it.sheet.size())))
+    @saved.change_marks((_, it) => it.rub_out())
     dismiss_hint()
-  }
-
-  // Makes a change as one step of Undo.
-  fn change_marks(make_change: pure fn(edit Work)) {
-    before = save_marks(make_change)
-    if @marks != before { @history.record(before) }
-  }
-
-  // Does nothing if another tab turns out to have changed the marks.
-  fn restore_marks(restored: Marks) {
-    shown = copy @marks
-    _ = save_marks(it => if it.marks() == shown { it.set_marks(restored) })
-  }
-
-  // Changes the newest saved work, which this tab may not have heard of. Returns the marks it had.
-  fn save_marks(make_change: pure fn(edit Work)) -> Marks {
-    before = @saved.change(it => {
-      newest = it.marks()
-      make_change(edit it)
-      newest
-    })
-
-    @known_marks = @marks
-    if @is_solved and not @puzzle.is_solved_by(before.sheet) { on.win() }
-    before
   }
 
   pub fn ask_for_hint() {
     // Saving comes first, since it brings in any marks that this tab hasn't heard of.
-    played = @puzzle
-    @saved.change(it => if not played.is_solved_by(it.sheet) { it.count_hint() })
+    @saved.count_hint()
 
     hint = hint_for(@puzzle, @work) else return
     @stage = :nudged(advise(hint, @puzzle, @work))
@@ -182,7 +128,7 @@ pub helper game(level: Level, number: Int, on.win) {
 
   pub fn follow_hint() {
     hint = @stage.hint() else return
-    change_marks(it => hint.apply(edit it))
+    @saved.change_marks((_, it) => hint.apply(edit it))
     if hint is :missing_way(at, way) { replay(at, way) }
     dismiss_hint()
   }
@@ -210,7 +156,7 @@ pub helper game(level: Level, number: Int, on.win) {
     way = valves.sorted()
     @closed = way
     if @selected is some(at) and @puzzle.ways(at).has(way) {
-      @saved.change(it => it.jot_down(at, way))
+      @saved.jot_down(at, way)
       review_hint([])
     }
   }

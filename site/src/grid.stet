@@ -21,10 +21,10 @@ pub view GridSheet(play: game) {
         }
       </p>
       <div class="tools">
-        <button class="small" disabled={not play.history.can_undo()} on.click={play.undo_mark()}>
+        <button class="small" disabled={not play.can_undo} on.click={play.retrace(:undo)}>
           <Icon name={icons.undo_2}/>"Undo"
         </button>
-        <button class="small" disabled={not play.history.can_redo()} on.click={play.redo_mark()}>
+        <button class="small" disabled={not play.can_redo} on.click={play.retrace(:redo)}>
           <Icon name={icons.redo_2}/>"Redo"
         </button>
         <button class="small" disabled={not play.has_marks} on.click={play.clear_marks()}>

@@ -120,6 +120,8 @@ pub fn Work.set_marks(edit self, marks: Marks) {
   @strikes = marks.strikes.filter(way => @findings.has(way))
 }
 
+pub fn Work.rub_out(edit self) { @set_marks(Marks(@sheet.size())) }
+
 pub spec fn Work.differs_only_in_sheet(self, other: Work) -> Bool {
   identical(self, Work { ..other, sheet: @sheet })
 }
