@@ -10,19 +10,12 @@ import ./settling
 import ./sheet { Cell, Mark }
 import ./stage { Stage }
 import ./town { Town }
+import ./trial { map_trial }
 
 // `on.win` runs when a move in this tab solves the puzzle.
 pub helper game(level: Level, number: Int, on.win) {
   pub live town = Town(level, number)
   pub live puzzle = @town.puzzle
-
-  // The valves that are closed on the map, in ascending order.
-  pub var closed: List<Valve> = []
-  pub live flow = @puzzle.network.flow(@closed)
-
-  // The index of the note that the player is trying to explain.
-  pub var selected: Int? = 0
-  pub live note = @selected.map(at => @puzzle.notes[at])
 
   live saved = saved_work(
     "work/{level.name}/{number}",
@@ -32,20 +25,14 @@ pub helper game(level: Level, number: Int, on.win) {
     on.outside_other: review_hint([]),
   )
 
+  pub live trial = map_trial(@puzzle, @saved, on.find: review_hint([]))
+
   pub live work = @saved.work
   pub live sheet = @work.sheet
   pub live is_solved = @saved.is_solved
   pub live has_marks = @saved.has_marks
   pub live can_undo = @saved.can_undo
   pub live can_redo = @saved.can_redo
-
-  // The water goes back on all over town, and the wall is free to play with.
-  task celebrate {
-    run while @is_solved
-
-    @selected = none
-    @closed = []
-  }
 
   pub var stage = Stage.unasked
   pub live hinted_cells = @stage.outlined_cells()
@@ -72,12 +59,13 @@ pub helper game(level: Level, number: Int, on.win) {
     dismiss_hint()
   }
 
-  pub live can_settle = @selected is some(at) and settling.can_settle(@puzzle, @work, at, @closed)
+  pub live can_settle =
+    @trial.selected is some(at) and settling.can_settle(@puzzle, @work, at, @trial.closed)
 
   // Takes the closed valves to be what really happened on the day of the picked note.
   pub fn settle() {
-    at = @selected else return
-    way = @closed
+    at = @trial.selected else return
+    way = @trial.closed
     @saved.change_if_unsolved((played, it) => settling.settle(played, edit it, at, way))
     dismiss_hint()
   }
@@ -117,7 +105,7 @@ pub helper game(level: Level, number: Int, on.win) {
 
     hint = hint_for(@puzzle, @work) else return
     @stage = :nudged(advise(hint, @puzzle, @work))
-    if hint.note_to_pick() is some(at) and @selected != at { toggle_note(at) }
+    if hint.note_to_pick() is some(at) and @trial.selected != at { @trial.toggle_note(at) }
   }
 
   // Its words are chosen again, since other ways may have been found after the nudge.
@@ -129,35 +117,9 @@ pub helper game(level: Level, number: Int, on.win) {
   pub fn follow_hint() {
     hint = @stage.hint() else return
     @saved.change_marks((_, it) => hint.apply(edit it))
-    if hint is :missing_way(at, way) { replay(at, way) }
+    if hint is :missing_way(at, way) { @trial.replay(at, way) }
     dismiss_hint()
   }
 
   pub fn dismiss_hint() { @stage = :unasked }
-
-  // A note starts with the valves closed that its handles are matched to so far.
-  pub fn toggle_note(at: Int) {
-    @selected = if @selected == at { none } else { at }
-    try_closing(if @note is some(note) { @sheet.valves_of(note.handles) } else { [] })
-  }
-
-  pub fn replay(at: Int, valves: [Valve]) {
-    @selected = at
-    try_closing(valves)
-  }
-
-  pub fn toggle_valve(valve: Valve) {
-    try_closing(
-      if @closed.has(valve) { @closed.filter(it => it != valve) } else { @closed + [valve] }
-    )
-  }
-
-  pub fn try_closing(valves: [Valve]) {
-    way = valves.sorted()
-    @closed = way
-    if @selected is some(at) and @puzzle.ways(at).has(way) {
-      @saved.jot_down(at, way)
-      review_hint([])
-    }
-  }
 }

@@ -70,13 +70,15 @@ view Grid(play: game) {
       <tr>
         <td></td>
         for valve in 0..play.puzzle.size() {
-          <th scope="col" class.lit={play.closed.has(valve)}><span>{valve_name(valve)}</span></th>
+          <th scope="col" class.lit={play.trial.closed.has(valve)}>
+            <span>{valve_name(valve)}</span>
+          </th>
         }
       </tr>
     </thead>
     <tbody>
       for handle in 0..play.puzzle.size() {
-        <tr class.lit={play.note is some(note) and note.handles.has(handle)}>
+        <tr class.lit={play.trial.note is some(note) and note.handles.has(handle)}>
           <th scope="row"><span>{handle_name(handle)}</span></th>
           for valve in 0..play.puzzle.size() {
             <Square play={play} cell={Cell { handle, valve }} cursor={edit @cursor}/>
@@ -108,7 +110,7 @@ fn look_of(cell: Cell, sheet: Sheet) -> Look {
 view Square(play: game, cell: Cell, edit cursor: Cell) {
   look = look_of(cell, play.sheet)
 
-  <td class.lit={play.closed.has(cell.valve)}>
+  <td class.lit={play.trial.closed.has(cell.valve)}>
     <button
       id={square_id(cell)}
       class="plain square {look.name}"

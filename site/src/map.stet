@@ -8,7 +8,8 @@ import ./town { Point, map_height, map_width }
 import ./wording { supply_text, trial_text, valve_name }
 
 pub view MapSheet(play: game) {
-  is_explained = play.note is some(note) and note.is_explained_by(play.puzzle.network, play.closed)
+  is_explained =
+    play.trial.note is some(note) and note.is_explained_by(play.puzzle.network, play.trial.closed)
 
   <section id="map-paper" class="paper" aria-label="Map">
     <h2>"The mains of {play.town.name}"</h2>
@@ -26,19 +27,19 @@ view TrialWords(play: game) {
 
   fn words(at: Int, can_cross: Bool) -> Text {
     ways_left = play.work.ways_left(play.puzzle, at)
-    trial_text(play.town, play.puzzle.notes[at], play.closed, ways_left, can_cross)
+    trial_text(play.town, play.puzzle.notes[at], play.trial.closed, ways_left, can_cross)
   }
 
   <div class="overlaid words">
     <p role="status">
-      if play.selected is some(at) {
+      if play.trial.selected is some(at) {
         <b>{title(at)}</b>
         {words(at, can_cross: not cells_to_cross(play.puzzle, play.work, at).is_empty())}
       } else {
-        {supply_text(play.town, play.closed)}
+        {supply_text(play.town, play.trial.closed)}
       }
     </p>
-    if play.selected is some(at) {
+    if play.trial.selected is some(at) {
       <div>
         <b data-room-for={title(at)}></b>
         <span data-room-for={words(at, can_cross: true)}></span>
@@ -68,8 +69,8 @@ view TrialButtons(play: game) {
     <button
       id="open-all"
       class="small"
-      disabled={play.closed.is_empty()}
-      on.click={play.try_closing([])}
+      disabled={play.trial.closed.is_empty()}
+      on.click={play.trial.open_all()}
     >
       "Open all"
     </button>
@@ -96,7 +97,7 @@ view TownMap(play: game) {
     for house in network.houses {
       <ellipse
         class="garden"
-        class.dry={not play.flow.has_water(house)}
+        class.dry={not play.trial.flow.has_water(house)}
         cx={play.town.places[house].x}
         cy={play.town.places[house].y - 14}
         rx="56"
@@ -111,7 +112,7 @@ view TownMap(play: game) {
         } else if network.houses.has(junction) {
           <House play={play} house={junction}/>
         } else if pipes_at(junction, network.pipes) > 0 {
-          <circle class="joint" class.dry={not play.flow.has_water(junction)} r="8"/>
+          <circle class="joint" class.dry={not play.trial.flow.has_water(junction)} r="8"/>
         }
       </g>
     }
@@ -144,13 +145,14 @@ fn runs_down(from: Point, to: Point) -> Bool { to.y - from.y > to.x - from.x }
 view PipeRun(play: game, pipe: Pipe) {
   (from, to) = (play.town.places[pipe.from], play.town.places[pipe.to])
   middle = valve_place(from, to)
-  (from_distance, to_distance) = (play.flow.distances[pipe.from], play.flow.distances[pipe.to])
+  (from_distance, to_distance) =
+    (play.trial.flow.distances[pipe.from], play.trial.flow.distances[pipe.to])
 
   <g class="pipe">
     <path class="casing" d="M{from.x} {from.y}L{to.x} {to.y}"/>
     <HalfPipe end={from} middle={middle} distance={from_distance}/>
     <HalfPipe end={to} middle={middle} distance={to_distance}/>
-    if pipe.is_open(play.closed) and from_distance is some(a) and to_distance is some(b) {
+    if pipe.is_open(play.trial.closed) and from_distance is some(a) and to_distance is some(b) {
       <path class="current" class.backward={a > b} d="M{from.x} {from.y}L{to.x} {to.y}"/>
     }
   </g>
@@ -178,10 +180,10 @@ view ValveKnob(play: game, pipe: Pipe) {
       role="button"
       tabindex="0"
       aria-label="Valve {valve_name(valve)}"
-      aria-pressed={play.closed.has(valve)}
-      on.click={play.toggle_valve(valve)}
-      on.keydown.enter={play.toggle_valve(valve)}
-      on.keydown.space.prevent={play.toggle_valve(valve)}
+      aria-pressed={play.trial.closed.has(valve)}
+      on.click={play.trial.toggle_valve(valve)}
+      on.keydown.enter={play.trial.toggle_valve(valve)}
+      on.keydown.space.prevent={play.trial.toggle_valve(valve)}
     >
       <circle class="reach" r="31"/>
       <rect class="gate" x="-25" y="-5" width="50" height="10" rx="3"/>
@@ -202,7 +204,7 @@ view Reservoir() {
 view House(play: game, house: Junction) {
   building = play.town.building_at(house)
   drawing = building.drawing()
-  is_dry = not play.flow.has_water(house)
+  is_dry = not play.trial.flow.has_water(house)
 
   <g
     class="house {building.name}"
@@ -218,7 +220,7 @@ view House(play: game, house: Junction) {
     </g>
     <rect class="plate" x="-39" y="-12" width="78" height="24" rx="12"/>
     <text y="5">{building.title()}</text>
-    if play.note is some(note) and (note.dry.has(house) or note.wet.has(house)) {
+    if play.trial.note is some(note) and (note.dry.has(house) or note.wet.has(house)) {
       <Tag place={play.town.places[house]} should_be_dry={note.dry.has(house)} is_dry={is_dry}/>
     }
   </g>

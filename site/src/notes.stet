@@ -36,14 +36,14 @@ view Slip(play: game, at: Int) {
   note = play.puzzle.notes[at]
   occasion = play.town.occasions[at]
 
-  <li class="slip paper" class.selected={play.selected == at}>
+  <li class="slip paper" class.selected={play.trial.selected == at}>
     <header>
       <button
         id={title_id(at)}
         class="plain"
-        aria-pressed={play.selected == at}
+        aria-pressed={play.trial.selected == at}
         aria-describedby="note-{at}"
-        on.click={play.toggle_note(at)}
+        on.click={play.trial.toggle_note(at)}
       >
         "Note {at + 1}"
       </button>
@@ -100,8 +100,8 @@ view FoundWay(play: game, at: Int, valves: [Valve]) {
     <button
       class="plain way"
       aria-label="Close {way_text(valves)} for note {at + 1}"
-      aria-current={play.selected == at and play.closed == valves}
-      on.click={play.replay(at, valves)}
+      aria-current={play.trial.selected == at and play.trial.closed == valves}
+      on.click={play.trial.replay(at, valves)}
     >
       {way_text(valves)}
     </button>

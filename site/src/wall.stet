@@ -13,10 +13,10 @@ pub view Wall(play: game) {
 view Handwheel(play: game, handle: Handle) {
   live valve = play.sheet.valve_of(handle)
   live is_untouched = handle == play.puzzle.untouched
-  live is_turned = @valve is some(valve) and play.closed.has(valve)
+  live is_turned = @valve is some(valve) and play.trial.closed.has(valve)
 
   fn turn() {
-    if @valve is some(valve) { return play.toggle_valve(valve) }
+    if @valve is some(valve) { return play.trial.toggle_valve(valve) }
     advice = if @is_untouched {
       "has never been touched, so it's in no note. It works whichever valve is left over."
     } else {
@@ -28,7 +28,7 @@ view Handwheel(play: game, handle: Handle) {
 
   <button
     class="plain handle"
-    class.noted={play.note is some(note) and note.handles.has(handle)}
+    class.noted={play.trial.note is some(note) and note.handles.has(handle)}
     style.--place={handle}
     aria-label="Handle {handle_name(handle)}{if @is_untouched { ", never touched" } else { "" }}"
     aria-pressed={@is_turned}
