@@ -38,41 +38,41 @@ view RoomForCard(words: Str) {
 
 // One button takes a hint through all its stages, so the focus stays put.
 view Card(play: game, on.say: Text) {
-  live press = play.stage.next_press()
+  live press = play.hints.stage.next_press()
 
   fn go_on() {
     match @press {
       :ask => {
-        play.ask_for_hint()
+        play.hints.ask()
         scroll_to_note()
         show_words()
       }
       :spell_out => {
-        play.spell_out_hint()
+        play.hints.spell_out()
         show_words()
       }
       :show_way => {
         scroll_to_note()
         scroll_to_map()
-        play.follow_hint()
+        play.hints.follow()
       }
-      :make_marks => play.follow_hint()
+      :make_marks => play.hints.follow()
     }
   }
 
   fn scroll_to_note() {
-    if play.stage.hint()?.note_to_pick() is some(at) { scroll_row_to(at) }
+    if play.hints.stage.hint()?.note_to_pick() is some(at) { scroll_row_to(at) }
   }
 
   fn show_words() {
-    if play.stage.words() is some(words) { on.say(words) }
+    if play.hints.stage.words() is some(words) { on.say(words) }
     Window.scroll_into_view("foreman")
   }
 
   // The card takes the focus when Thanks goes, so Tab goes on from here.
   <section id="foreman" class="paper foreman" aria-label="Hints" tabindex="-1">
     <p role="status">
-      if play.stage.words() is some(words) {
+      if play.hints.stage.words() is some(words) {
         {words}
       } else if play.sheet.is_full() {
         {full_grid_warning}
@@ -81,8 +81,8 @@ view Card(play: game, on.say: Text) {
       }
     </p>
     <div class="buttons">
-      if play.stage.hint() is not none {
-        <button class="small ghost" on.click={play.dismiss_hint()}>{dismiss_label}</button>
+      if play.hints.stage.hint() is not none {
+        <button class="small ghost" on.click={play.hints.dismiss()}>{dismiss_label}</button>
       }
       <button class="small primary" on.click={go_on()}>
         <Icon name={icons.lightbulb}/>{@press.label}

@@ -1,14 +1,13 @@
-// The state of one puzzle while it's being played.
+// One puzzle while it's being played. This joins the saved work, the trial on the map and the hint,
+// and has the player's moves, each of which changes the marks and then tells the hint.
 import widgets/dialog
-import ./advice { advise }
 import ./crossing
-import ./hint { hint_for }
+import ./hinting { hinting }
 import ./level { Level }
 import ./network { Valve }
 import ./saving { Direction, saved_work }
 import ./settling
 import ./sheet { Cell, Mark }
-import ./stage { Stage }
 import ./town { Town }
 import ./trial { map_trial }
 
@@ -17,15 +16,14 @@ pub helper game(level: Level, number: Int, on.win) {
   pub live town = Town(level, number)
   pub live puzzle = @town.puzzle
 
+  // This is private, so that a view can't change the marks without the hint being told.
   live saved = saved_work(
     "work/{level.name}/{number}",
     @puzzle,
     on.win: on.win(),
-    on.outside_marks: dismiss_hint(),
-    on.outside_other: review_hint([]),
+    on.outside_marks: @hints.dismiss(),
+    on.outside_other: @hints.dismiss_if_done(),
   )
-
-  pub live trial = map_trial(@puzzle, @saved, on.find: review_hint([]))
 
   pub live work = @saved.work
   pub live sheet = @work.sheet
@@ -34,29 +32,23 @@ pub helper game(level: Level, number: Int, on.win) {
   pub live can_undo = @saved.can_undo
   pub live can_redo = @saved.can_redo
 
-  pub var stage = Stage.unasked
-  pub live hinted_cells = @stage.outlined_cells()
+  pub live trial = map_trial(@puzzle, @saved, on.find: @hints.dismiss_if_done())
+  pub live hints = hinting(@puzzle, @saved, @trial)
 
   pub fn mark(cell: Cell, new_mark: Mark) {
     @saved.change_if_unsolved((_, it) => it.sheet.mark(cell, new_mark))
-    review_hint([cell])
+    @hints.notice_marks([cell])
   }
 
   pub fn cross_off(at: Int) {
     cells = crossing.cells_to_cross(@puzzle, @work, at)
     @saved.change_if_unsolved((played, it) => crossing.cross_off(played, edit it, at))
-    review_hint(cells)
-  }
-
-  // A hint goes once it's been carried out, or when a square that it doesn't show is marked.
-  fn review_hint(marked: [Cell]) {
-    hint = @stage.hint() else return
-    if hint.is_done(@work) or not marked.all(cell => @hinted_cells.has(cell)) { dismiss_hint() }
+    @hints.notice_marks(cells)
   }
 
   pub fn set_struck(at: Int, valves: [Valve], is_struck: Bool) {
     @saved.change_if_unsolved((_, it) => it.set_struck(at, valves, is_struck))
-    dismiss_hint()
+    @hints.dismiss()
   }
 
   pub live can_settle =
@@ -67,12 +59,12 @@ pub helper game(level: Level, number: Int, on.win) {
     at = @trial.selected else return
     way = @trial.closed
     @saved.change_if_unsolved((played, it) => settling.settle(played, edit it, at, way))
-    dismiss_hint()
+    @hints.dismiss()
   }
 
   pub fn retrace(direction: Direction) {
     @saved.retrace(direction)
-    dismiss_hint()
+    @hints.dismiss()
   }
 
   // A solved puzzle is cleared at once, unless another tab turns out to have started it again.
@@ -96,30 +88,6 @@ pub helper game(level: Level, number: Int, on.win) {
 
   fn rub_out_marks() {
     @saved.change_marks((_, it) => it.rub_out())
-    dismiss_hint()
+    @hints.dismiss()
   }
-
-  pub fn ask_for_hint() {
-    // Saving comes first, since it brings in any marks that this tab hasn't heard of.
-    @saved.count_hint()
-
-    hint = hint_for(@puzzle, @work) else return
-    @stage = :nudged(advise(hint, @puzzle, @work))
-    if hint.note_to_pick() is some(at) and @trial.selected != at { @trial.toggle_note(at) }
-  }
-
-  // Its words are chosen again, since other ways may have been found after the nudge.
-  pub fn spell_out_hint() {
-    hint = @stage.hint() else return
-    @stage = :spelled_out(advise(hint, @puzzle, @work))
-  }
-
-  pub fn follow_hint() {
-    hint = @stage.hint() else return
-    @saved.change_marks((_, it) => hint.apply(edit it))
-    if hint is :missing_way(at, way) { @trial.replay(at, way) }
-    dismiss_hint()
-  }
-
-  pub fn dismiss_hint() { @stage = :unasked }
 }

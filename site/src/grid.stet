@@ -114,7 +114,7 @@ view Square(play: game, cell: Cell, edit cursor: Cell) {
     <button
       id={square_id(cell)}
       class="plain square {look.name}"
-      class.hinted={play.hinted_cells.has(cell)}
+      class.hinted={play.hints.outlined_cells.has(cell)}
       tabindex={if cell == @cursor { 0 } else { -1 }}
       aria-label="Handle {handle_name(cell.handle)}, valve {valve_name(cell.valve)}: {look.description}"
       on.focus={@cursor = cell}

@@ -94,7 +94,7 @@ view Ways(play: game, at: Int) {
 // A win leaves the second button focusable, since another tab's win mustn't move the keyboard.
 view FoundWay(play: game, at: Int, valves: [Valve]) {
   is_struck = play.work.is_struck(at, valves)
-  is_hinted = play.stage.outlines_way(at, valves)
+  is_hinted = play.hints.stage.outlines_way(at, valves)
 
   <span class="found" class.struck={is_struck} class.hinted={is_hinted}>
     <button
