@@ -15,7 +15,7 @@ MAP_PAPER = "#map-paper"
 MAP = ".map"
 VALVE = ".valve"
 CLOSED_VALVE = ".valve[aria-pressed=true]"
-STRIP = ".trial"
+STRIP = ".strip"
 SETTLE = f"{STRIP} .primary"
 OPEN_ALL = "#open-all"
 

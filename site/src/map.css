@@ -41,25 +41,6 @@ path { stroke-linejoin: round; stroke-linecap: round }
 .house .tag.met path { fill: var(--moss) }
 .house .tag.met text { fill: #fff }
 
-/* It keeps room for three lines and both buttons. If it grew or shrank, a page that's scrolled to
-   its foot would move the map. */
-.trial {
-  display: flex;
-  flex-wrap: wrap;
-  justify-content: end;
-  align-items: center;
-  gap: .25rem 1rem;
-  padding: .5rem 1rem;
-  border-top: 1px solid #d9c9a3;
-  border-radius: 0 0 4px 4px;
-  background: #efe4c6;
-  transition: background .3s;
-}
-.trial.explained { background: #d7e6bd }
-.words { flex: 1 1 18rem; align-items: center; min-height: 3lh; line-height: 1.35 }
-.words > * { margin: 0; text-wrap: pretty }
-.buttons { display: flex; flex-wrap: wrap; justify-content: end; gap: .4rem; outline: none }
-
 /* A valve's gate lies along the pipe while it's open, and turns across it to close. */
 .valve { cursor: pointer; outline: none; --along: 0deg }
 .valve.upright { --along: 90deg }

@@ -1,80 +1,17 @@
 // The map, on which the player closes valves and watches the water.
-import ./crossing { cells_to_cross }
 import ./game { game }
-import ./keyboard { focus_in_place }
 import ./layout { pipes_at }
 import ./network { Junction, Pipe }
+import ./strip { Strip }
 import ./town { Point, map_height, map_width }
-import ./wording { supply_text, trial_text, valve_name }
+import ./wording { valve_name }
 
 pub view MapSheet(play: game) {
-  is_explained =
-    play.trial.note is some(note) and note.is_explained_by(play.puzzle.network, play.trial.closed)
-
   <section id="map-paper" class="paper" aria-label="Map">
     <h2>"The mains of {play.town.name}"</h2>
     <TownMap play={play}/>
-    <footer class="trial" class.explained={is_explained}>
-      <TrialWords play={play}/>
-      <TrialButtons play={play}/>
-    </footer>
+    <Strip play={play}/>
   </section>
-}
-
-// A mark can take the advice to cross out away, so room is kept for it.
-view TrialWords(play: game) {
-  fn title(at: Int) -> Text { "Note {at + 1}. " }
-
-  fn words(at: Int, can_cross: Bool) -> Text {
-    ways_left = play.work.ways_left(play.puzzle, at)
-    trial_text(play.town, play.puzzle.notes[at], play.trial.closed, ways_left, can_cross)
-  }
-
-  <div class="overlaid words">
-    <p role="status">
-      if play.trial.selected is some(at) {
-        <b>{title(at)}</b>
-        {words(at, can_cross: not cells_to_cross(play.puzzle, play.work, at).is_empty())}
-      } else {
-        {supply_text(play.town, play.trial.closed)}
-      }
-    </p>
-    if play.trial.selected is some(at) {
-      <div>
-        <b data-room-for={title(at)}></b>
-        <span data-room-for={words(at, can_cross: true)}></span>
-      </div>
-    }
-  </div>
-}
-
-const settle_label = "That's what happened"
-
-// The box takes the keyboard if its first button goes unpressed, as at a Redo.
-view TrialButtons(play: game) {
-  <div class="buttons" tabindex="-1">
-    if play.can_settle {
-      <button
-        class="small primary"
-        on.click={
-          play.settle()
-          focus_in_place("open-all")
-        }
-      >
-        {settle_label}
-      </button>
-    } else {
-      <span class="button small" data-room-for={settle_label}></span>
-    }
-    <button
-      id="open-all"
-      class="small"
-      disabled={play.trial.closed.is_empty()}
-      on.click={play.trial.open_all()}
-    >
-      "Open all"
-    </button>
-  </div>
 }
 
 // If the window is too short for the whole paper, the drawing comes first.

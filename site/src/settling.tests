@@ -150,7 +150,7 @@ test "a tab that hasn't heard of another's win, or that the ways have gone, sett
 }
 
 fn map_layout(tab: BrowserTab) -> List<BoundingBox> {
-  [css(".map"), css(".trial"), css("#open-all")].map(target => tab.bounding_box(target))
+  [css(".map"), css(".strip"), css("#open-all")].map(target => tab.bounding_box(target))
 }
 
 // The strip under the map is measured too, since a change in the page's height can scroll it.

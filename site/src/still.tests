@@ -101,7 +101,7 @@ test "the grid stays put as the advice to cross out goes, with those words at th
   set_time_limit(2m)
   tab = open_in_window("/", 280, 640)
   close_valves(tab, [1, 4])
-  scroll_until(tab, css(".trial p"), -5.0)
+  scroll_until(tab, css(".strip p"), -5.0)
   tab.hover("Cross off 8")
   tap_leaves_still(tab, css("table"))
   expect words_under_map(tab).ends_with("There's no way left to find.")

@@ -38,7 +38,7 @@ pub fn closed_valves(tab: BrowserTab) -> List<Text> { tab.texts(css(".valve[aria
 
 pub fn dry_houses(tab: BrowserTab) -> List<Text> { tab.texts(css(".house.dry > text")) }
 
-pub fn words_under_map(tab: BrowserTab) -> Text { tab.texts(css(".trial p")).join("") }
+pub fn words_under_map(tab: BrowserTab) -> Text { tab.texts(css(".strip p")).join("") }
 
 pub const settle_button = "That's what happened"
 
