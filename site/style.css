@@ -59,26 +59,35 @@ dialog:has(.confirm-buttons) h2 { font: 700 1.3rem var(--font-heading) }
 .desk-grid, .desk-map { display: grid; grid-template-columns: minmax(0, 1fr); gap: .75rem }
 :is(.desk-notes, .desk-grid) h2 { margin: 0 0 .5rem; color: var(--chalk); font: italic 1.1rem/1.5rem var(--font-heading) }
 
-/* The columns grow with the browser's font size, so the widths that they need are in ems too. */
+/* Three columns need a width of 68.75em, which is in ems since they grow with the browser's font
+   size. A media query can't use a variable, so every rule that goes by that width is in the two
+   blocks below. Its only other copy is `while_notes_are_a_row`, in notes.stet. */
 @media (width < 68.75em) {
   .desk { grid-template: "map" "notes" "grid" / minmax(0, 1fr); max-width: 48rem; padding-inline: .75rem }
+
+  /* The notes are a row that scrolls, just under the map. */
+  #notes { grid-auto-flow: column; grid-auto-columns: min(17rem, 78vw); overflow-x: auto; margin: -.5rem -.75rem; padding: .5rem .75rem }
+
+  @media (width >= 50em) {
+    .desk { grid-template: "map grid" "notes notes" / minmax(0, 1fr) 18rem; max-width: none }
+  }
 }
 
-@media (50em <= width < 68.75em) {
-  .desk { grid-template: "map grid" "notes notes" / minmax(0, 1fr) 18rem; max-width: none }
-}
+@media (width >= 68.75em) {
+  #map { max-height: max(22rem, 100dvh - 21.5rem) }
 
-/* A long column of notes scrolls past the map and the grid. */
-@media (width >= 68.75em) and (height >= 40em) {
-  .desk-map, .desk-grid { position: sticky; top: .75rem }
+  /* A long column of notes scrolls past the map and the grid. */
+  @media (height >= 40em) {
+    .desk-map, .desk-grid { position: sticky; top: .75rem }
 
-  /* Scrolling the page doesn't move a stuck column, so one that's too tall has to scroll by itself
-     to show the ending or a hint. The padding leaves room for the cards' shadows. */
-  .desk-grid:has(.ending, .has-spoken) {
-    max-height: calc(100dvh - .75rem);
-    overflow-y: auto;
-    scrollbar-width: thin;
-    margin: 0 -1rem -1rem;
-    padding: 0 1rem 1rem;
+    /* Scrolling the page doesn't move a stuck column, so one that's too tall has to scroll by itself
+       to show the ending or a hint. The padding leaves room for the cards' shadows. */
+    .desk-grid:has(.ending, .has-spoken) {
+      max-height: calc(100dvh - .75rem);
+      overflow-y: auto;
+      scrollbar-width: thin;
+      margin: 0 -1rem -1rem;
+      padding: 0 1rem 1rem;
+    }
   }
 }

@@ -1,3 +1,4 @@
+/* In a wide window, style.css limits its height. */
 .map { display: block; width: 100%; overflow: visible; user-select: none; -webkit-tap-highlight-color: transparent }
 section, .map { scroll-margin: .75rem }
 section h2 { margin: 0; padding: .5rem 1rem 0; color: var(--faded-ink); font: 700 .8rem var(--font-heading); letter-spacing: .16em; text-align: center; text-transform: uppercase }
@@ -55,10 +56,6 @@ path { stroke-linejoin: round; stroke-linecap: round }
 
 @media (hover: hover) {
   .valve:hover .reach { fill: #2b241c1c }
-}
-
-@media (width >= 68.75em) {
-  .map { max-height: max(22rem, 100dvh - 21.5rem) }
 }
 
 /* On a small map, what has to be read or tapped is drawn larger. */

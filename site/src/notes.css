@@ -1,3 +1,4 @@
+/* In a narrow window, style.css makes this a row. */
 ol { display: grid; gap: .65rem; margin: 0; padding: 0; list-style: none }
 
 .slip {
@@ -83,12 +84,6 @@ button.way[aria-current=true] { background: var(--moss); border-color: var(--mos
 /* It's as wide without a count as with one, so that pressing it doesn't move it. */
 .cross-off { position: relative; width: 5.6rem; min-height: 0; margin-left: auto; padding: 0; font-size: .8rem; line-height: 1.5rem }
 .cross-off:disabled { box-shadow: inset 0 0 0 1px var(--faded-ink) }
-
-/* Without room for a column, the notes are a row that scrolls, just under the map.
-   `scroll_row_to` has the same width. */
-@media (width < 68.75em) {
-  ol { grid-auto-flow: column; grid-auto-columns: min(17rem, 78vw); overflow-x: auto; margin: -.5rem -.75rem; padding: .5rem .75rem }
-}
 
 @media (prefers-reduced-motion: reduce) {
   .found { animation: none }

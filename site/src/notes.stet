@@ -20,10 +20,14 @@ pub view Notes(play: game) {
   </section>
 }
 
+// This has to match the query in style.css. Asking the row for its style would spare the copy, but
+// would send every test that takes a hint to Chromium.
+const while_notes_are_a_row = "(width < 68.75em)"
+
 // Where the notes are a row, this brings one to its middle. `Window.scroll_into_view` would scroll
 // the page too, and take the foreman's card from under the player's finger.
 pub fn scroll_row_to(at: Int) {
-  if not Window.matches_media("(width < 68.75em)") { return }
+  if not Window.matches_media(while_notes_are_a_row) { return }
   row = document.element("ol#notes")
   slip = row.children[at]
   (outer, inner) = (row.get_bounding_client_rect(), slip.get_bounding_client_rect())
