@@ -8,14 +8,22 @@
   --radius: 6px;
   --paint: #17302f;
   --chalk: #f1ead8;
+  --faded-chalk: #b9c9c0;
   --paper: #f6eed9;
+  --white-paper: #fffaf0;
+  --buff: #e4d6b2;
+  --dark-buff: #d8c89e;
+  --ruled-out: #ddd5c4;
+  --faint-line: #d9c9a3;
   --ink: #2b241c;
   --faded-ink: #6b5e4a;
   --water: #4aa8e0;
   --deep-water: #1d5f8a;
+  --foam: #d8f1ff;
   --parched: #8a4a12;
   --iron: #b5352a;
   --brass: #e0b552;
+  --highlight: #ffe27a;
   --moss: #2f6b3a;
   --pinned: 0 1px 2px #0006, 0 6px 18px #0004;
 }
@@ -27,8 +35,8 @@ body {
 
 .room { background: none }
 .paper { background: var(--paper); color: var(--ink); border-radius: 4px; box-shadow: var(--pinned) }
-.paper button.small:not(.primary, .ghost) { background: #e4d6b2; color: var(--ink) }
-.paper button.small:not(.primary, :disabled):hover { background: #d8c89e }
+.paper button.small:not(.primary, .ghost) { background: var(--buff); color: var(--ink) }
+.paper button.small:not(.primary, :disabled):hover { background: var(--dark-buff) }
 
 /* A mark mustn't change the size of anything, or the page would move under the player's finger. So
    words that a mark can change are overlaid on a blank, which takes the room of their longest form.
@@ -41,8 +49,8 @@ body {
 /* The question that Clear asks. */
 dialog:has(.confirm-buttons) { background: var(--paper); color: var(--ink) }
 dialog:has(.confirm-buttons) h2 { font: 700 1.3rem var(--font-heading) }
-.confirm-buttons button:not(.danger) { background: #e4d6b2; color: var(--ink) }
-.confirm-buttons button:not(.danger):hover { background: #d8c89e }
+.confirm-buttons button:not(.danger) { background: var(--buff); color: var(--ink) }
+.confirm-buttons button:not(.danger):hover { background: var(--dark-buff) }
 
 .desk {
   display: grid;

@@ -1,5 +1,5 @@
 h2 { display: flex; justify-content: space-between; align-items: baseline; white-space: nowrap }
-h2 small { color: #b9c9c0; font: .8rem var(--font-sans) }
+h2 small { color: var(--faded-chalk); font: .8rem var(--font-sans) }
 .pad { display: grid; gap: .6rem; padding: .6rem .9rem .9rem .6rem }
 
 table { width: 100%; max-width: 26rem; margin: 0 auto; table-layout: fixed; border-collapse: collapse }
@@ -19,7 +19,7 @@ th span {
 th.lit span, tr.lit th span { background: var(--iron); color: #fff }
 
 /* The selected note lights its handles' rows, and the map lights its closed valves' columns. */
-tbody td { border: 1px solid #b3a482; background: #fffaf0 }
+tbody td { border: 1px solid #b3a482; background: var(--white-paper) }
 tr.lit td, td.lit { background: #fbeec2 }
 tr.lit td.lit { background: #f5d777 }
 
@@ -40,7 +40,7 @@ tr.lit td.lit { background: #f5d777 }
 .square:focus-visible { outline: 3px solid var(--ink); outline-offset: -3px }
 .crossed { color: #8c4a3c }
 .implied { color: var(--faded-ink) }
-.crossed, .implied { background: #ddd5c4 }
+.crossed, .implied { background: var(--ruled-out) }
 .matched { background: var(--deep-water); color: #fff; font-weight: 700 }
 
 .hinted { outline: 3px dashed var(--iron); outline-offset: -4px }

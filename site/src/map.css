@@ -5,7 +5,7 @@ section h2 { margin: 0; padding: .5rem 1rem 0; color: var(--faded-ink); font: 70
 text { text-anchor: middle; font-family: var(--font-heading) }
 path { stroke-linejoin: round; stroke-linecap: round }
 
-.contours { fill: none; stroke: #d9c9a3; stroke-width: 1.2; stroke-dasharray: 1 5 }
+.contours { fill: none; stroke: var(--faint-line); stroke-width: 1.2; stroke-dasharray: 1 5 }
 .tree { fill: #c3cf9d; stroke: #8a9a68; stroke-width: 1.3 }
 .garden { fill: #cfdcab; opacity: .75; transition: fill .6s }
 .garden.dry { fill: #e8c88e }
@@ -15,16 +15,16 @@ path { stroke-linejoin: round; stroke-linecap: round }
 .bore.dry { stroke: var(--paper) }
 .joint { fill: var(--water); stroke: var(--ink); stroke-width: 2; transition: fill .35s }
 .joint.dry { fill: var(--paper) }
-.current { stroke: #d8f1ff; stroke-width: 2.5; stroke-dasharray: 5 19; animation: run 1.1s linear infinite }
+.current { stroke: var(--foam); stroke-width: 2.5; stroke-dasharray: 5 19; animation: run 1.1s linear infinite }
 .current.backward { animation-direction: reverse }
 @keyframes run { to { stroke-dashoffset: -24 } }
 
 .lake { fill: var(--water); stroke: var(--ink); stroke-width: 2 }
-.ripples { fill: none; stroke: #d8f1ff; stroke-width: 1.6 }
+.ripples { fill: none; stroke: var(--foam); stroke-width: 1.6 }
 .reservoir text { fill: #0c2c42; font-size: 16px; font-style: italic; font-weight: 700 }
 
 .house path, .plate { stroke: var(--ink); stroke-width: 1.6; transition: fill .5s }
-.walls { fill: #fffaf0 }
+.walls { fill: var(--white-paper) }
 .roof { fill: #c4623f }
 :is(.chapel, .manor, .forge) .roof { fill: #66798a }
 :is(.inn, .mill) .roof { fill: #d3a344 }
@@ -37,7 +37,7 @@ path { stroke-linejoin: round; stroke-linecap: round }
 .house.dry .plate { fill: var(--paper); stroke-dasharray: 4 3 }
 .house.dry text { fill: var(--parched); font-style: italic }
 
-.house .tag path { fill: #ffe27a; filter: drop-shadow(0 2px 1px #0004); transition: fill .3s }
+.house .tag path { fill: var(--highlight); filter: drop-shadow(0 2px 1px #0004); transition: fill .3s }
 .house .tag text { fill: var(--ink); font: 700 14px var(--font-sans) }
 .house .tag.met path { fill: var(--moss) }
 .house .tag.met text { fill: #fff }
@@ -48,7 +48,7 @@ path { stroke-linejoin: round; stroke-linecap: round }
 .reach { fill: transparent; transition: fill .15s }
 .valve:focus-visible .reach { stroke: var(--ink); stroke-width: 2; stroke-dasharray: 5 4 }
 .gate { fill: var(--brass); stroke: var(--ink); stroke-width: 1.6; rotate: var(--along); transition: rotate .25s, fill .25s }
-.dial { fill: #fffaf0; stroke: var(--ink); stroke-width: 2; transition: fill .25s }
+.dial { fill: var(--white-paper); stroke: var(--ink); stroke-width: 2; transition: fill .25s }
 .valve text { fill: var(--ink); font: 700 18px var(--font-sans) }
 .valve[aria-pressed=true] .gate { rotate: calc(var(--along) + 90deg); fill: var(--iron) }
 .valve[aria-pressed=true] .dial { fill: var(--iron) }

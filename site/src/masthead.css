@@ -10,7 +10,7 @@
 }
 hgroup { margin-right: auto }
 h1 { margin: 0; color: var(--brass); font: 700 1.7rem/1.15 var(--font-heading) }
-hgroup p { margin: 0; color: #b9c9c0; font: italic .95rem var(--font-heading) }
+hgroup p { margin: 0; color: var(--faded-chalk); font: italic .95rem var(--font-heading) }
 
 nav { display: flex; align-items: center; border-radius: 8px; background: #0004 }
 a { border-radius: 8px; color: inherit; text-decoration: none }
@@ -18,7 +18,7 @@ a:hover { background: #fff2 }
 a:focus-visible { outline: 2px solid var(--chalk) }
 
 .sizes a { display: grid; flex: 1; padding: .35rem .85rem; line-height: 1.2; text-align: center; white-space: nowrap }
-.sizes small { color: #b9c9c0; font-size: .72rem }
+.sizes small { color: var(--faded-chalk); font-size: .72rem }
 .sizes a[aria-current] { background: var(--brass); color: var(--ink) }
 .sizes a[aria-current] small { color: inherit }
 

@@ -11,7 +11,7 @@ ol { display: grid; gap: .65rem; margin: 0; padding: 0; list-style: none }
 }
 .slip:nth-child(even) { rotate: .5deg }
 .slip:hover { background: var(--paper) }
-.slip.selected { background: #fffaf0; rotate: 0deg; outline: 3px solid var(--brass) }
+.slip.selected { background: var(--white-paper); rotate: 0deg; outline: 3px solid var(--brass) }
 
 header { display: flex; flex-wrap: wrap; align-items: baseline; gap: 0 .5rem; font-size: .75rem; color: var(--faded-ink) }
 header button { font-weight: 700; letter-spacing: .08em; text-transform: uppercase; cursor: pointer }
@@ -36,7 +36,7 @@ header button::after { content: ""; position: absolute; inset: 0 }
 .date { white-space: nowrap; margin-left: auto; font: italic .85rem var(--font-heading) }
 
 p { margin: .15rem 0 .4rem; font: 1rem/1.35 var(--font-heading) }
-.guide { margin: .9rem .2rem 0; color: #b9c9c0; font-size: .92rem; font-style: italic }
+.guide { margin: .9rem .2rem 0; color: var(--faded-chalk); font-size: .92rem; font-style: italic }
 .letter {
   display: inline-block;
   width: 1.3rem;
@@ -60,8 +60,8 @@ p { margin: .15rem 0 .4rem; font: 1rem/1.35 var(--font-heading) }
   word-spacing: -.1em;
 }
 .found { position: relative; display: flex; border-radius: 1rem; animation: jot .35s }
-button.way { border-radius: 1rem 0 0 1rem; background: #fffaf0; white-space: nowrap; cursor: pointer }
-.struck .way { background: #ddd5c4; color: var(--faded-ink); text-decoration: line-through }
+button.way { border-radius: 1rem 0 0 1rem; background: var(--white-paper); white-space: nowrap; cursor: pointer }
+.struck .way { background: var(--ruled-out); color: var(--faded-ink); text-decoration: line-through }
 button.way[aria-current=true] { background: var(--moss); border-color: var(--moss); color: #fff }
 .strike {
   display: grid;
@@ -71,7 +71,7 @@ button.way[aria-current=true] { background: var(--moss); border-color: var(--mos
   border: 1px solid var(--faded-ink);
   border-left: 0;
   border-radius: 0 1rem 1rem 0;
-  background: #e4d6b2;
+  background: var(--buff);
   font-size: .8rem;
   cursor: pointer;
   touch-action: manipulation;

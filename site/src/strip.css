@@ -5,7 +5,7 @@
   align-items: center;
   gap: .25rem 1rem;
   padding: .5rem 1rem;
-  border-top: 1px solid #d9c9a3;
+  border-top: 1px solid var(--faint-line);
   border-radius: 0 0 4px 4px;
   background: #efe4c6;
   transition: background .3s;

@@ -26,7 +26,7 @@
 .handle.noted { background: radial-gradient(closest-side, #ffd97a99, transparent) }
 
 .chalk { color: var(--chalk); font: 700 1.1rem/1.5rem var(--font-heading); text-shadow: 0 1px 2px #000 }
-.noted .chalk { color: #ffe27a }
+.noted .chalk { color: var(--highlight) }
 
 svg { width: 100%; height: auto; overflow: visible; filter: drop-shadow(0 3px 2px #000a) }
 .wheel { fill: none; stroke: #8a9a98; transition: rotate .7s, stroke .4s }
