@@ -1,5 +1,5 @@
 // Copies what a note's ways imply into the grid.
-import ./deduction { are_different, is_open, open_cells }
+import ./lists { has_no_repeats }
 import ./network { Valve }
 import ./puzzle { Puzzle, real_way_fits_the_wiring }
 import ./sheet { Cell, Handle, Sheet }
@@ -12,12 +12,12 @@ pub fn cells_to_cross(puzzle: Puzzle, work: Work, at: Int) -> List<Cell> {
   claim every cell: Cell {
     result.has(cell)
       == (is_ready(puzzle, work, at)
-        and is_open(cell, work.sheet)
+        and work.sheet.is_open(cell)
         and is_ruled_out(cell, puzzle, work, at))
   }
 
   // The button's count is the size of this list, so no square is in it twice.
-  claim are_different(result)
+  claim has_no_repeats(result)
 
   // It gives nothing away: while a way is missing, neither the strikes nor the grid matter.
   claim every way in puzzle.ways(at) { work.has_found(at, way) or result.is_empty() }
@@ -40,14 +40,14 @@ pub fn cells_to_cross(puzzle: Puzzle, work: Work, at: Int) -> List<Cell> {
 
 // The open squares that are wrong if these handles closed any one of these ways.
 pub fn cells_ruled_out(handles: [Handle], ways: [List<Valve>], sheet: Sheet) -> List<Cell> {
-  claim are_different(result)
+  claim has_no_repeats(result)
   claim every cell: Cell {
     result.has(cell)
-      == (is_open(cell, sheet)
+      == (sheet.is_open(cell)
         and every way in ways { way.has(cell.valve) != handles.has(cell.handle) })
   }
 
-  open_cells(sheet).filter(cell => if handles.has(cell.handle) {
+  sheet.open_cells().filter(cell => if handles.has(cell.handle) {
     not ways.any(way => way.has(cell.valve))
   } else {
     ways.all(way => way.has(cell.valve))

@@ -38,7 +38,7 @@ fn Clue.leaves_room(self, choice: [Valve], cell: Cell) -> Bool {
 fn Clue.refuted_cells(self, sheet: Sheet, open: [Cell]) -> List<Cell> {
   claim every wiring: [Valve] {
     if sheet.allows(wiring) and @allows(wiring) and open.all(cell => is_within(cell, wiring)) {
-      every cell in result { is_wrong(cell, wiring) }
+      every cell in result { is_false_match(cell, wiring) }
     }
   }
 
@@ -53,50 +53,18 @@ fn Clue.refuted_cells(self, sheet: Sheet, open: [Cell]) -> List<Cell> {
           and @allows(wiring)
           and is_within(cell, wiring)
           and @refutes(cell, sheet) {
-        is_wrong(cell, wiring)
+        is_false_match(cell, wiring)
       }
     }
   } by {
-    refuted_is_wrong(self, cell, sheet, wiring)
+    refuted_is_false(self, cell, sheet, wiring)
   }
 
   open.filter(cell => not choices.any(choice => @leaves_room(choice, cell)))
 }
 
-// The cells that are neither ticked nor ruled out.
-pub fn open_cells(sheet: Sheet) -> List<Cell> {
-  claim every cell: Cell { result.has(cell) == is_open(cell, sheet) }
-  claim are_different(result)
-
-  var cells = List<Cell>()
-  for handle in 0..sheet.size() {
-    for valve in 0..sheet.size() {
-      invariant every cell: Cell {
-        cells.has(cell) == (is_open(cell, sheet) and (cell.handle, cell.valve) < (handle, valve))
-      }
-
-      if is_open(Cell { handle, valve }, sheet) { cells.push(Cell { handle, valve }) }
-    }
-  }
-
-  cells
-}
-
-pub spec fn are_different(cells: [Cell]) -> Bool {
-  every a in 0..cells.size {
-    every b in 0..a { cells[a] != cells[b] }
-  }
-}
-
-pub fn is_open(cell: Cell, sheet: Sheet) -> Bool {
-  0 <= cell.handle < sheet.size()
-    and 0 <= cell.valve < sheet.size()
-    and sheet.valve_of(cell.handle) is none
-    and sheet.is_possible(cell)
-}
-
 fn is_last_in_row(cell: Cell, sheet: Sheet) -> Bool {
-  proved require is_open(cell, sheet)
+  proved require sheet.is_open(cell)
   claim every wiring: [Valve] {
     if result and sheet.allows(wiring) { wiring[cell.handle] == cell.valve }
   }
@@ -109,7 +77,7 @@ fn is_last_in_row(cell: Cell, sheet: Sheet) -> Bool {
 }
 
 fn is_last_in_column(cell: Cell, sheet: Sheet) -> Bool {
-  proved require is_open(cell, sheet)
+  proved require sheet.is_open(cell)
   claim every wiring: [Valve] {
     if result and sheet.allows(wiring) { wiring[cell.handle] == cell.valve }
   }
@@ -146,7 +114,7 @@ pub fn next_step(clues: [Clue], sheet: Sheet) -> Step? {
   claim if result is some(step) { step.follows_from(clues, sheet) }
   claim (result is none) == is_stuck(clues, sheet)
 
-  open = open_cells(sheet)
+  open = sheet.open_cells()
   for cell in open {
     if is_last_in_row(cell, sheet) { return :last_valve(cell) }
     if is_last_in_column(cell, sheet) { return :last_handle(cell) }
@@ -249,18 +217,18 @@ spec fn has_no_rival_in_column(cell: Cell, sheet: Sheet) -> Bool {
 // The step settles cells that are still open, for the reason that it gives.
 pub spec fn Step.follows_from(self, clues: [Clue], sheet: Sheet) -> Bool {
   match self {
-    :last_valve(cell) => is_open(cell, sheet) and has_no_rival_in_row(cell, sheet)
-    :last_handle(cell) => is_open(cell, sheet) and has_no_rival_in_column(cell, sheet)
+    :last_valve(cell) => sheet.is_open(cell) and has_no_rival_in_row(cell, sheet)
+    :last_handle(cell) => sheet.is_open(cell) and has_no_rival_in_column(cell, sheet)
     :rule_out(at, cells) => 0 <= at < clues.size
       and cells.size > 0
-      and every cell in cells { is_open(cell, sheet) and clues[at].refutes(cell, sheet) }
+      and every cell in cells { sheet.is_open(cell) and clues[at].refutes(cell, sheet) }
   }
 }
 
 // Nothing follows about any open cell.
 pub spec fn is_stuck(clues: [Clue], sheet: Sheet) -> Bool {
   every cell: Cell {
-    if is_open(cell, sheet) {
+    if sheet.is_open(cell) {
       not has_no_rival_in_row(cell, sheet)
         and not has_no_rival_in_column(cell, sheet)
         and every clue in clues { not clue.refutes(cell, sheet) }
@@ -281,7 +249,7 @@ pub spec fn Step.is_right_for(self, wiring: [Valve]) -> Bool {
   match self {
     :last_valve(cell) | :last_handle(cell) =>
       is_within(cell, wiring) and wiring[cell.handle] == cell.valve
-    :rule_out(_, cells) => every cell in cells { is_wrong(cell, wiring) }
+    :rule_out(_, cells) => every cell in cells { is_false_match(cell, wiring) }
   }
 }
 
@@ -310,6 +278,7 @@ pub spec fn Step.mark_after(self, cell: Cell, was: Mark) -> Mark {
 
 spec fn is_within(cell: Cell, wiring: [Valve]) -> Bool { 0 <= cell.handle < wiring.size }
 
-spec fn is_wrong(cell: Cell, wiring: [Valve]) -> Bool {
+// The cell's handle doesn't work its valve.
+spec fn is_false_match(cell: Cell, wiring: [Valve]) -> Bool {
   is_within(cell, wiring) and wiring[cell.handle] != cell.valve
 }

@@ -123,7 +123,7 @@ pub fn Hint.apply(self, edit work: Work) {
         if work.sheet.has_row(cell) {
           (before, after) = ((old work).sheet.mark_at(cell), work.sheet.mark_at(cell))
           after == before
-            or (before != right_mark(cell, wiring) and not is_wrong(cell, after, wiring))
+            or (before != right_mark(cell, wiring) and not is_wrong_mark(cell, after, wiring))
         }
       }
     }
@@ -185,7 +185,7 @@ pub fn hints_finish(puzzle: Puzzle, take work: Work) -> Bool {
 
 // A wrong mark has to be rubbed out, and then the right one made.
 spec fn changes_left(cell: Cell, sheet: Sheet, wiring: [Valve]) -> Int {
-  if not sheet.has_row(cell) or is_wrong(cell, sheet.mark_at(cell), wiring) { return 2 }
+  if not sheet.has_row(cell) or is_wrong_mark(cell, sheet.mark_at(cell), wiring) { return 2 }
   if sheet.mark_at(cell) == :blank { 1 } else { 0 }
 }
 
@@ -193,7 +193,7 @@ spec fn right_mark(cell: Cell, wiring: [Valve]) -> Mark {
   if wiring[cell.handle] == cell.valve { :tick } else { :cross }
 }
 
-spec fn is_wrong(cell: Cell, mark: Mark, wiring: [Valve]) -> Bool {
+spec fn is_wrong_mark(cell: Cell, mark: Mark, wiring: [Valve]) -> Bool {
   0 <= cell.handle < wiring.size and mark != :blank and mark != right_mark(cell, wiring)
 }
 
@@ -209,7 +209,7 @@ spec fn Hint.shows(self, note: Int, valves: [Valve]) -> Bool {
 spec fn Hint.is_right_for(self, wiring: [Valve]) -> Bool {
   match self {
     :wrong_strike(_, _) | :missing_way(_, _) => true
-    :mistake(cell, mark) => is_wrong(cell, mark, wiring)
+    :mistake(cell, mark) => is_wrong_mark(cell, mark, wiring)
     :step(step) => step.is_right_for(wiring)
   }
 }

@@ -61,7 +61,7 @@ pub fn Network.flow(self, closed: [Valve]) -> Flow {
     for at, pipe in @pipes {
       invariant flow.distances.size == @junction_count and flow.has_water(@reservoir)
       invariant is_justified(self, closed, flow)
-      invariant has_spread or is_settled(@pipes[..at], closed, flow)
+      invariant has_spread or has_finished_spreading(@pipes[..at], closed, flow)
       invariant flow.distances.all(distance => (distance else 0) >= 0)
       invariant if has_spread {
         flow.left_to_spread() < before
@@ -163,7 +163,7 @@ spec fn is_justified(network: Network, closed: [Valve], flow: Flow) -> Bool {
 }
 
 // No open pipe has one wet end and one dry end.
-spec fn is_settled(pipes: [Pipe], closed: [Valve], flow: Flow) -> Bool {
+spec fn has_finished_spreading(pipes: [Pipe], closed: [Valve], flow: Flow) -> Bool {
   every pipe in pipes {
     if pipe.is_open(closed) { flow.has_water(pipe.from) == flow.has_water(pipe.to) }
   }
@@ -188,7 +188,7 @@ proof fn route_reaches(network: Network, closed: [Valve], route: Route) {
 }
 
 proof fn water_follows(network: Network, closed: [Valve], flow: Flow, route: [Junction]) {
-  require flow.has_water(network.reservoir) and is_settled(network.pipes, closed, flow)
+  require flow.has_water(network.reservoir) and has_finished_spreading(network.pipes, closed, flow)
   claim if is_open_route(network, closed, route) { flow.has_water(route[route.size - 1]) }
 
   if route.size > 1 {

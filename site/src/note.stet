@@ -1,4 +1,5 @@
 // The old notes, and what it takes to explain one.
+import ./lists { has_no_repeats }
 import ./network { Flow, Junction, Network, Valve, has_route }
 import ./sheet { Handle }
 
@@ -33,12 +34,6 @@ pub spec fn Note.has_explanation(self, network: Network, valves: [Valve]) -> Boo
   valves.size == @handles.size
     and are_distinct(valves, network.valve_count)
     and @comes_true(network, valves)
-}
-
-pub spec fn has_no_repeats(lists: [List<Valve>]) -> Bool {
-  every a in 0..lists.size {
-    every b in 0..a { lists[a] != lists[b] }
-  }
 }
 
 pub spec fn valves_worked(handles: [Handle], wiring: [Valve]) -> [Valve] {

@@ -1,8 +1,9 @@
 // A puzzle that has been checked. The setter can propose anything, since only `Puzzle.checked` can
 // make one of these.
 import ./deduction { Clue, all_allow, deduce, is_full_if_stuck, is_stuck }
+import ./lists { has_no_repeats }
 import ./network { Network, Valve, has_route, order_is_ignored }
-import ./note { Note, are_distinct, has_no_repeats, valves_worked }
+import ./note { Note, are_distinct, valves_worked }
 import ./sheet { Cell, Handle, Sheet, allows_only_one, is_wiring, starts_open }
 
 pub type Puzzle {

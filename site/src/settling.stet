@@ -1,6 +1,5 @@
 // Takes the player's word for which of a note's ways really happened.
 import ./crossing { cells_ruled_out, cross_off }
-import ./deduction { is_open }
 import ./network { Valve }
 import ./puzzle { Puzzle }
 import ./sheet { Cell }
@@ -107,5 +106,5 @@ spec fn is_settled(puzzle: Puzzle, work: Work, at: Int, way: [Valve]) -> Bool {
 
 // An open square, of the note's handle and an open valve, or of another handle and a closed one.
 spec fn is_to_cross(cell: Cell, puzzle: Puzzle, work: Work, at: Int, way: [Valve]) -> Bool {
-  is_open(cell, work.sheet) and puzzle.notes[at].handles.has(cell.handle) != way.has(cell.valve)
+  work.sheet.is_open(cell) and puzzle.notes[at].handles.has(cell.handle) != way.has(cell.valve)
 }

@@ -1,5 +1,6 @@
 // The grid of handles against valves, as a player or the solver fills it in.
 import json { Json }
+import ./lists { has_no_repeats }
 import ./network { Valve }
 
 // Handles are numbered from 0, as valves are.
@@ -107,6 +108,32 @@ pub spec fn Sheet.has_ticked_rival(self, cell: Cell) -> Bool {
   any other: Cell {
     @has_row(other) and are_rivals(cell, other) and @mark_at(other) == :tick
   }
+}
+
+// The cell is neither ticked nor ruled out.
+pub fn Sheet.is_open(self, cell: Cell) -> Bool {
+  0 <= cell.handle < @size()
+    and 0 <= cell.valve < @size()
+    and @valve_of(cell.handle) is none
+    and @is_possible(cell)
+}
+
+pub fn Sheet.open_cells(self) -> List<Cell> {
+  claim every cell: Cell { result.has(cell) == @is_open(cell) }
+  claim has_no_repeats(result)
+
+  var cells = List<Cell>()
+  for handle in 0..@size() {
+    for valve in 0..@size() {
+      invariant every cell: Cell {
+        cells.has(cell) == (@is_open(cell) and (cell.handle, cell.valve) < (handle, valve))
+      }
+
+      if @is_open(Cell { handle, valve }) { cells.push(Cell { handle, valve }) }
+    }
+  }
+
+  cells
 }
 
 // The valves that these handles are matched to so far.

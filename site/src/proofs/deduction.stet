@@ -1,9 +1,9 @@
 part of deduction
 
-proof fn refuted_is_wrong(clue: Clue, cell: Cell, sheet: Sheet, wiring: [Valve]) {
+proof fn refuted_is_false(clue: Clue, cell: Cell, sheet: Sheet, wiring: [Valve]) {
   require sheet.allows(wiring) and clue.allows(wiring)
   require is_within(cell, wiring) and clue.refutes(cell, sheet)
-  claim is_wrong(cell, wiring)
+  claim is_false_match(cell, wiring)
 }
 
 // The sheet already rules out all that the step does.
