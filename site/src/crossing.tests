@@ -11,9 +11,9 @@ import ./sheet { Mark, cell }
 with test_tabs
 
 // What the note's button reads. It has to be disabled just when it has no count.
-fn offer(tab: BrowserTab, note: Int) -> Text {
-  text = tab.texts(cross_off_button(note)).join("")
-  expect tab.is_disabled(cross_off_button(note)) == (text == "Cross off")
+fn offer(tab: BrowserTab, note_number: Int) -> Text {
+  text = tab.texts(cross_off_button(note_number)).join("")
+  expect tab.is_disabled(cross_off_button(note_number)) == (text == "Cross off")
   text
 }
 

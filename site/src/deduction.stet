@@ -11,8 +11,8 @@ pub data Clue { handles: List<Handle>, choices: List<List<Valve>> }
   where choices.all(choice => choice.size == handles.size)
 
 // A step ticks the last valve that a handle could work, or the last handle that could work a valve.
-// Or it crosses out the cells that a clue leaves no room for.
-pub type Step = last_valve(Cell) | last_handle(Cell) | rule_out(clue: Int, cells: List<Cell>)
+// Or it crosses out the cells that the clue at this index leaves no room for.
+pub type Step = last_valve(Cell) | last_handle(Cell) | rule_out(at: Int, cells: List<Cell>)
 
 // The choices that the sheet hasn't ruled out.
 pub fn Clue.open_choices(self, sheet: Sheet) -> List<List<Valve>> {

@@ -174,8 +174,8 @@ test "being shown a way is no step of Undo, and leaves Redo as it was" {
   expect ways(tab, 1) == ["1 + 4"] and tab.is_disabled("Undo") and tab.is_enabled("Redo")
 }
 
-fn expect_whole_width(tab: BrowserTab, note: Int, window_width: Int) {
-  expect picked_note(tab) == "Note {note}"
+fn expect_whole_width(tab: BrowserTab, note_number: Int, window_width: Int) {
+  expect picked_note(tab) == "Note {note_number}"
   slip = tab.bounding_box(css(".slip.selected"))
   expect 0.0 <= slip.x and slip.x + slip.width <= F64(window_width)
 }
@@ -237,9 +237,9 @@ test "hints scroll the row to each note in turn, even to one that was picked alr
     tab.scroll_by(css(".notes ol"), if picked.size % 2 == 0 { 2000.0 } else { -2000.0 }, 0.0)
     tab.click("Hint")
     if foreman_says(tab).strip_prefix("Note ") is some(rest) {
-      note = rest[..1].to_int() else panic("no note is named")
-      expect_whole_width(tab, note, 390)
-      picked.add(note)
+      number = rest[..1].to_int() else panic("no note is named")
+      expect_whole_width(tab, number, 390)
+      picked.add(number)
     }
 
     tab.click("Tell me more")

@@ -7,11 +7,12 @@ import ./work { Work, finding_leaves_fewer }
 
 pub type Written = Mark where it != :blank
 
-// A mistake names its mark, since the player may change the square while the hint is up.
+// `at` is a note's index. A mistake names its mark, since the player may change the square while
+// the hint is up.
 pub type Hint =
-  | wrong_strike(note: Int, way: List<Valve>)
+  | wrong_strike(at: Int, way: List<Valve>)
   | mistake(Cell, Written)
-  | missing_way(note: Int, way: List<Valve>)
+  | missing_way(at: Int, way: List<Valve>)
   | step(Step)
 
 // A mistake comes before anything else, since no reasoning that starts from one can be trusted.
@@ -197,12 +198,12 @@ spec fn is_wrong_mark(cell: Cell, mark: Mark, wiring: [Valve]) -> Bool {
   0 <= cell.handle < wiring.size and mark != :blank and mark != right_mark(cell, wiring)
 }
 
-spec fn Hint.blames(self, note: Int, valves: [Valve]) -> Bool {
-  self is :wrong_strike(at, way) and at == note and way == valves
+spec fn Hint.blames(self, at: Int, valves: [Valve]) -> Bool {
+  self is :wrong_strike(blamed_at, way) and blamed_at == at and way == valves
 }
 
-spec fn Hint.shows(self, note: Int, valves: [Valve]) -> Bool {
-  self is :missing_way(at, way) and at == note and way == valves
+spec fn Hint.shows(self, at: Int, valves: [Valve]) -> Bool {
+  self is :missing_way(shown_at, way) and shown_at == at and way == valves
 }
 
 // What it says of the grid is true of this wiring.

@@ -125,27 +125,27 @@ pub fn Puzzle.checked(
 pub fn Puzzle.size(self) -> Size { @wiring.size }
 
 // The sets of valves that would explain the note at this index, each in ascending order.
-pub fn Puzzle.ways(self, note: Int) -> List<List<Valve>> {
-  require 0 <= note < @notes.size
+pub fn Puzzle.ways(self, at: Int) -> List<List<Valve>> {
+  require 0 <= at < @notes.size
   claim never panics
 
   // Each set that explains the note is there once, and no other is.
   claim every valves: [Valve] {
-    result.has(valves) == (is_ascending(valves) and @notes[note].has_explanation(@network, valves))
+    result.has(valves) == (is_ascending(valves) and @notes[at].has_explanation(@network, valves))
   }
 
   claim has_no_repeats(result)
 
-  @clues[note].choices.filter(valves => valves == valves.sorted())
+  @clues[at].choices.filter(valves => valves == valves.sorted())
 }
 
 // The valves that the note's handles really closed, in ascending order.
-pub fn Puzzle.real_way(self, note: Int) -> List<Valve> {
-  require 0 <= note < @notes.size
+pub fn Puzzle.real_way(self, at: Int) -> List<Valve> {
+  require 0 <= at < @notes.size
   claim never panics
-  claim result == valves_worked(@notes[note].handles, @wiring).sorted()
+  claim result == valves_worked(@notes[at].handles, @wiring).sorted()
 
-  @notes[note].handles.map(handle => @wiring[handle]).sorted()
+  @notes[at].handles.map(handle => @wiring[handle]).sorted()
 }
 
 pub spec fn is_ascending(valves: [Valve]) -> Bool {
@@ -153,10 +153,10 @@ pub spec fn is_ascending(valves: [Valve]) -> Bool {
 }
 
 // A player who closes the right valves in some other order has still found one of the ways.
-pub proof fn any_order_is_a_way(puzzle: Puzzle, note: Int, valves: [Valve]) {
-  require 0 <= note < puzzle.notes.size
-  require puzzle.notes[note].has_explanation(puzzle.network, valves)
-  claim puzzle.ways(note).has(valves.sorted())
+pub proof fn any_order_is_a_way(puzzle: Puzzle, at: Int, valves: [Valve]) {
+  require 0 <= at < puzzle.notes.size
+  require puzzle.notes[at].has_explanation(puzzle.network, valves)
+  claim puzzle.ways(at).has(valves.sorted())
 
   order_is_ignored(puzzle.network, valves, valves.sorted())
   prove are_distinct(valves.sorted(), puzzle.network.valve_count)
@@ -164,24 +164,24 @@ pub proof fn any_order_is_a_way(puzzle: Puzzle, note: Int, valves: [Valve]) {
 }
 
 // So a player who has found every way has found what really happened.
-pub proof fn the_truth_is_a_way(puzzle: Puzzle, note: Int) {
-  require 0 <= note < puzzle.notes.size
+pub proof fn the_truth_is_a_way(puzzle: Puzzle, at: Int) {
+  require 0 <= at < puzzle.notes.size
 
-  spec closed = valves_worked(puzzle.notes[note].handles, puzzle.wiring)
-  claim puzzle.ways(note).has(closed.sorted())
+  spec closed = valves_worked(puzzle.notes[at].handles, puzzle.wiring)
+  claim puzzle.ways(at).has(closed.sorted())
 
-  any_order_is_a_way(puzzle, note, closed)
+  any_order_is_a_way(puzzle, at, closed)
 }
 
 // That way has the valves of the note's handles, and no other handle's.
-pub proof fn real_way_fits_the_wiring(puzzle: Puzzle, note: Int) {
-  require 0 <= note < puzzle.notes.size
-  claim puzzle.ways(note).has(puzzle.real_way(note))
+pub proof fn real_way_fits_the_wiring(puzzle: Puzzle, at: Int) {
+  require 0 <= at < puzzle.notes.size
+  claim puzzle.ways(at).has(puzzle.real_way(at))
   claim every handle, valve in puzzle.wiring {
-    puzzle.real_way(note).has(valve) == puzzle.notes[note].handles.has(handle)
+    puzzle.real_way(at).has(valve) == puzzle.notes[at].handles.has(handle)
   }
 
-  the_truth_is_a_way(puzzle, note)
+  the_truth_is_a_way(puzzle, at)
 }
 
 // Whether the sheet's ticks make this note true. It's none until all of the note's handles have

@@ -31,13 +31,13 @@ pub fn settle(puzzle: Puzzle, edit work: Work, at: Int, way: [Valve]) {
   spec is_allowed = may_settle(puzzle, before, at, way)
 
   // It strikes the note's other ways and puts this one back, and leaves every other strike alone.
-  claim every note: Int {
+  claim every other_at: Int {
     every other: [Valve] {
-      work.is_struck(note, other)
-        == if is_allowed and note == at and puzzle.ways(at).has(other) {
+      work.is_struck(other_at, other)
+        == if is_allowed and other_at == at and puzzle.ways(at).has(other) {
           other != way
         } else {
-          before.is_struck(note, other)
+          before.is_struck(other_at, other)
         }
     }
   }
@@ -74,13 +74,13 @@ pub fn settle(puzzle: Puzzle, edit work: Work, at: Int, way: [Valve]) {
   ways = puzzle.ways(at)
   for i, next in ways {
     invariant work.sheet == before.sheet and work.differs_only_in_marks(before)
-    invariant every note: Int {
+    invariant every other_at: Int {
       every other: [Valve] {
-        work.is_struck(note, other)
-          == if note == at and ways[..i].has(other) {
+        work.is_struck(other_at, other)
+          == if other_at == at and ways[..i].has(other) {
             other != way
           } else {
-            before.is_struck(note, other)
+            before.is_struck(other_at, other)
           }
       }
     }

@@ -5,8 +5,10 @@ import ./puzzle { Puzzle }
 import ./sheet { Sheet }
 
 // The player found that closing these valves explains the note at this index.
-data Finding { note: Int, valves: List<Valve> }
-Finding is Json
+data Finding { at: Int, valves: List<Valve> }
+
+// Saves have always called the index "note".
+Finding is Json { at as "note" }
 
 pub type Work {
   pub sheet: Sheet,
@@ -45,47 +47,46 @@ pub fn Work.count_hint(edit self) {
   if Size.of(@hints_taken + 1) is some(more) { @hints_taken = more }
 }
 
-pub fn Work.jot_down(edit self, note: Int, valves: [Valve]) {
+pub fn Work.jot_down(edit self, at: Int, valves: [Valve]) {
   claim every finding: Finding {
-    @findings.has(finding) == (old @findings.has(finding) or finding == Finding { note, valves })
+    @findings.has(finding) == (old @findings.has(finding) or finding == Finding { at, valves })
   }
 
   claim identical(self, Work { ..old self, findings: @findings })
 
-  finding = Finding { note, valves }
+  finding = Finding { at, valves }
   if not @findings.has(finding) { @findings.push(finding) }
 }
 
-pub fn Work.ways_found(self, puzzle: Puzzle, note: Int) -> List<List<Valve>> {
+pub fn Work.ways_found(self, puzzle: Puzzle, at: Int) -> List<List<Valve>> {
   // Whatever was saved, only a true way is shown, and only on the note that it was found for.
   claim every valves: [Valve] {
-    result.has(valves)
-      == (puzzle.ways(note).has(valves) and @findings.has(Finding { note, valves }))
+    result.has(valves) == (puzzle.ways(at).has(valves) and @findings.has(Finding { at, valves }))
   }
 
-  puzzle.ways(note).filter(valves => @findings.has(Finding { note, valves }))
+  puzzle.ways(at).filter(valves => @findings.has(Finding { at, valves }))
 }
 
-pub fn Work.ways_left(self, puzzle: Puzzle, note: Int) -> Size {
+pub fn Work.ways_left(self, puzzle: Puzzle, at: Int) -> Size {
   // There's a question mark for each way that hasn't been found.
-  claim result == puzzle.ways(note).count(valves => not @findings.has(Finding { note, valves }))
+  claim result == puzzle.ways(at).count(valves => not @findings.has(Finding { at, valves }))
 
-  puzzle.ways(note).size - @ways_found(puzzle, note).size
+  puzzle.ways(at).size - @ways_found(puzzle, at).size
 }
 
-pub fn Work.has_found(self, note: Int, valves: [Valve]) -> Bool {
-  @findings.has(Finding { note, valves })
+pub fn Work.has_found(self, at: Int, valves: [Valve]) -> Bool {
+  @findings.has(Finding { at, valves })
 }
 
-pub fn Work.is_struck(self, note: Int, valves: [Valve]) -> Bool {
-  @strikes.has(Finding { note, valves })
+pub fn Work.is_struck(self, at: Int, valves: [Valve]) -> Bool {
+  @strikes.has(Finding { at, valves })
 }
 
 // Strikes a way through, or puts it back.
-pub fn Work.set_struck(edit self, note: Int, valves: [Valve], is_struck: Bool) {
+pub fn Work.set_struck(edit self, at: Int, valves: [Valve], is_struck: Bool) {
   claim every way: Finding {
     @strikes.has(way)
-      == if way == Finding { note, valves } {
+      == if way == Finding { at, valves } {
         is_struck and @findings.has(way)
       } else {
         old @strikes.has(way)
@@ -94,12 +95,12 @@ pub fn Work.set_struck(edit self, note: Int, valves: [Valve], is_struck: Bool) {
 
   claim identical(self, Work { ..old self, strikes: @strikes })
 
-  claim if not is_struck and old @is_struck(note, valves) { @strikes.size < old @strikes.size }
+  claim if not is_struck and old @is_struck(at, valves) { @strikes.size < old @strikes.size }
 
   // Undo compares marks, so those that look no different have to be no different.
-  claim if old @is_struck(note, valves) == is_struck { self == old self }
+  claim if old @is_struck(at, valves) == is_struck { self == old self }
 
-  way = Finding { note, valves }
+  way = Finding { at, valves }
   if @strikes.has(way) == is_struck or not @findings.has(way) { return }
   if is_struck { @strikes.push(way) } else { @strikes.retain(other => other != way) }
 }

@@ -14,7 +14,7 @@ test "whatever saved work is read, the puzzle can be played to its end" (
 ) with test_tabs {
   set_time_limit(2m)
   var work = Work { sheet: Sheet(4), hints_taken, findings: findings.map(((way, _)) => way) }
-  for (way, is_struck) in findings { work.set_struck(way.note, way.valves, is_struck) }
+  for (way, is_struck) in findings { work.set_struck(way.at, way.valves, is_struck) }
   for (handle, valve) in ticks { work.sheet.mark(cell(handle, valve), :tick) }
   for (handle, valve) in crosses { work.sheet.mark(cell(handle, valve), :cross) }
   expect read_work(json.encode(work), 4) == work
