@@ -3,7 +3,9 @@ import ./deduction { Step, next_step }
 import ./network { Valve }
 import ./puzzle { Puzzle }
 import ./sheet { Cell, Mark, Sheet, is_wiring, sum_falls }
-import ./work { Work, finding_leaves_fewer }
+import ./work { Work }
+
+part proofs/hint
 
 pub type Written = Mark where it != :blank
 
@@ -149,46 +151,8 @@ pub fn Hint.is_done(self, work: Work) -> Bool {
   }
 }
 
-// The page never calls this. It's here to be proved: whatever has been marked or struck, following
-// the hints comes to an end, with the puzzle solved.
-pub fn hints_finish(puzzle: Puzzle, take work: Work) -> Bool {
-  require work.sheet.fits(puzzle.size())
-  claim terminates
-  claim never panics
-  claim result
-
-  while hint_for(puzzle, work) is some(hint) {
-    invariant work.sheet.size() == puzzle.size() and work.sheet.has_no_stray_tick()
-    decreases (
-      work.sheet.cells().sum(cell => changes_left(cell, work.sheet, puzzle.wiring)),
-      work.strike_count(),
-      work.question_marks(puzzle, puzzle.notes.size),
-    )
-
-    spec before = work
-    hint.apply(edit work)
-    if hint is :missing_way(at, way) {
-      proof finding_leaves_fewer(before, work, puzzle, puzzle.notes.size, at, way)
-    }
-
-    if hint is :mistake(_, _) | :step(_) {
-      proof sum_falls(
-        work.sheet.cells(),
-        cell => changes_left(cell, work.sheet, puzzle.wiring),
-        cell => changes_left(cell, before.sheet, puzzle.wiring),
-        hint.cells()[0],
-      )
-    }
-  }
-
-  puzzle.is_solved_by(work.sheet)
-}
-
-// A wrong mark has to be rubbed out, and then the right one made.
-spec fn changes_left(cell: Cell, sheet: Sheet, wiring: [Valve]) -> Int {
-  if not sheet.has_row(cell) or is_wrong_mark(cell, sheet.mark_at(cell), wiring) { return 2 }
-  if sheet.mark_at(cell) == :blank { 1 } else { 0 }
-}
+// The rest of this file says what the claims above mean. That the hints finish any puzzle is proved
+// in proofs/hint.stet.
 
 spec fn right_mark(cell: Cell, wiring: [Valve]) -> Mark {
   if wiring[cell.handle] == cell.valve { :tick } else { :cross }

@@ -3,6 +3,8 @@ import json { Json }
 import ./lists { has_no_repeats }
 import ./network { Valve }
 
+part proofs/sheet
+
 // Handles are numbered from 0, as valves are.
 pub type Handle = Int
 
@@ -14,11 +16,6 @@ pub fn is_wiring(wiring: [Valve], size: Size) -> Bool {
     and every a in 0..size {
       every b in 0..a { wiring[a] != wiring[b] }
     }
-}
-
-pub proof fn has_a_handle(wiring: [Valve], size: Size, valve: Valve) {
-  require is_wiring(wiring, size) and 0 <= valve < size
-  claim wiring.has(valve)
 }
 
 pub data Cell { handle: Handle, valve: Valve }
@@ -197,57 +194,4 @@ pub spec fn Sheet.is_as_far_as(self, other: Sheet) -> Bool {
   @size() == other.size() and every cell: Cell {
     if @has_row(cell) and @is_possible(cell) { other.is_possible(cell) }
   }
-}
-
-spec fn all_cells(handles: Size, valves: Size) -> [Cell] {
-  claim every cell: Cell {
-    result.has(cell) == (0 <= cell.handle < handles and 0 <= cell.valve < valves)
-  }
-
-  if handles == 0 {
-    []
-  } else {
-    all_cells(handles - 1, valves) + row_cells(handles - 1, valves)
-  }
-}
-
-spec fn row_cells(handle: Handle, valves: Size) -> [Cell] {
-  claim every cell: Cell {
-    result.has(cell) == (cell.handle == handle and 0 <= cell.valve < valves)
-  }
-
-  if valves == 0 {
-    []
-  } else {
-    row_cells(handle, valves - 1) + [Cell { handle, valve: valves - 1 }]
-  }
-}
-
-// Proofs count what's left to do over these.
-pub spec fn Sheet.cells(self) -> [Cell] { all_cells(@size(), @size()) }
-
-pub proof fn sum_falls(
-  cells: [Cell],
-  after: fn(Cell) -> Int,
-  before: fn(Cell) -> Int,
-  changed: Cell,
-) {
-  require every cell in cells { after(cell) <= before(cell) }
-  require cells.has(changed) and after(changed) < before(changed)
-  claim cells.sum(after) < cells.sum(before)
-}
-
-pub proof fn starts_open(blank: Sheet) {
-  require every cell: Cell {
-    if blank.has_row(cell) { blank.mark_at(cell) == :blank }
-  }
-
-  claim every cell: Cell {
-    if blank.has_row(cell) { blank.is_possible(cell) }
-  }
-}
-
-pub proof fn allows_only_one(full: Sheet, a: [Valve], b: [Valve]) {
-  require full.is_full() and full.allows(a) and full.allows(b)
-  claim a == b
 }

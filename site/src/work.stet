@@ -130,33 +130,3 @@ pub spec fn Work.differs_only_in_sheet(self, other: Work) -> Bool {
 pub spec fn Work.differs_only_in_marks(self, other: Work) -> Bool {
   identical(self, Work { ..other, sheet: @sheet, strikes: @strikes })
 }
-
-pub spec fn Work.strike_count(self) -> Int { @strikes.size }
-
-// How many there are on the first `notes` notes.
-pub spec fn Work.question_marks(self, puzzle: Puzzle, notes: Int) -> Int {
-  claim result >= 0
-
-  if not 0 < notes <= puzzle.notes.size { return 0 }
-  @question_marks(puzzle, notes - 1)
-    + puzzle.ways(notes - 1).count(way => not @has_found(notes - 1, way))
-}
-
-pub proof fn finding_leaves_fewer(
-  before: Work,
-  after: Work,
-  puzzle: Puzzle,
-  notes: Int,
-  at: Int,
-  way: [Valve],
-) {
-  require 0 <= notes <= puzzle.notes.size and 0 <= at < puzzle.notes.size
-  require puzzle.ways(at).has(way) and after.has_found(at, way) and not before.has_found(at, way)
-  require every finding in before.findings { after.findings.has(finding) }
-  claim after.question_marks(puzzle, notes) + Int(at < notes)
-    <= before.question_marks(puzzle, notes)
-
-  if notes > 0 {
-    finding_leaves_fewer(before, after, puzzle, notes - 1, at, way)
-  }
-}
