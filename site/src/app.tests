@@ -1,8 +1,27 @@
 import test_tabs { css, open_tab }
 import ./helpers/hamlet { hamlet_answer }
-import ./helpers/page { close_valves, closed_valves, rows, square, take_hint, tick }
+import ./helpers/page {
+  close_valves, closed_valves, rows, settle_button, square, take_hint, tick, ways,
+}
 
 with test_tabs
+
+test "the README's example solves Hamlet No. 1" {
+  tab = open_tab("/?size=hamlet&no=1")
+  close_valves(tab, [1, 4])
+  expect ways(tab, 1) == ["1 + 4"]
+  tab.click("Cross off 8")
+
+  tab.click("Note 2")
+  expect ways(tab, 2) == ["?", "?"]
+  close_valves(tab, [1, 3, 3, 4])
+  expect ways(tab, 2) == ["1 + 3", "1 + 4"] and rows(tab)[0] == "✕__✕"
+  for button in ["Close 1 + 3 for note 2", settle_button] { tab.click(button) }
+  expect rows(tab) == ["✕✕_✕", "_✕✕✕", "✕_✕✕", "✕✕✕_"]
+
+  for name in ["A3", "B1", "D4", "C2"] { tab.double_click(square(name)) }
+  expect tab.is_visible("All labeled")
+}
 
 test "solving a puzzle says so, is counted once, and leads to the next" {
   tab = open_tab("/")
