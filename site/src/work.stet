@@ -2,7 +2,7 @@
 import json { Json }
 import ./network { Valve }
 import ./puzzle { Puzzle }
-import ./sheet { Sheet }
+import ./sheet { Cell, Sheet }
 
 // The player found that closing these valves explains the note at this index.
 data Finding { at: Int, valves: List<Valve> }
@@ -121,7 +121,15 @@ pub fn Work.set_marks(edit self, marks: Marks) {
   @strikes = marks.strikes.filter(way => @findings.has(way))
 }
 
-pub fn Work.rub_out(edit self) { @set_marks(Marks(@sheet.size())) }
+pub fn Work.rub_out(edit self) {
+  claim @differs_only_in_marks(old self) and @sheet.size() == old @sheet.size()
+  claim every way: Finding { not @strikes.has(way) }
+  claim every cell: Cell {
+    if @sheet.has_row(cell) { @sheet.mark_at(cell) == :blank }
+  }
+
+  @set_marks(Marks(@sheet.size()))
+}
 
 pub spec fn Work.differs_only_in_sheet(self, other: Work) -> Bool {
   identical(self, Work { ..other, sheet: @sheet })
