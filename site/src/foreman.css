@@ -4,3 +4,5 @@
 .foreman { scroll-margin: 1px }
 p { margin: 0; font: 1rem/1.35 var(--font-heading) }
 .buttons { display: flex; flex-wrap: wrap; justify-content: end; gap: .4rem; margin-left: auto }
+/* This blank has a label on each line, and takes the room of just the widest. */
+.widest-line::after { height: 1lh; overflow: clip; white-space: pre }

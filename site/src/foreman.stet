@@ -7,6 +7,7 @@ import ./stage { Press }
 
 const full_grid_warning = "Every handle is matched, but a note clashes with your grid."
 const dismiss_label = "Thanks"
+const every_label = Press.all.map(press => press.label).join("\n")
 
 // A mark can dismiss a hint or bring the warning. So that it can't change the page's height, room
 // is kept for the warning and for all that he has said.
@@ -26,11 +27,8 @@ view RoomForCard(words: Str) {
     <p data-room-for={words}></p>
     <div class="buttons">
       <span class="button small" data-room-for={dismiss_label}></span>
-      <span class="button small">
+      <span class="button small widest-line" data-room-for={every_label}>
         <Icon name={icons.lightbulb}/>
-        <span class="overlaid">
-          for press in Press.all { <span data-room-for={press.label}></span> }
-        </span>
       </span>
     </div>
   </div>
