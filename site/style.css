@@ -69,7 +69,8 @@ dialog:has(.confirm-buttons) h2 { font: 700 1.3rem var(--font-heading) }
 
 /* Three columns need a width of 68.75em, which is in ems since they grow with the browser's font
    size. A media query can't use a variable, so every rule that goes by that width is in the two
-   blocks below. Its only other copy is `while_notes_are_a_row`, in notes.stet. */
+   blocks below. If you change it, change `while_notes_are_a_row` in notes.stet too, and the widths
+   that test/large_text.py and foreman.tests try. */
 @media (width < 68.75em) {
   .desk { grid-template: "map" "notes" "grid" / minmax(0, 1fr); max-width: 48rem; padding-inline: .75rem }
 
